@@ -1,0 +1,29 @@
+// Values that the other tests share.
+import ./variety { Pollination, Species, Variety }
+
+pub fn species(name: Str) -> Species { Species.parse(name) else panic("that's a species") }
+
+// It takes up 10 square feet, flowers for 20 days from day 50, and is ripe on day 100.
+pub fn annual(
+  name: Str,
+  species_name: Str = "Zea mays",
+  pollination: Pollination = :wind,
+) -> Variety {
+  Variety {
+    crop: "Corn",
+    species: species(species_name),
+    name,
+    pollination,
+    life: :annual,
+    sow_from: 0,
+    days_to_flower: 50,
+    flowering_days: 20,
+    days_to_seed: 100,
+    min_plants: 5,
+    area_per_plant: 2,
+  }
+}
+
+pub fn biennial(crop: Str, name: Str) -> Variety {
+  Variety { ..annual(name, "Beta vulgaris"), crop, life: :biennial(60) }
+}
