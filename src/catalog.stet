@@ -1,0 +1,84 @@
+// Reads the library's file, which is CSV with a row for each variety.
+import csv
+import unicode
+import ./variety { Days, FrostOffset, PlantArea, PlantCount, Pollination, Species, Variety }
+
+type Name = Text
+  where not it.is_blank(), "can't be blank",
+    not it.chars.any(char => char.is_unsafe_to_print()), "can't hold a control character"
+
+data Row {
+  crop: Name,
+  species: Text,
+  variety: Name,
+  pollination: Text,
+  first_year_days: Days?,
+  sow_from: FrostOffset,
+  days_to_flower: Days,
+  flowering_days: Days,
+  days_to_seed: Days,
+  min_plants: PlantCount,
+  sq_ft_per_plant: PlantArea,
+}
+
+Row is csv.Csv
+
+pub table Mistake | message: LogLine {
+  species         | "the species needs its genus and epithet in full, as in Beta vulgaris"
+  pollination     | "the pollination must be self, insect or wind"
+  early_seed      | "days_to_seed must be more than days_to_flower"
+  repeated        | "this variety is already in the file"
+}
+
+pub type CatalogError = in_row(line: Size, mistake: Mistake) | no_varieties
+
+pub CatalogError is Shown {
+  fn text(self) -> LogLine {
+    match self {
+      :in_row(line, mistake) => "line {line}: {mistake.message}"
+      :no_varieties => "it lists no varieties"
+    }
+  }
+}
+
+// One bad row refuses the whole file, so that a variety can't go missing unnoticed.
+pub fn parse(text: Str) -> List<Variety> {
+  var reader = csv.named_reader(text, ',')
+  reader.rename_columns(name => name.trim().lower_ascii())
+
+  var varieties = List<Variety>(), seen = Set<(Text, Text, Text)>()
+  while reader.next() {
+    // A spreadsheet writes an empty row as a line of commas.
+    if reader.row.all(cell => cell.is_blank()) { continue }
+
+    row = reader.decode<Row>(csv.RecordOptions { trim_cells: true })
+    variety = row.to_variety() catch mistake { fail CatalogError.in_row(reader.line, mistake) }
+    key = (unicode.name_key(variety.crop), variety.species.name, unicode.name_key(variety.name))
+    if not seen.add(key) { fail CatalogError.in_row(reader.line, :repeated) }
+    varieties.push(variety)
+  }
+
+  if varieties.is_empty() { fail CatalogError.no_varieties }
+  varieties
+}
+
+fn Row.to_variety(self) -> Variety {
+  species = Species.parse(@species) else fail Mistake.species
+  pollination = Pollination.all.first_where(habit => habit.word == @pollination.lower_ascii())
+    else fail Mistake.pollination
+  if @days_to_seed <= @days_to_flower { fail Mistake.early_seed }
+
+  Variety {
+    crop: @crop,
+    species,
+    name: @variety,
+    pollination,
+    life: if @first_year_days is some(days) { :biennial(days) } else { :annual },
+    sow_from: @sow_from,
+    days_to_flower: @days_to_flower,
+    flowering_days: @flowering_days,
+    days_to_seed: @days_to_seed,
+    min_plants: @min_plants,
+    area_per_plant: @sq_ft_per_plant,
+  }
+}

@@ -1,0 +1,62 @@
+import ./samples { annual, biennial }
+
+const sample: [u8] = embed "../catalog.csv"
+
+const header = "crop,species,variety,pollination,first_year_days,sow_from,days_to_flower,"
+  + "flowering_days,days_to_seed,min_plants,sq_ft_per_plant\n"
+
+const bantam = "Corn,Zea mays,Bantam,wind,,0,50,20,100,5,2\n"
+
+fn complaint(text: Str) -> Text {
+  _ = parse(text) catch e { return "{e}" }
+  "none"
+}
+
+test "annuals and biennials are read" {
+  expect parse(header + bantam + "Chard,Beta vulgaris cicla,Lucullus,wind,60,0,50,20,100,5,2\n")
+    == [annual("Bantam"), biennial("Chard", "Lucullus")]
+}
+
+test "a spreadsheet's file is read, with its own columns and empty rows" {
+  text = "\u{feff}Shelf, Variety ,Crop,Species,Pollination,sq_ft_per_plant,min_plants,days_to_seed,"
+    + "flowering_days,days_to_flower,sow_from,first_year_days\r\n"
+    + ",,,,,,,,,,,\r\n"
+    + "B2,\"Bantam, Golden\", Corn ,zea mays,Wind,2.00,5,100,20,50,0, \r\n"
+  expect parse(text) == [annual("Bantam, Golden")]
+}
+
+test "the sample catalog is read" { expect parse(sample.utf8_lossy()).size == 57 }
+
+test "a mistake is reported with its line" {
+  expect parse(header + bantam.replace("Zea", "Z.")) fails CatalogError.in_row(2, :species)
+  expect parse(header + bantam.replace("wind", "")) fails CatalogError.in_row(2, :pollination)
+  expect parse(header + bantam.replace("100", "50")) fails CatalogError.in_row(2, :early_seed)
+  expect complaint(header + bantam + "\n" + bantam.upper_ascii())
+    == "line 4: this variety is already in the file"
+}
+
+test "a cell that's out of range is refused by its column" {
+  (row, column) = each(
+    (",Zea mays,Bantam,wind,,0,50,20,100,5,2", "crop"),
+    ("Corn,Zea mays,Ban\x1btam,wind,,0,50,20,100,5,2", "variety"),
+    ("Corn,Zea mays,Bantam,wind,0,0,50,20,100,5,2", "first_year_days"),
+    ("Corn,Zea mays,Bantam,wind,,-366,50,20,100,5,2", "sow_from"),
+    ("Corn,Zea mays,Bantam,wind,,0,soon,20,100,5,2", "days_to_flower"),
+    ("Corn,Zea mays,Bantam,wind,,0,50,0,100,5,2", "flowering_days"),
+    ("Corn,Zea mays,Bantam,wind,,0,50,20,366,5,2", "days_to_seed"),
+    ("Corn,Zea mays,Bantam,wind,,0,50,20,100,0,2", "min_plants"),
+    ("Corn,Zea mays,Bantam,wind,,0,50,20,100,5,0", "sq_ft_per_plant"),
+    ("Corn,Zea mays,Bantam,wind,,0,50,20,100,5,0.125", "sq_ft_per_plant"),
+  )
+  expect parse(header + row) fails csv.RecordError { line: 2, .. }
+  expect complaint(header + row).contains(column)
+}
+
+// Without this column, every biennial would be planned as an annual.
+test "a file that lacks a column is refused" {
+  expect complaint(header.replace("first_year_days", "notes") + bantam).contains("first_year_days")
+}
+
+test "a file with no varieties is refused" {
+  expect parse(each("", header)) fails CatalogError.no_varieties
+}
