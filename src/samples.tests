@@ -1,4 +1,5 @@
 // Values that the other tests share.
+import ./calendar { Frosts, Season }
 import ./variety { Pollination, Species, Variety }
 
 pub fn species(name: Str) -> Species { Species.parse(name) else panic("that's a species") }
@@ -26,4 +27,13 @@ pub fn annual(
 
 pub fn biennial(crop: Str, name: Str) -> Variety {
   Variety { ..annual(name, "Beta vulgaris"), crop, life: :biennial(60) }
+}
+
+// Both years' frosts end on their day 0, and begin again after this many days.
+pub fn season_of(frost_free_days: Int) -> Season {
+  Season {
+    start: -365,
+    this_year: Frosts { last: 0, first: frost_free_days },
+    next_year: Frosts { last: 365, first: 365 + frost_free_days },
+  }
 }
