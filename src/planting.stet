@@ -74,3 +74,7 @@ pub fn Planting.ripe_by(self, season: Season) -> Day {
 
   @growth_start(season).last + @variety.days_to_seed
 }
+
+pub fn Planting.delayed(self, days: Int) -> Planting {
+  Planting { ..self, sowing: Span { first: @sowing.first + days, last: @sowing.last + days } }
+}

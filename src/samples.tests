@@ -1,4 +1,5 @@
 // Values that the other tests share.
+import ./basket { Basket, BedSpace, Garden }
 import ./calendar { Frosts, Season }
 import ./variety { Pollination, Species, Variety }
 
@@ -36,4 +37,10 @@ pub fn season_of(frost_free_days: Int) -> Season {
     this_year: Frosts { last: 0, first: frost_free_days },
     next_year: Frosts { last: 365, first: 365 + frost_free_days },
   }
+}
+
+pub fn basket_of(varieties: [Variety], frost_free_days: Int, space: BedSpace = 100) -> Basket {
+  var basket = Basket.new(Garden { season: season_of(frost_free_days), space })
+  for variety in varieties { basket.add(variety) }
+  basket
 }

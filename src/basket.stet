@@ -1,0 +1,199 @@
+// The gardener's choices, each with its sowing days. Only this module can change them, so the
+// claims on Basket hold wherever there is one.
+import ./calendar { Season, Span }
+import ./planting { Planting, is_in_flower, is_workable, workable_days }
+import ./stagger { Slot }
+import ./variety { Area, Species, Variety, can_cross }
+
+pub type BedSpace = Area where it > 0
+
+pub data Garden { season: Season, space: BedSpace }
+
+// Weather moves flowering, so this many days are left between two varieties that could cross.
+const clear_days = 7
+
+// How many days late a sowing may be. A species gets the most that its varieties can spare.
+const leeways = [13, 6, 2, 0]
+
+pub type Basket { pub readonly garden: Garden, pub readonly plantings: List<Planting> }
+  // The minimum plant counts fit the bed.
+  claim @plantings.sum(each => each.variety.area_per_plant * each.variety.min_plants)
+    <= @garden.space
+
+  // No sowing day is too early, or too late for the seed to ripen.
+  claim all_workable(@plantings, @garden.season)
+
+  // Nothing flowers within a week of something that it can cross with.
+  claim every i in 0..@plantings.size {
+    every j in 0..@plantings.size {
+      i == j or stay_true(@plantings[i], @plantings[j], @garden.season)
+    }
+  }
+
+spec fn all_workable(plantings: [Planting], season: Season) -> Bool {
+  every each in plantings {
+    is_workable(each.variety, season, each.sowing.first)
+      and is_workable(each.variety, season, each.sowing.last)
+  }
+}
+
+spec fn stay_true(a: Planting, b: Planting, season: Season) -> Bool {
+  a.variety.species != b.variety.species
+    or (a.variety.pollination is :selfing and b.variety.pollination is :selfing)
+    or ends_well_before(a, b, season)
+    or ends_well_before(b, a, season)
+}
+
+spec fn ends_well_before(a: Planting, b: Planting, season: Season) -> Bool {
+  first_flower(a.variety, season, a.sowing.last) + a.variety.flowering_days + 7
+    <= first_flower(b.variety, season, b.sowing.first)
+}
+
+spec fn first_flower(variety: Variety, season: Season, sown: Int) -> Int {
+  variety.days_to_flower + if variety.life is :annual { sown } else { season.next_year.last }
+}
+
+// The harm that the claims above are there to prevent: on whichever of their days two varieties are
+// sown, there's no day on which pollen can pass between them.
+pub proof fn no_seed_is_crossed(
+  basket: Basket,
+  i: Size,
+  j: Size,
+  sown_i: Int,
+  sown_j: Int,
+  day: Int,
+) {
+  require i < basket.plantings.size, j < basket.plantings.size, i != j
+  require basket.plantings[i].sowing.has(sown_i), basket.plantings[j].sowing.has(sown_j)
+  claim not (can_cross(basket.plantings[i].variety, basket.plantings[j].variety)
+    and is_in_flower(basket.plantings[i].variety, basket.garden.season, sown_i, day)
+    and is_in_flower(basket.plantings[j].variety, basket.garden.season, sown_j, day))
+}
+
+// Nor does frost catch the seed, whichever of its days a variety is sown on.
+pub proof fn no_seed_is_frosted(basket: Basket, i: Size, sown: Int) {
+  require i < basket.plantings.size, basket.plantings[i].sowing.has(sown)
+  claim is_workable(basket.plantings[i].variety, basket.garden.season, sown)
+}
+
+pub fn Basket.new(garden: Garden) -> Basket { Basket { garden, plantings: [] } }
+
+pub fn Basket.varieties(self) -> List<Variety> { @plantings.map(each => each.variety) }
+
+pub fn Basket.position_of(self, variety: Variety) -> Size? {
+  @plantings.find_where(each => each.variety == variety)
+}
+
+pub fn Basket.space_used(self) -> Area { @plantings.sum(each => each.variety.area()) }
+
+pub fn Basket.space_left(self) -> Area { @garden.space - @space_used() }
+
+pub type Refusal = already_chosen | too_slow | clash | no_room
+
+// Returns why this variety can't be added, or none if it can.
+pub fn Basket.refusal(self, variety: Variety) -> Refusal? {
+  claim (result == :too_slow) == (workable_days(variety, @garden.season) is none)
+  claim if result == :already_chosen { @plantings.any(each => each.variety == variety) }
+  claim if result == :clash { @plantings.any(each => can_cross(each.variety, variety)) }
+  claim if result == :no_room { @space_used() + variety.area() > @garden.space }
+
+  if workable_days(variety, @garden.season) is none { return :too_slow }
+  if @position_of(variety) is not none { return :already_chosen }
+  if @clashes_with(variety) { return :clash }
+  if variety.area() > @space_left() { return :no_room }
+  none
+}
+
+// Whether there are no sowing days, for this variety and those already chosen, that keep them
+// apart.
+fn Basket.clashes_with(self, variety: Variety) -> Bool {
+  if not @plantings.any(each => can_cross(each.variety, variety)) { return false }
+
+  var slots: List<Slot> = [slot_for(variety, @garden.season, 0)]
+  for each in @plantings {
+    if each.variety.species == variety.species {
+      slots.push(slot_for(each.variety, @garden.season, 0))
+    }
+  }
+
+  stagger.find_starts(slots, List.filled(slots.size, true)) is none
+}
+
+// Adds a variety. The sowing days of others of its species may move to make way for it.
+pub fn Basket.add(edit self, variety: Variety) {
+  claim succeeds == ((old self).refusal(variety) is none)
+  claim @garden == old @garden
+  claim if fails { @plantings == old @plantings }
+  claim if succeeds {
+    @plantings.size == old @plantings.size + 1
+      and @plantings[@plantings.size - 1].variety == variety
+      and same_varieties(@plantings[..@plantings.size - 1], old @plantings)
+  }
+
+  if @refusal(variety) is some(reason) { fail reason }
+  chosen = @plantings + [earliest_planting(variety, @garden.season, 0)]
+  @plantings = replanned(chosen, variety.species, @garden.season)
+    else panic("there are sowing days for a variety that doesn't clash")
+}
+
+// Removes a variety, and lets others of its species use the days that it has freed.
+pub fn Basket.remove(edit self, index: Size) {
+  require index < @plantings.size
+  claim @garden == old @garden
+  claim same_varieties(@plantings, (old @plantings)[..index] + (old @plantings)[index + 1..])
+
+  removed = @plantings.remove(index)
+  @plantings = replanned(@plantings, removed.variety.species, @garden.season)
+    else panic("fewer varieties are no harder to keep apart")
+}
+
+spec fn same_varieties(a: [Planting], b: [Planting]) -> Bool {
+  a.size == b.size and every i in 0..a.size { a[i].variety == b[i].variety }
+}
+
+// Gives new sowing days to the varieties of one species, or returns none if they can't be kept
+// apart.
+fn replanned(plantings: [Planting], species: Species, season: Season) -> List<Planting>? {
+  wanted = plantings.map(each => each.variety.species == species)
+  for leeway in leeways {
+    slots = plantings.map(each => slot_for(each.variety, season, leeway))
+    starts = stagger.find_starts(slots, wanted) else continue
+    return List.filled_by(plantings.size, i => if wanted[i] {
+      earliest_planting(plantings[i].variety, season, leeway).delayed(starts[i] - slots[i].earliest)
+    } else {
+      plantings[i]
+    })
+  }
+
+  none
+}
+
+fn offered_days(variety: Variety, season: Season) -> Span {
+  workable_days(variety, season)
+    else panic("a variety that's too slow is refused before it's planned")
+}
+
+fn earliest_planting(variety: Variety, season: Season, leeway: Size) -> Planting {
+  days = offered_days(variety, season)
+  Planting {
+    variety,
+    sowing: Span { first: days.first, last: min(days.first + leeway, days.last) },
+  }
+}
+
+// The days that a variety's flowering takes up, and how far a later sowing can move them.
+fn slot_for(variety: Variety, season: Season, leeway: Size) -> Slot {
+  earliest = earliest_planting(variety, season, leeway)
+  flowering = earliest.flowering(season)
+  max_delay = match variety.life {
+    :annual => offered_days(variety, season).last - earliest.sowing.last
+    :biennial(_) => 0
+  }
+
+  Slot {
+    earliest: flowering.first,
+    latest: flowering.first + max_delay,
+    length: flowering.last + 1 - flowering.first + clear_days,
+    is_shared: variety.pollination is :selfing,
+  }
+}
