@@ -1,4 +1,6 @@
-import ./samples { annual, basket_of, biennial }
+import random
+import ./samples { annual, basket_of, biennial, season_of }
+import ./variety { Pollination }
 
 const bantam = annual("Bantam")
 const evergreen = annual("Evergreen")
@@ -57,4 +59,108 @@ test "removing a variety frees its days and its space" {
   basket.remove(0)
   expect basket.varieties() == [evergreen] and sowings(basket) == [(0, 13)]
   expect basket.space_left() == 90
+}
+
+// The model, which is written from the rules in NOTES.md, and tries every sowing day for
+// everything.
+
+data Sown { variety: Variety, day: Int }
+
+fn Sown.ripens(self, season: Season) -> Bool {
+  if @day < season.start or @day - season.this_year.last < @variety.sow_from { return false }
+  days_left = season.this_year.first - @day
+  :biennial(first_year_days) = @variety.life else return @variety.days_to_seed < days_left
+  first_year_days < days_left
+    and @variety.days_to_seed < season.next_year.first - season.next_year.last
+}
+
+fn Sown.flower_days(self, season: Season) -> List<Int> {
+  origin = if @variety.life is :annual { @day } else { season.next_year.last }
+  List.filled_by(@variety.flowering_days, n => origin + @variety.days_to_flower + n)
+}
+
+fn Sown.crosses(self, other: Sown, season: Season) -> Bool {
+  if @variety.species != other.variety.species { return false }
+  if [@variety.pollination, other.variety.pollination].all(habit => habit is :selfing) {
+    return false
+  }
+
+  other_days = other.flower_days(season)
+  @flower_days(season).any(day => other_days.any(other_day => (day - other_day).abs() <= 7))
+}
+
+fn can_sow_all(varieties: [Variety], season: Season, sown: [Sown]) -> Bool {
+  variety = varieties.first() else return true
+  for day in season.start..season.this_year.first {
+    next = Sown { variety, day }
+    if not next.ripens(season) or sown.any(other => next.crosses(other, season)) { continue }
+    if can_sow_all(varieties[1..], season, sown + [next]) { return true }
+  }
+
+  false
+}
+
+fn model_refusal(chosen: [Variety], variety: Variety, garden: Garden) -> Refusal? {
+  if not can_sow_all([variety], garden.season, []) { return :too_slow }
+  if chosen.has(variety) { return :already_chosen }
+
+  together = chosen + [variety]
+  if not can_sow_all(together.filter(each => each.species == variety.species), garden.season, []) {
+    return :clash
+  }
+
+  if together.sum(each => each.area_per_plant * each.min_plants) > garden.space { return :no_room }
+  none
+}
+
+// The days are few, so that the model is quick, and so that windows often just touch.
+fn random_variety(edit rng: random.Rng, name: Str) -> Variety {
+  days_to_flower = 1 + rng.below(20)
+  Variety {
+    ..annual(name, if rng.below(4) == 0 { "Beta vulgaris" } else { "Zea mays" }),
+    pollination: Pollination.all[rng.below(3)],
+    life: if rng.below(4) == 0 { :biennial(1 + rng.below(30)) } else { :annual },
+    sow_from: rng.below(15) - 7,
+    days_to_flower,
+    flowering_days: 1 + rng.below(4),
+    days_to_seed: days_to_flower + 1 + rng.below(15),
+    min_plants: 1 + rng.below(5),
+  }
+}
+
+test "the basket agrees with the model, whatever is added and removed" (seed: u64) {
+  var rng = random.new(seed), chosen = List<Variety>()
+  season = Season { ..season_of(20 + rng.below(12)), start: rng.below(15) - 10 }
+  var basket = Basket.new(Garden { season, space: 30 })
+  varieties = List.filled_by(8, n => random_variety(edit rng, "{n}"))
+
+  for _ in 0..20 {
+    if rng.below(5) == 0 and not chosen.is_empty() {
+      index = rng.below(chosen.size)
+      basket.remove(index)
+      chosen.remove(index)
+    } else {
+      variety = varieties[rng.below(varieties.size)]
+      refusal = model_refusal(chosen, variety, basket.garden)
+      expect basket.refusal(variety) == refusal
+      if refusal is none {
+        basket.add(variety)
+        chosen.push(variety)
+      }
+    }
+
+    expect basket.varieties() == chosen
+  }
+
+  // The gardener may sow each variety on any of its days.
+  var sown = List<Sown>()
+  for each in basket.plantings {
+    next = Sown {
+      variety: each.variety,
+      day: if rng.below(2) == 0 { each.sowing.first } else { each.sowing.last },
+    }
+
+    expect next.ripens(season) and not sown.any(other => next.crosses(other, season))
+    sown.push(next)
+  }
 }
