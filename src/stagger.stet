@@ -86,28 +86,56 @@ fn search(
 
 // Returns the turns that could come next, those that end soonest first.
 fn turns_to_try(slots: [Slot], waiting: [Bool], free: Day, may_share: Bool) -> List<Turn> {
-  var turns = List<Turn>(), unshared = List<Slot>()
+  var shared = List<Slot>(), unshared = List<Slot>(), unshared_at = List<Size>()
   for index, slot in slots {
     if not waiting[index] { continue }
     if slot.start_from(free) > slot.latest { return [] }
 
-    if not slot.is_shared {
+    if slot.is_shared {
+      shared.push_unique(slot)
+    } else {
       unshared.push(slot)
-      turns.push(Turn { only: index, end: slot.end_from(free) })
-    } else if may_share {
-      turns.push_unique(Turn { only: none, end: slot.end_from(free) })
+      unshared_at.push(index)
     }
   }
 
   if is_overbooked(unshared, free) { return [] }
 
-  // There's no use in waiting for one slot while another would fit in before it.
-  if unshared.map(slot => slot.end_from(free)).min() is some(soonest_end) {
-    turns.retain(turn => not (turn.only is some(index) and slots[index].earliest >= soonest_end))
+  // Any one shared slot has to be kept as clear of these as they are of each other.
+  for slot in shared {
+    unshared.push(slot)
+    if is_overbooked(unshared, free) { return [] }
+    _ = unshared.pop()
+  }
+
+  var turns = List<Turn>()
+  if may_share {
+    for slot in shared {
+      turns.push_unique(Turn { only: none, end: slot.end_from(free) })
+    }
+  }
+
+  for n, slot in unshared {
+    if should_wait(unshared, n, free) { continue }
+    turns.push(Turn { only: unshared_at[n], end: slot.end_from(free) })
   }
 
   turns.sort_by(turn => turn.end)
   turns
+}
+
+// Whether another slot is sure to do as well in this one's place. That's one that fits in before
+// it, or one that's just as long, can start as soon, and is more urgent.
+fn should_wait(unshared: [Slot], index: Size, free: Day) -> Bool {
+  slot = unshared[index]
+  for other_index, other in unshared {
+    if other.end_from(free) <= slot.earliest { return true }
+
+    can_swap = other.length == slot.length and other.start_from(free) <= slot.start_from(free)
+    if can_swap and (other.latest, other_index) < (slot.latest, index) { return true }
+  }
+
+  false
 }
 
 // Whether some stretch of days has to hold more than its length. This ends most hopeless searches

@@ -36,6 +36,12 @@ test "one window too many is refused without trying every order" {
   expect starts_of(List.filled_by(46, i => alone(i, 352, 8))) is none
 }
 
+test "so is a shared window that has no gap left for it" {
+  crowd = List.filled_by(25, i => alone(0, 500 - (8 + i), 8 + i))
+  expect starts_of(crowd) is not none
+  expect starts_of(crowd + [sharing(0, 492, 8)]) is none
+}
+
 // The plain version, which tries every day for every slot.
 fn can_extend(slots: [Slot], placed: [Day]) -> Bool {
   if placed.size == slots.size { return true }
