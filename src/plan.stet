@@ -1,0 +1,47 @@
+// The page that the gardener takes home.
+import ./basket { Basket }
+import ./calendar { full_date }
+import ./planting { Planting }
+import ./variety { can_cross, square_feet }
+
+// Lists the basket in the order that it's sown.
+pub fn text(basket: Basket) -> Text {
+  frosts = basket.garden.season.this_year
+  var page = """
+    SEEDS THAT STAY TRUE: your sowing plan
+    Last frost {full_date(frosts.last)}. First frost {full_date(frosts.first)}.
+    Bed space: {square_feet(basket.space_used())} of {square_feet(basket.garden.space)}.
+
+    """
+
+  for planting in basket.plantings.sorted_by(each => each.sowing.first) {
+    page.add("\n" + entry(planting, basket))
+  }
+
+  page
+}
+
+fn entry(planting: Planting, basket: Basket) -> Text {
+  variety = planting.variety
+  season = basket.garden.season
+  var lines: List<Text> = [
+    "{variety.title()}, {variety.species.name}",
+    "  Sow      {planting.sowing.dates()}",
+    "  Grow     at least {variety.min_plants.with_noun("plant", "plants")}, in {square_feet(variety.area())}",
+  ]
+
+  if variety.life is :biennial(_) {
+    lines.push("  Winter   keep the plants alive, to flower next year")
+  }
+
+  lines.push("  Flowers  {planting.flowering(season).dates()}")
+  lines.push("  Seed     ripe by {full_date(planting.ripe_by(season))}")
+
+  for other in basket.plantings {
+    if other.variety != variety and can_cross(other.variety, variety) {
+      lines.push("  Careful  keep to these dates, or it may cross with {other.variety.title()}")
+    }
+  }
+
+  lines.join("\n") + "\n"
+}
