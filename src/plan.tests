@@ -1,9 +1,7 @@
 import ./basket { Garden }
 import ./calendar { MonthDay, Season }
-import ./samples { annual, biennial }
+import ./samples { annual, biennial, january_7_2027 }
 import ./variety { Variety }
-
-const january_7_2027 = 20_825
 
 test "the plan has every choice, in the order that they're sown" {
   season =

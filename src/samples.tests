@@ -44,3 +44,5 @@ pub fn basket_of(varieties: [Variety], frost_free_days: Int, space: BedSpace = 1
   for variety in varieties { basket.add(variety) }
   basket
 }
+
+pub const january_7_2027 = 20_825

@@ -1,0 +1,37 @@
+// What the gardener types about her garden, and how it's read.
+import ./basket { BedSpace, Garden }
+import ./calendar { Day, MonthDay, Season }
+import ./variety { Area }
+
+pub table Field | label: Str          | placeholder: Str | advice: Str {
+  last_frost    | "Last spring frost" | "such as May 10" | "Give the last frost as a month and day that comes every year, such as May 10."
+  first_frost   | "First fall frost"  | "such as Oct 5"  | "Give the first frost as another month and day, such as Oct 5."
+  space         | "Bed space, sq ft"  | "such as 200"    | "Give the square feet as a number above 0, such as 200 or 12.5."
+  start         | "Can start sowing"  | "today"          | "Give the start as a month and day, such as Mar 1, or leave it blank for today."
+}
+
+// An answer for each Field, in order.
+pub data Form { answers: [Text; 4] = ["", "", "", ""] }
+
+fn Form.answer(self, field: Field) -> Str { @answers[Int(field)].trim() }
+
+// Fails with the first Field that can't be read.
+pub fn Form.garden(self, today: Day) -> Garden {
+  claim if succeeds { result.season.start >= today }
+
+  last_frost = MonthDay.parse(@answer(:last_frost)) else fail Field.last_frost
+  first_frost = MonthDay.parse(@answer(:first_frost)) else fail Field.first_frost
+  if first_frost == last_frost { fail Field.first_frost }
+
+  area = Area.read(@answer(:space)) else fail Field.space
+  space = BedSpace.of(area) else fail Field.space
+  start = start_day(@answer(:start), today) else fail Field.start
+  Garden { season: Season.new(last_frost, first_frost, start), space }
+}
+
+// A date that has passed this year means next year's.
+fn start_day(answer: Str, today: Day) -> Day? {
+  if answer.is_empty() { return today }
+  date = try MonthDay.parse(answer)
+  date.after(today - 1)
+}

@@ -1,0 +1,36 @@
+import ./calendar { full_date }
+import ./samples { january_7_2027 }
+
+fn garden_of(last_frost: Str, first_frost: Str, space: Str, start: Str = "") -> Garden {
+  Form { answers: [last_frost, first_frost, space, start] }.garden(january_7_2027)
+}
+
+test "frost dates and a space make a garden that starts today" {
+  garden = garden_of("May 10", "5 October", " 12.5 ")
+  expect garden.space == 12.5 and garden.season.start == january_7_2027
+  expect full_date(garden.season.this_year.last) == "May 10, 2027"
+  expect full_date(garden.season.this_year.first) == "Oct 5, 2027"
+}
+
+fn start_and_frost(start: Str) -> Text {
+  season = garden_of("May 10", "Oct 5", "100", start).season
+  "{full_date(season.start)} to {full_date(season.this_year.first)}"
+}
+
+test start_and_frost {
+  "Jan 7" => "Jan 7, 2027 to Oct 5, 2027"
+  "Jun 1" => "Jun 1, 2027 to Oct 5, 2027"
+  "Nov 1" => "Nov 1, 2027 to Oct 5, 2028"
+  "Jan 6" => "Jan 6, 2028 to Oct 5, 2028"
+}
+
+test "the first answer that can't be read is named" {
+  expect garden_of("", "", "") fails Field.last_frost
+  expect garden_of("May 10", each("10/5", "10 May"), "") fails Field.first_frost
+  expect garden_of("May 10", "Oct 5", "100", "soon") fails Field.start
+}
+
+test "the space has to be a number above 0" {
+  space = each("", "0", "-5", "lots", "0.001", "99999999999999999999")
+  expect garden_of("May 10", "Oct 5", space) fails Field.space
+}
