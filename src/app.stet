@@ -1,6 +1,7 @@
 // The state of the interface, and what the gardener can do to it. It knows nothing about the
 // screen.
 import ./basket { Basket }
+import ./browser { Browser }
 import ./calendar { Day, Season }
 import ./form { Field, Form }
 import ./planting { workable_days }
@@ -14,7 +15,7 @@ pub data App {
   // The field that was wrong when the form was last submitted.
   wrong_field: Field? = none,
   // This is none until the garden has been described.
-  basket: Basket? = none,
+  browser: Browser? = none,
 }
 
 pub fn App.new(take catalog: List<Variety>, today: Day) -> App {
@@ -32,5 +33,5 @@ pub fn App.submit_form(edit self) {
   }
 
   @wrong_field = none
-  @basket = Basket.new(garden)
+  @browser = Browser.new(@catalog, Basket.new(garden))
 }

@@ -5,14 +5,19 @@ import ./app { App }
 import ./basket { Basket }
 import ./calendar { Span }
 import ./form_view
+import ./shelf_view
 import ./variety { square_feet }
 
 // This runs again after every key, so it changes the state only inside a handler.
 pub fn show(edit app: App) {
-  basket = app.basket else return form_view.show(edit app)
-  header(basket)
-  if ui.is_pressed(:char('q'), help: "quit") { ui.quit() }
-  ui.key_help()
+  edit browser = app.browser else return form_view.show(edit app)
+  header(browser.basket)
+  shelf_view.show(edit browser)
+  ui.label("←↑↓→ move  enter choose  f filter  s regroup  q quit", style: Style { dim: true })
+
+  if ui.is_pressed(:char('f')) { browser.next_filter() }
+  if ui.is_pressed(:char('s')) { browser.regroup() }
+  if ui.is_pressed(:char('q')) { ui.quit() }
 }
 
 fn header(basket: Basket) {

@@ -10,6 +10,8 @@ const sample: [u8] = embed "../catalog.csv"
 
 pub const up = "\x1b[A"
 pub const down = "\x1b[B"
+pub const right = "\x1b[C"
+pub const left = "\x1b[D"
 pub const escape = "\x1b"
 
 pub data Visitor { app: App, session: ui.Session }
@@ -29,3 +31,31 @@ pub fn Visitor.press(edit self, keys: Str) {
 }
 
 pub fn Visitor.sees(edit self, text: Str) -> Bool { @frame().text().contains(text) }
+
+// Starts in the catalog, with a season of 148 days.
+pub fn Visitor.browsing(space: Str = "200") -> Visitor {
+  var visitor = Visitor.new()
+  visitor.press("May 10\rOct 5\r{space}\r\r")
+  visitor
+}
+
+// Moves down the first column to this crop, and then across to its first variety.
+pub fn Visitor.go_to(edit self, crop: Str) {
+  @press(left + left + "\x1b[H")
+  for _ in 0..50 {
+    if ui.highlighted_text(@frame()).contains(crop) { return @press(right + right) }
+    @press(down)
+  }
+
+  panic("{crop} isn't listed")
+}
+
+// The selected row of the list that has the focus, with single spaces.
+pub fn Visitor.highlighted(edit self) -> Text {
+  ui.highlighted_text(@frame()).words().list().join(" ")
+}
+
+pub fn Visitor.chosen(self) -> List<Text> {
+  browser = @app.browser else return []
+  browser.basket.varieties().map(variety => variety.name)
+}

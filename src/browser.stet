@@ -1,0 +1,53 @@
+// Where the gardener is in the catalog, and what she has chosen from it.
+import ./basket { Basket }
+import ./shelf { Entry, Filter, Grouping, Shelf }
+import ./variety { Variety }
+
+// The shelf is made again after each change to the basket, the filter or the grouping. `cursor` is
+// a position on it, unless it's empty.
+pub type Browser {
+  catalog: Frozen<List<Variety>>,
+  pub readonly basket: Basket,
+  pub readonly filter: Filter = :ripening,
+  pub readonly shelf: Frozen<Shelf>,
+  pub readonly cursor: Size = 0,
+}
+
+pub fn Browser.new(take catalog: Frozen<List<Variety>>, take basket: Basket) -> Browser {
+  shelf = Frozen.of(Shelf.new(catalog.value, basket, :ripening, :by_crop))
+  Browser { catalog, basket, shelf }
+}
+
+pub fn Browser.selected(self) -> Entry? { @shelf.entries.get(@cursor) }
+
+pub fn Browser.move_to(edit self, position: Size) {
+  require position < @shelf.entries.size
+
+  @cursor = position
+}
+
+// Adds the selected variety, or puts it back if it's already chosen. One that's refused stays where
+// it is, with its reason beside it.
+pub fn Browser.toggle_selected(edit self) {
+  entry = @selected() else return
+  if @basket.position_of(entry.variety) is some(index) {
+    @basket.remove(index)
+  } else {
+    @basket.add(entry.variety) catch _ { return }
+  }
+
+  @reshelve(@shelf.grouping)
+}
+
+pub fn Browser.next_filter(edit self) {
+  @filter = @filter.next()
+  @reshelve(@shelf.grouping)
+}
+
+pub fn Browser.regroup(edit self) { @reshelve(@shelf.grouping.other()) }
+
+fn Browser.reshelve(edit self, grouping: Grouping) {
+  shelf = Shelf.new(@catalog.value, @basket, @filter, grouping)
+  @cursor = if @selected() is some(entry) { shelf.position_near(entry.variety) } else { 0 }
+  @shelf = Frozen.of(shelf)
+}
