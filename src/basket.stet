@@ -119,6 +119,19 @@ fn Basket.clashes_with(self, variety: Variety) -> Bool {
   stagger.find_starts(slots, List.filled(slots.size, true)) is none
 }
 
+// Returns the chosen varieties that this one would cross with, if they were sown on the wrong days.
+pub fn Basket.rivals(self, variety: Variety) -> List<Variety> {
+  season = @garden.season
+  if workable_days(variety, season) is none { return [] }
+
+  slot = slot_for(variety, season, 0)
+  @varieties().filter(
+    other => other != variety
+      and can_cross(other, variety)
+      and slot.can_meet(slot_for(other, season, 0))
+  )
+}
+
 // Adds a variety. The sowing days of others of its species may move to make way for it.
 pub fn Basket.add(edit self, variety: Variety) {
   claim succeeds == ((old self).refusal(variety) is none)

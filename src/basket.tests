@@ -45,6 +45,12 @@ test "two that pollinate themselves are sown together" {
   expect basket_of(beans, 101).refusal(annual("Open", "Phaseolus vulgaris", :insect)) == :clash
 }
 
+test "a rival is one that could cross, and could flower at the same time" {
+  basket = basket_of([bantam, beet, annual("Annual", "Beta vulgaris")], 200)
+  expect basket.rivals(chard) == [beet] and basket.rivals(evergreen) == [bantam]
+  expect basket.rivals(bantam).is_empty()
+}
+
 test "the bed can be filled exactly, and no further" {
   expect basket_of([bantam], 200, space: 20).refusal(beet) is none
   expect basket_of([bantam], 200, space: 19.99).refusal(beet) == :no_room
@@ -143,6 +149,7 @@ test "the basket agrees with the model, whatever is added and removed" (seed: u6
       variety = varieties[rng.below(varieties.size)]
       refusal = model_refusal(chosen, variety, basket.garden)
       expect basket.refusal(variety) == refusal
+      if refusal == :clash { expect not basket.rivals(variety).is_empty() }
       if refusal is none {
         basket.add(variety)
         chosen.push(variety)

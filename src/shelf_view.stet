@@ -9,9 +9,9 @@ import ./shelf { Entry, Heading }
 const columns: [Str; 3] = ["outer", "inner", "varieties"]
 
 // A mark and a word go with each color, for terminals and eyes that can't tell them apart.
-data Look { mark: Str, note: Str, style: Style }
+pub data Look { mark: Str, note: Str, style: Style }
 
-table look_of(refusal: Refusal?) -> Look {
+pub table look_of(refusal: Refusal?) -> Look {
   none                  => Look { mark: " ", note: "", style: Style {} }
   some(:already_chosen) => Look { mark: "✓", note: "chosen", style: Style { color: :green } }
   some(:clash)          => Look { mark: "✗", note: "clashes", style: Style { color: :red } }

@@ -9,6 +9,11 @@ import ./calendar { Day }
 // overlap.
 pub data Slot { earliest: Day, latest: Day, length: Int, is_shared: Bool } where length >= 1
 
+// Whether there are starting days on which the two would overlap.
+pub fn Slot.can_meet(self, other: Slot) -> Bool {
+  @earliest < other.latest + other.length and other.earliest < @latest + @length
+}
+
 // Whether `starts` keeps each wanted slot in its own range, and clear of the others.
 pub spec fn is_staggered(slots: [Slot], wanted: [Bool], starts: [Int]) -> Bool {
   wanted.size == slots.size and starts.size == slots.size and every i in 0..slots.size {

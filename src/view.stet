@@ -4,6 +4,7 @@ import extra/tui { Style }
 import ./app { App }
 import ./basket { Basket }
 import ./calendar { Span }
+import ./details_view
 import ./form_view
 import ./shelf_view
 import ./variety { square_feet }
@@ -13,6 +14,7 @@ pub fn show(edit app: App) {
   edit browser = app.browser else return form_view.show(edit app)
   header(browser.basket)
   shelf_view.show(edit browser)
+  if browser.selected() is some(entry) { details_view.show(entry, browser.basket) }
   ui.label("←↑↓→ move  enter choose  f filter  s regroup  q quit", style: Style { dim: true })
 
   if ui.is_pressed(:char('f')) { browser.next_filter() }

@@ -1,0 +1,55 @@
+// What's known about the selected variety, and why it can or can't be added.
+import extra/term_ui as ui
+import ./basket { Basket }
+import ./planting { Planting, workable_days }
+import ./shelf { Entry }
+import ./shelf_view
+import ./variety { Variety, square_feet }
+
+pub fn show(entry: Entry, basket: Basket) {
+  ui.column(height: :fixed(4), padding: (1, 0), () => {
+    ui.label(facts(entry.variety))
+    ui.label(dates(entry.variety, basket))
+    ui.text(verdict(entry, basket), style: shelf_view.look_of(entry.refusal).style)
+  })
+}
+
+fn facts(variety: Variety) -> Text {
+  life = if variety.life is :annual { "annual" } else { "biennial" }
+  "{variety.name}: {variety.pollination.word}-pollinated {life}, {variety.min_plants.with_noun("plant", "plants")} in {square_feet(variety.area())}"
+}
+
+// A chosen variety has its planned days. Any other has all that the frosts allow.
+fn dates(variety: Variety, basket: Basket) -> Text {
+  season = basket.garden.season
+  if basket.position_of(variety) is some(index) {
+    planting = basket.plantings[index]
+    return "Sow {planting.sowing.dates()}. Flowers {planting.flowering(season).dates()}."
+  }
+
+  sowing = workable_days(variety, season) else return time_needed(variety)
+  "Can be sown {sowing.dates()}, to flower within {Planting { variety, sowing }.flowering(season).dates()}."
+}
+
+fn time_needed(variety: Variety) -> Text {
+  offset = variety.sow_from.abs().with_noun("day", "days")
+  sown = "Sown from {offset} {if variety.sow_from < 0 { "before" } else { "after" }} the last frost"
+  match variety.life {
+    :annual => "{sown}, it needs {variety.days_to_seed} days."
+    :biennial(days) => "{sown}, it needs {days} days, and {variety.days_to_seed} next year."
+  }
+}
+
+fn verdict(entry: Entry, basket: Basket) -> Text {
+  variety = entry.variety
+  rivals = basket.rivals(variety).map(rival => rival.title()).join(", ")
+  match entry.refusal {
+    none if rivals.is_empty() => "You can add this. Nothing in your basket would cross with it."
+    none => "You can add this. It will be timed to flower apart from {rivals}."
+    some(:already_chosen) if rivals.is_empty() => "In your basket."
+    some(:already_chosen) => "In your basket, and timed to flower apart from {rivals}."
+    some(:clash) => "Would cross with {rivals}, also {variety.species.name}. No sowing dates keep their flowers apart."
+    some(:no_room) => "It needs {square_feet(variety.area())}, and you have {square_feet(basket.space_left())} left."
+    some(:too_slow) => "Its seed can't ripen before your first frost."
+  }
+}
