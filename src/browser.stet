@@ -11,6 +11,7 @@ pub type Browser {
   pub readonly filter: Filter = :ripening,
   pub readonly shelf: Frozen<Shelf>,
   pub readonly cursor: Size = 0,
+  pub readonly basket_row: Size = 0,
 }
 
 pub fn Browser.new(take catalog: Frozen<List<Variety>>, take basket: Basket) -> Browser {
@@ -31,11 +32,21 @@ pub fn Browser.move_to(edit self, position: Size) {
 pub fn Browser.toggle_selected(edit self) {
   entry = @selected() else return
   if @basket.position_of(entry.variety) is some(index) {
-    @basket.remove(index)
+    @remove(index)
   } else {
     @basket.add(entry.variety) catch _ { return }
+    @basket_row = @basket.plantings.size - 1
+    @reshelve(@shelf.grouping)
   }
+}
 
+pub fn Browser.move_in_basket(edit self, row: Size) { @basket_row = row }
+
+pub fn Browser.remove_basket_row(edit self) { @remove(@basket_row) }
+
+fn Browser.remove(edit self, index: Size) {
+  @basket.remove(index)
+  if @basket_row > 0 and @basket_row == @basket.plantings.size { @basket_row -= 1 }
   @reshelve(@shelf.grouping)
 }
 

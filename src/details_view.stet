@@ -1,16 +1,15 @@
 // What's known about the selected variety, and why it can or can't be added.
 import extra/term_ui as ui
-import ./basket { Basket }
+import ./basket { Basket, Refusal }
 import ./planting { Planting, workable_days }
-import ./shelf { Entry }
 import ./shelf_view
 import ./variety { Variety, square_feet }
 
-pub fn show(entry: Entry, basket: Basket) {
+pub fn show(variety: Variety, refusal: Refusal?, basket: Basket) {
   ui.column(height: :fixed(4), padding: (1, 0), () => {
-    ui.label(facts(entry.variety))
-    ui.label(dates(entry.variety, basket))
-    ui.text(verdict(entry, basket), style: shelf_view.look_of(entry.refusal).style)
+    ui.label(facts(variety))
+    ui.label(dates(variety, basket))
+    ui.text(verdict(variety, refusal, basket), style: shelf_view.look_of(refusal).style)
   })
 }
 
@@ -40,10 +39,9 @@ fn time_needed(variety: Variety) -> Text {
   }
 }
 
-fn verdict(entry: Entry, basket: Basket) -> Text {
-  variety = entry.variety
+fn verdict(variety: Variety, refusal: Refusal?, basket: Basket) -> Text {
   rivals = basket.rivals(variety).map(rival => rival.title()).join(", ")
-  match entry.refusal {
+  match refusal {
     none if rivals.is_empty() => "You can add this. Nothing in your basket would cross with it."
     none => "You can add this. It will be timed to flower apart from {rivals}."
     some(:already_chosen) if rivals.is_empty() => "In your basket."

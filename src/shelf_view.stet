@@ -5,8 +5,9 @@ import ./basket { Refusal }
 import ./browser { Browser }
 import ./shelf { Entry, Heading }
 
-// The names of the lists, from left to right.
-const columns: [Str; 3] = ["outer", "inner", "varieties"]
+const outer_list = "outer"
+const inner_list = "inner"
+pub const variety_list = "varieties"
 
 // A mark and a word go with each color, for terminals and eyes that can't tell them apart.
 pub data Look { mark: Str, note: Str, style: Style }
@@ -38,9 +39,9 @@ fn outer_column(edit browser: Browser) {
   (section, _) = shelf.value.headings_over(browser.cursor)
   ui.panel(shelf.grouping.outer, width: column_width(shelf.grouping.outer), () => {
     chosen =
-      ui.list(columns[0], shelf.sections.size, section, i => heading_row(shelf.sections[i].heading))
+      ui.list(outer_list, shelf.sections.size, section, i => heading_row(shelf.sections[i].heading))
     if chosen != section { browser.move_to(shelf.sections[chosen].heading.start) }
-    if ui.is_pressed(:right) or ui.is_pressed(:enter) { ui.focus(columns[1]) }
+    if ui.is_pressed(:right) or ui.is_pressed(:enter) { ui.focus(inner_list) }
   })
 }
 
@@ -49,10 +50,10 @@ fn inner_column(edit browser: Browser) {
   (section, subheading) = shelf.value.headings_over(browser.cursor)
   headings = shelf.sections[section].subheadings
   ui.panel(shelf.grouping.inner, width: column_width(shelf.grouping.inner), () => {
-    chosen = ui.list(columns[1], headings.size, subheading, i => heading_row(headings[i]))
+    chosen = ui.list(inner_list, headings.size, subheading, i => heading_row(headings[i]))
     if chosen != subheading { browser.move_to(headings[chosen].start) }
-    if ui.is_pressed(:left) { ui.focus(columns[0]) }
-    if ui.is_pressed(:right) or ui.is_pressed(:enter) { ui.focus(columns[2]) }
+    if ui.is_pressed(:left) { ui.focus(outer_list) }
+    if ui.is_pressed(:right) or ui.is_pressed(:enter) { ui.focus(variety_list) }
   })
 }
 
@@ -67,10 +68,14 @@ fn variety_column(edit browser: Browser) {
   heading = shelf.sections[section].subheadings[subheading]
   entries = shelf.entries[heading.start..heading.end]
   ui.panel("Variety: {browser.filter.title}", width: :weighted(9), () => {
-    chosen =
-      ui.list(columns[2], entries.size, browser.cursor - heading.start, i => entry_row(entries[i]))
+    chosen = ui.list(
+      variety_list,
+      entries.size,
+      browser.cursor - heading.start,
+      i => entry_row(entries[i]),
+    )
     browser.move_to(heading.start + chosen)
-    if ui.is_pressed(:left) { ui.focus(columns[1]) }
+    if ui.is_pressed(:left) { ui.focus(inner_list) }
     if ui.is_pressed(:enter) or ui.is_pressed(:char(' ')) { browser.toggle_selected() }
   })
 }

@@ -3,6 +3,8 @@ import extra/term_ui as ui
 import extra/tui { Style }
 import ./app { App }
 import ./basket { Basket }
+import ./basket_view
+import ./browser { Browser }
 import ./calendar { Span }
 import ./details_view
 import ./form_view
@@ -14,9 +16,11 @@ pub fn show(edit app: App) {
   edit browser = app.browser else return form_view.show(edit app)
   header(browser.basket)
   shelf_view.show(edit browser)
-  if browser.selected() is some(entry) { details_view.show(entry, browser.basket) }
-  ui.label("←↑↓→ move  enter choose  f filter  s regroup  q quit", style: Style { dim: true })
+  details(browser)
+  basket_view.show(edit browser)
+  key_help()
 
+  switch_on_tab()
   if ui.is_pressed(:char('f')) { browser.next_filter() }
   if ui.is_pressed(:char('s')) { browser.regroup() }
   if ui.is_pressed(:char('q')) { ui.quit() }
@@ -28,5 +32,40 @@ fn header(basket: Basket) {
     ui.label("Seeds That Stay True", style: Style { bold: true, color: :green })
     ui.label(Span { first: frosts.last, last: frosts.first }.dates(), width: :fill)
     ui.label("{square_feet(basket.space_left())} left")
+  })
+}
+
+// Describes the selection of whichever list has the focus.
+fn details(browser: Browser) {
+  basket = browser.basket
+  if ui.has_focus(basket_view.list_name)
+      and basket.plantings.get(browser.basket_row) is some(planting) {
+    details_view.show(planting.variety, :already_chosen, basket)
+  } else if browser.selected() is some(entry) {
+    details_view.show(entry.variety, entry.refusal, basket)
+  }
+}
+
+fn key_help() {
+  keys = if ui.has_focus(basket_view.list_name) {
+    "x remove  tab catalog"
+  } else {
+    "enter choose  tab basket"
+  }
+
+  ui.label("{keys}  f filter  s regroup  q quit", style: Style { dim: true })
+}
+
+// Tab goes straight between the catalog and the basket, since the arrows move among the columns.
+fn switch_on_tab() {
+  ui.intercept_keys(event => {
+    if event is not :key(:tab, _) { return false }
+    if ui.has_focus(basket_view.list_name) {
+      ui.focus(shelf_view.variety_list)
+    } else {
+      ui.focus(basket_view.list_name)
+    }
+
+    true
   })
 }
