@@ -1,6 +1,6 @@
 // seeds FILE
 //
-// Lets a borrower choose from the seed library's catalog in FILE.
+// Lets a borrower choose from the seed library's catalog in FILE, and prints her sowing plan.
 import cli
 import io
 import screen_io { ScreenIo }
@@ -9,8 +9,10 @@ import terminal
 import zone
 import extra/term_ui as ui
 import ./app { App }
+import ./basket { Basket }
 import ./calendar { Day }
 import ./catalog
+import ./plan
 import ./view
 
 // Helps you choose seeds that will ripen and stay true, from the library's catalog in FILE.
@@ -39,11 +41,14 @@ fn load(path: Path) -> App {
   App.new(varieties, today())
 }
 
-// Takes over the terminal, runs the view until it ends, and then puts the terminal back.
+// Takes over the terminal, runs the view until it ends, and then puts the terminal back. The screen
+// doesn't go to standard output, so that the plan can be sent to a file or a printer.
 fn run_on_screen(edit app: App) -> ui.Ending {
-  (ending, received) = terminal.full_screen(time_to_stop, screen => with ScreenIo = screen.io() {
-    ui.run(edit app, (edit draft, edit provider) => with ui.View = edit provider {
-      view.show(edit draft)
+  (ending, received) = terminal.take_over_output(() => {
+    terminal.full_screen(time_to_stop, screen => with ScreenIo = screen.io() {
+      ui.run(edit app, (edit draft, edit provider) => with ui.View = edit provider {
+        view.show(edit draft)
+      })
     })
   }) catch e {
     fail Failure { message: "can't use the terminal: {e}" }
@@ -54,12 +59,22 @@ fn run_on_screen(edit app: App) -> ui.Ending {
   ending
 }
 
+fn print_plan(basket: Basket) {
+  if basket.plantings.is_empty() { return }
+
+  page = plan.text(basket)
+  io.write_stdout(page) catch e {
+    // Nothing else keeps her choices, so they go wherever they still can.
+    io.print_error(page)
+    fail Failure { message: "can't write the plan, so it's shown above: {e}" }
+  }
+}
+
 fn run(path: Path) -> u8 {
   var app = load(path)
-  match run_on_screen(edit app) {
-    :quit => 0
-    :interrupted => 130  // as a shell reports Ctrl-C
-  }
+  if run_on_screen(edit app) is :interrupted { return 130 }  // as a shell reports Ctrl-C
+  if app.browser is some(browser) { print_plan(browser.basket) }
+  0
 }
 
 fn main() -> u8 {

@@ -4,6 +4,7 @@ import system { FakeDisk, FakeEnv, FakeLog, FakeStdin, FakeStdout }
 import unix { FakeTerminal }
 
 const sample: [u8] = embed "../catalog.csv"
+const choose_arugula = "\r\r\r"
 const garden = "May 10\rOct 5\r200\r\r"
 
 fn disk_with_catalog() -> FakeDisk {
@@ -26,13 +27,25 @@ test "q quits, and the terminal is put back" {
   Stdin.after(1s, garden)
   Stdin.after(2s, "q")
   expect main() == 0 and Terminal.mode is :normal
-  expect Stdout.out.contains("200 sq ft left")
+  expect Stdout.out.contains("200 sq ft left") and not Stdout.out.contains("sowing plan")
 }
 
-test "Ctrl-C isn't a success" {
+test "q prints the basket, with sowing days that haven't passed" {
   run_as_written()
-  Stdin.after(1s, "\x03")
-  expect main() == 130
+  Terminal.has_piped_output = each(false, true)
+  Stdin.after(1s, "Mar 15\rOct 5\r200\r\r" + choose_arugula)
+  Stdin.after(2s, "q")
+  expect main() == 0
+
+  // It could have gone in on February 15.
+  expect Stdout.out.contains("Astro (Arugula), Eruca sativa\n  Sow      Mar 1-14, 2027\n")
+}
+
+test "Ctrl-C isn't a success, and prints no plan" {
+  run_as_written()
+  Stdin.after(1s, garden + choose_arugula)
+  Stdin.after(2s, "\x03")
+  expect main() == 130 and not Stdout.out.contains("sowing plan")
 }
 
 test "the terminal is put back after SIGTERM" {

@@ -1,6 +1,6 @@
 // The page that the gardener takes home.
 import ./basket { Basket }
-import ./calendar { full_date }
+import ./calendar { full_date, short_date }
 import ./planting { Planting }
 import ./variety { can_cross, square_feet }
 
@@ -29,6 +29,13 @@ fn entry(planting: Planting, basket: Basket) -> Text {
     "  Sow      {planting.sowing.dates()}",
     "  Grow     at least {variety.min_plants.with_noun("plant", "plants")}, in {square_feet(variety.area())}",
   ]
+
+  // The file doesn't say whether an early start means a hardy plant or a windowsill.
+  if planting.sowing.first < season.this_year.last {
+    lines.push(
+      "  Frost    until {short_date(season.this_year.last)}, so start it indoors unless it's hardy"
+    )
+  }
 
   if variety.life is :biennial(_) {
     lines.push("  Winter   keep the plants alive, to flower next year")

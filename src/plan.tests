@@ -1,6 +1,6 @@
 import ./basket { Garden }
 import ./calendar { MonthDay, Season }
-import ./samples { annual, biennial, january_7_2027 }
+import ./samples { annual, basket_of, biennial, january_7_2027 }
 import ./variety { Variety }
 
 test "the plan has every choice, in the order that they're sown" {
@@ -38,4 +38,9 @@ test "the plan has every choice, in the order that they're sown" {
       Seed     ripe by Aug 9, 2028
 
     """
+}
+
+test "a sowing before the last frost comes with a warning" {
+  expect text(basket_of([Variety { ..annual("Early"), sow_from: -1 }], 150))
+    .contains("Frost    until Jan 1, so start it indoors unless it's hardy")
 }

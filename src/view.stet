@@ -50,10 +50,10 @@ fn key_help() {
   keys = if ui.has_focus(basket_view.list_name) {
     "x remove  tab catalog"
   } else {
-    "enter choose  tab basket"
+    "←→ move  enter pick  tab basket"
   }
 
-  ui.label("{keys}  f filter  s regroup  q quit", style: Style { dim: true })
+  ui.label("{keys}  f filter  s regroup  q print & quit", style: Style { dim: true })
 }
 
 // Tab goes straight between the catalog and the basket, since the arrows move among the columns.
