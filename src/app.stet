@@ -1,6 +1,6 @@
 // The state of the interface, and what the gardener can do to it. It knows nothing about the
 // screen.
-import ./basket { Basket }
+import ./basket { Basket, Move }
 import ./browser { Browser }
 import ./calendar { Day, Season }
 import ./form { Field, Form }
@@ -16,6 +16,10 @@ pub data App {
   wrong_field: Field? = none,
   // This is none until the garden has been described.
   browser: Browser? = none,
+  // While the garden is being changed, the answers to go back to.
+  earlier_form: Form? = none,
+  // A change of garden that would cost her some choices, and that she hasn't agreed to yet.
+  pending_move: Move? = none,
 }
 
 pub fn App.new(take catalog: List<Variety>, today: Day) -> App {
@@ -33,5 +37,29 @@ pub fn App.submit_form(edit self) {
   }
 
   @wrong_field = none
-  @browser = Browser.new(@catalog, Basket.new(garden))
+  browser = @browser else {
+    @browser = Browser.new(@catalog, Basket.new(garden))
+    return
+  }
+
+  move = browser.basket.moved_to(garden)
+  if move.dropped.is_empty() { @settle_in(move.basket) } else { @pending_move = move }
+}
+
+pub fn App.change_garden(edit self) { @earlier_form = @form }
+
+pub fn App.is_changing_garden(self) -> Bool { @earlier_form is not none }
+
+pub fn App.cancel_change(edit self) {
+  if @earlier_form.take() is some(earlier) { @form = earlier }
+  @wrong_field = none
+}
+
+pub fn App.confirm_move(edit self) {
+  if @pending_move.take() is some(move) { @settle_in(move.basket) }
+}
+
+fn App.settle_in(edit self, take basket: Basket) {
+  if edit @browser is some(browser) { browser.replace_basket(basket) }
+  @earlier_form = none
 }

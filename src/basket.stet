@@ -160,6 +160,22 @@ pub fn Basket.remove(edit self, index: Size) {
     else panic("fewer varieties are no harder to keep apart")
 }
 
+// A basket in another garden, and the varieties that couldn't come along.
+pub data Move { basket: Basket, dropped: List<Variety> }
+
+// Keeps whatever still suits. Where two no longer go together, the one that was chosen first stays.
+pub fn Basket.moved_to(self, garden: Garden) -> Move {
+  claim result.basket.garden == garden
+  claim result.basket.plantings.size + result.dropped.size == @plantings.size
+
+  var move = Move { basket: Basket.new(garden), dropped: [] }
+  for each in @plantings {
+    move.basket.add(each.variety) catch _ { move.dropped.push(each.variety) }
+  }
+
+  move
+}
+
 spec fn same_varieties(a: [Planting], b: [Planting]) -> Bool {
   a.size == b.size and every i in 0..a.size { a[i].variety == b[i].variety }
 }

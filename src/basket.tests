@@ -67,6 +67,18 @@ test "removing a variety frees its days and its space" {
   expect basket.space_left() == 90
 }
 
+test "in another garden, the earlier choices stay and the rest are named" {
+  basket = basket_of([bantam, evergreen, beet], 200)
+  longer = basket.moved_to(Garden { season: season_of(300), space: 30 })
+  expect longer.basket.varieties() == [bantam, evergreen, beet] and longer.dropped.is_empty()
+
+  shorter = basket.moved_to(Garden { season: season_of(110), space: 30 })
+  expect shorter.basket.varieties() == [bantam, beet] and shorter.dropped == [evergreen]
+
+  smaller = basket.moved_to(Garden { season: season_of(200), space: 19 })
+  expect smaller.basket.varieties() == [bantam] and smaller.dropped == [evergreen, beet]
+}
+
 // The model, which is written from the rules in NOTES.md, and tries every sowing day for
 // everything.
 

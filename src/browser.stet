@@ -50,6 +50,12 @@ fn Browser.remove(edit self, index: Size) {
   @reshelve(@shelf.grouping)
 }
 
+pub fn Browser.replace_basket(edit self, take basket: Basket) {
+  @basket = basket
+  @basket_row = 0
+  @reshelve(@shelf.grouping)
+}
+
 pub fn Browser.next_filter(edit self) {
   @filter = @filter.next()
   @reshelve(@shelf.grouping)

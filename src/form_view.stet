@@ -18,8 +18,28 @@ pub fn show(edit app: App) {
     if ui.is_pressed(:down) { move_focus(1) }
   })
 
-  ui.label("enter next  ↑↓ move  esc quit", style: Style { dim: true })
-  if ui.is_pressed(:escape) { ui.quit() }
+  escape_help = if app.is_changing_garden() { "go back" } else { "quit" }
+  ui.label("enter next  ↑↓ move  esc {escape_help}", style: Style { dim: true })
+  if ui.is_pressed(:escape) {
+    if app.is_changing_garden() { app.cancel_change() } else { ui.quit() }
+  }
+
+  confirm_losses(edit app)
+}
+
+fn confirm_losses(edit app: App) {
+  move = app.pending_move else return
+  titles = move.dropped.map(variety => variety.title())
+  ui.dialog("losses", "Take these out of your basket?", () => {
+    ui.text("They would no longer ripen, stay true or fit:")
+    for title in titles { ui.label("  {title}") }
+    if ui.is_pressed(:char('y'), help: "take them out") { app.confirm_move() }
+    if ui.is_pressed(:escape, help: "keep them") or ui.is_pressed(:char('n')) {
+      app.pending_move = none
+    }
+
+    ui.key_help()
+  })
 }
 
 fn question(edit app: App, field: Field) {

@@ -32,3 +32,39 @@ test "the arrows move between the answers, and Esc quits" {
   visitor.press(escape)
   expect visitor.session.has_quit()
 }
+
+// Chooses a beet and a zucchini, which take 75 square feet, and then gives the garden another
+// space.
+fn resized_to(space: Str) -> Visitor {
+  var visitor = Visitor.browsing()
+  for crop in ["Beet", "Zucchini"] {
+    visitor.go_to(crop)
+    visitor.press("\r")
+  }
+
+  visitor.press("g\r\r\x7f\x7f\x7f{space}\r\r")
+  visitor
+}
+
+test "a garden that still suits the basket is taken at once" {
+  var visitor = resized_to("75")
+  expect visitor.sees(" 0 sq ft left") and visitor.chosen() == ["Chioggia", "Black Beauty"]
+}
+
+test "a garden that doesn't is taken only after y" {
+  var visitor = resized_to("74")
+  visitor.press("\r")
+  expect visitor.sees("Black Beauty (Zucchini)") and not visitor.sees("Chioggia")
+  expect visitor.chosen().size == 2
+  visitor.press("y")
+  expect visitor.sees("44 sq ft left") and visitor.chosen() == ["Chioggia"]
+}
+
+test "Esc keeps the basket, and another brings back the garden's earlier answers" {
+  var visitor = resized_to("74")
+  visitor.press(escape)
+  visitor.press(escape)
+  expect visitor.sees("125 sq ft left") and visitor.chosen().size == 2
+  visitor.press("g")
+  expect visitor.sees("200") and not visitor.session.has_quit()
+}

@@ -13,6 +13,7 @@ import ./variety { square_feet }
 
 // This runs again after every key, so it changes the state only inside a handler.
 pub fn show(edit app: App) {
+  if app.is_changing_garden() { return form_view.show(edit app) }
   edit browser = app.browser else return form_view.show(edit app)
   header(browser.basket)
   shelf_view.show(edit browser)
@@ -23,6 +24,7 @@ pub fn show(edit app: App) {
   switch_on_tab()
   if ui.is_pressed(:char('f')) { browser.next_filter() }
   if ui.is_pressed(:char('s')) { browser.regroup() }
+  if ui.is_pressed(:char('g')) { app.change_garden() }
   if ui.is_pressed(:char('q')) { ui.quit() }
 }
 
@@ -53,7 +55,7 @@ fn key_help() {
     "←→ move  enter pick  tab basket"
   }
 
-  ui.label("{keys}  f filter  s regroup  q print & quit", style: Style { dim: true })
+  ui.label("{keys}  f filter  s regroup  g garden  q print & quit", style: Style { dim: true })
 }
 
 // Tab goes straight between the catalog and the basket, since the arrows move among the columns.
