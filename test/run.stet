@@ -33,9 +33,12 @@ fn main() {
   terminal = Exec.stream(child, :input) else panic("it has no terminal")
   var screen = tui.Pane.new(80, 24, 0)
   wait_for(terminal, edit screen, "Last spring frost")
-  terminal.add("May 10\rOct 5\r200\r\r".bytes)
+  terminal.add("May 10\rOct 5\r200\rJan 1\r".bytes)
   wait_for(terminal, edit screen, "200 sq ft left")
+  terminal.add("\r\r\r".bytes)
+  wait_for(terminal, edit screen, "Basket of 1")
   terminal.add("q".bytes)
+  wait_for(terminal, edit screen, "your sowing plan")
 
   // Read to the end, since it can't end while the terminal's buffer is full.
   while tasks.limit_waits(10s, () => terminal.next()) is not none {}

@@ -1,0 +1,82 @@
+#!/usr/bin/env python3
+"""Fills a basket from a catalog far larger than any library's, with the plan sent to a file."""
+import fcntl
+import os
+import pty
+import select
+import signal
+import struct
+import termios
+import time
+
+CROPS, VARIETIES_PER_CROP, PICKS = 500, 40, 60
+HEADER = ("crop,species,variety,pollination,first_year_days,sow_from,days_to_flower,"
+          "flowering_days,days_to_seed,min_plants,sq_ft_per_plant")
+DOWN, LEFT, RIGHT = "\x1b[B", "\x1b[D", "\x1b[C"
+
+
+def write_catalog():
+    with open("large.csv", "w") as out:
+        print(HEADER, file=out)
+        for crop in range(CROPS):
+            epithet = "".join(chr(ord("a") + int(digit)) for digit in f"{crop:03}")
+            for n in range(VARIETIES_PER_CROP):
+                habit = "self" if n % 5 == 4 else "insect"
+                print(f"Crop {crop:03},Planta {epithet},Kind {n:02},{habit},,{n % 7},"
+                      f"{30 + n % 11},{10 + n % 6},{60 + n % 13},5,1", file=out)
+
+
+def start():
+    pid, terminal = pty.fork()
+    if pid == 0:
+        fcntl.ioctl(0, termios.TIOCSWINSZ, struct.pack("HHHH", 24, 80, 0, 0))
+        os.dup2(os.open("plan.txt", os.O_WRONLY | os.O_CREAT | os.O_TRUNC), 1)
+        os.execv(os.environ["PROGRAM"], ["seeds", "large.csv"])
+    return pid, terminal
+
+
+def read(terminal):
+    """Returns what the program draws next, which is nothing once it has ended."""
+    assert select.select([terminal], [], [], 60)[0], "it drew nothing for a minute"
+    try:
+        return os.read(terminal, 65536)
+    except OSError:
+        return b""
+
+
+def fill_basket(terminal):
+    drawn = b""
+    while b"Last spring frost" not in drawn:
+        more = read(terminal)
+        assert more, f"it ended early: {drawn}"
+        drawn += more
+
+    # Try every variety of the first crop, until its season is full. Then take one of each other crop.
+    keys = "Feb 1\rDec 20\r9000\rJan 1\r" + RIGHT * 2 + ("\r" + DOWN) * VARIETIES_PER_CROP
+    keys += (LEFT * 2 + DOWN + RIGHT * 2 + "\r") * PICKS + "q"
+    os.write(terminal, keys.encode())
+    while read(terminal):
+        pass
+
+
+write_catalog()
+began = time.monotonic()
+pid, terminal = start()
+try:
+    fill_basket(terminal)
+except BaseException:
+    os.kill(pid, signal.SIGKILL)
+    raise
+
+_, status, usage = os.wait4(pid, 0)
+print(f"{time.monotonic() - began:.1f} s, {usage.ru_maxrss // 1024} MB")
+assert status == 0, status
+
+with open("plan.txt") as file:
+    plan = file.read()
+assert plan.startswith("SEEDS THAT STAY TRUE") and "\x1b" not in plan, plan[:200]
+
+titles = [line for line in plan.splitlines() if line.startswith("Kind ")]
+crowded = [title for title in titles if "(Crop 000)" in title]
+assert len(titles) - len(crowded) == PICKS, len(titles)
+assert 10 < len(crowded) < VARIETIES_PER_CROP, len(crowded)
