@@ -22,3 +22,22 @@
 4. I'm never told to sow before the variety can stand it, or before I can start.
 5. I'm not refused a variety that I could have saved, whatever order I choose in.
 6. Nothing leaves my basket unless I agree to it, and what's printed is what's in my basket.
+
+## Other rules
+- A date is typed as `May 10` or `10 May`. Feb 29 is refused, and so is one day for both frosts.
+- Sowing starts today, unless she gives a later start. A start that has passed this year is next
+  year's.
+- The season is the one that ends at the next first frost after the start. If the first frost comes
+  earlier in the year than the last, it runs through New Year.
+- Seed that would be ripe on the day of the first frost is too late.
+- Space is in square feet. Every variety holds its space all season, even if another is sown after it.
+- Each variety is sown as early as the others allow. It gets 14 days to be sown in, or fewer if the
+  frost is near. Those of a crowded species get 7, 3 or 1.
+- The plan is in order of sowing. An empty basket prints nothing, and a basket isn't kept between runs.
+- If the plan can't be written, it goes to standard error, and the exit code is 1.
+- When the garden changes, earlier choices are kept before later ones, and she's asked before any go.
+- A variety that both clashes and doesn't fit is marked as a clash.
+- One bad row refuses the whole file, with its line number and exit code 1. That includes a variety
+  that's listed twice, an abbreviated species, and seed that's ripe no later than the first flower.
+- In the file, a count of days is from 1 to 365, and `sow_from` is from -365 to 365. A plant count
+  and a plant's square feet are above 0 and at most a million.
