@@ -33,11 +33,10 @@ fn confirm_losses(edit app: App) {
   ui.dialog("losses", "Take these out of your basket?", () => {
     ui.text("They would no longer ripen, stay true or fit:")
     for title in titles { ui.label("  {title}") }
-    if ui.is_pressed(:char('y'), help: "take them out") { app.confirm_move() }
-    if ui.is_pressed(:escape, help: "keep them") or ui.is_pressed(:char('n')) {
-      app.pending_move = none
-    }
 
+    // This is the basket's key for removing. A y could come from someone who's still typing "May".
+    if ui.is_pressed(:char('x'), help: "take them out") { app.confirm_move() }
+    if ui.is_pressed(:escape, help: "keep them") { app.pending_move = none }
     ui.key_help()
   })
 }

@@ -51,13 +51,19 @@ test "a garden that still suits the basket is taken at once" {
   expect visitor.sees(" 0 sq ft left") and visitor.chosen() == ["Chioggia", "Black Beauty"]
 }
 
-test "a garden that doesn't is taken only after y" {
+test "a garden that doesn't is taken only after x" {
   var visitor = resized_to("74")
   visitor.press("\r")
   expect visitor.sees("Black Beauty (Zucchini)") and not visitor.sees("Chioggia")
   expect visitor.chosen().size == 2
-  visitor.press("y")
+  visitor.press("x")
   expect visitor.sees("44 sq ft left") and visitor.chosen() == ["Chioggia"]
+}
+
+test "a date that's typed over the question doesn't answer it" {
+  var visitor = resized_to("74")
+  visitor.press("g\x15Oct 1\r\x15May 30\r\x15900\r\r")
+  expect visitor.sees("Take these out") and visitor.chosen().size == 2
 }
 
 test "Esc keeps the basket, and another brings back the garden's earlier answers" {

@@ -41,7 +41,7 @@ test "whatever is pressed, the catalog and the plan agree with the basket" (seed
 
     before = visitor.chosen()
     visitor.press(pressed)
-    if pressed is not "\r" | "x" | "y" { expect visitor.chosen() == before }
+    if pressed is not "\r" | "x" { expect visitor.chosen() == before }
   }
 
   browser = visitor.app.browser else panic("the garden was given")
