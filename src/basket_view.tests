@@ -33,3 +33,9 @@ test "Tab goes back to the variety that was selected" {
   visitor.press("\t\t")
   expect visitor.highlighted() == "✓ Black Beauty chosen"
 }
+
+test "removing the last row selects the one above it" {
+  var visitor = with_beet_and_zucchini()
+  visitor.press("\tx")
+  expect visitor.chosen() == ["Chioggia"] and visitor.highlighted().starts_with("Chioggia")
+}
