@@ -5,11 +5,19 @@ import ./planting { Planting, workable_days }
 import ./shelf_view
 import ./variety { Variety, square_feet }
 
+// A long list of rivals takes more rows, but leaves the catalog some on a screen of 24.
+const min_rows = 4
+const max_rows = 9
+
 pub fn show(variety: Variety, refusal: Refusal?, basket: Basket) {
-  ui.column(height: :fixed(4), padding: (1, 0), () => {
-    ui.label(facts(variety))
-    ui.label(dates(variety, basket))
-    ui.text(verdict(variety, refusal, basket), style: shelf_view.look_of(refusal).style)
+  ui.row(height: :at_most(max_rows), () => {
+    // This holds the rows open, so that the catalog doesn't jump as the selection moves.
+    ui.column(width: :fixed(0), height: :fixed(min_rows), () => {})
+    ui.column(width: :fill, padding: (1, 0), () => {
+      ui.label(facts(variety))
+      ui.label(dates(variety, basket))
+      ui.text(verdict(variety, refusal, basket), style: shelf_view.look_of(refusal).style)
+    })
   })
 }
 

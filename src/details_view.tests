@@ -1,4 +1,7 @@
-import ./visitor { Visitor, down }
+import random
+import ./samples { annual, biennial }
+import ./variety { Pollination }
+import ./visitor { Visitor, down, right }
 
 test "a variety is described, with the days that the frosts allow" {
   var visitor = Visitor.browsing()
@@ -34,4 +37,58 @@ test "the other refusals give their numbers" {
   visitor.go_to("Gourd")
   expect visitor.sees("Sown from 14 days after the last frost, it needs 160 days.")
   expect visitor.sees("can't ripen before your first frost")
+}
+
+test "neither the screen nor the plan warns of two that flower a year apart" {
+  var visitor = Visitor.new()
+  visitor.press("May 1\rOct 15\r300\r\r")
+  visitor.go_to("Broccoli")
+  visitor.press("\r")
+  visitor.go_to("Cabbage")
+  expect visitor.sees("Nothing in your basket would cross with it")
+  visitor.press("\r")
+  expect visitor.chosen() == ["De Cicco", "Early Jersey Wakefield"]
+  expect not visitor.plan().contains("may cross")
+}
+
+// Tries to choose each of these in turn. They have to be of one crop and species.
+fn choosing_all(varieties: [Variety]) -> Visitor {
+  var visitor = Visitor.of(varieties)
+  visitor.press("Mar 1\rNov 15\r900\r\r" + right + right + ("\r" + down).repeat(varieties.size))
+  visitor
+}
+
+test "a long list of rivals is shown in full" {
+  selfers = List.filled_by(12, n => annual("Heirloom number {n + 10}", pollination: :selfing))
+  var visitor = choosing_all(selfers + [annual("Open")])
+  expect visitor.chosen().size == 13 and visitor.highlighted() == "✓ Open chosen"
+  shown = visitor.details()
+  expect selfers.all(selfer => shown.contains(selfer.title()))
+}
+
+test "the screen and the plan name the same varieties as able to cross" (seed: u64) {
+  set_time_limit(120s)
+  var rng = random.new(seed)
+  varieties = List.filled_by(6, n => Variety {
+    ..if rng.below(4) == 0 { biennial("Beet", "") } else { annual("", "Beta vulgaris") },
+    crop: "Beet",
+    name: "Kind {n}",
+    pollination: Pollination.all[rng.below(3)],
+    days_to_flower: 1 + rng.below(150),
+    days_to_seed: 160 + rng.below(90),
+  })
+
+  var visitor = choosing_all(varieties)
+  entries = visitor.plan().split_text("\n\n").map(entry => Text(entry))
+  visitor.press("\t\x1b[H")
+  for name in visitor.chosen() {
+    shown = visitor.details()
+    entry = entries.first_where(each => each.starts_with(name)) else panic("{name} is printed")
+    expect shown.starts_with(name)
+    for other in varieties {
+      expect shown.contains(other.title()) == entry.contains("may cross with {other.title()}")
+    }
+
+    visitor.press(down)
+  }
 }

@@ -2,7 +2,7 @@
 import ./basket { Basket }
 import ./calendar { full_date, short_date }
 import ./planting { Planting }
-import ./variety { can_cross, square_feet }
+import ./variety { square_feet }
 
 // Lists the basket in the order that it's sown.
 pub fn text(basket: Basket) -> Text {
@@ -44,10 +44,8 @@ fn entry(planting: Planting, basket: Basket) -> Text {
   lines.push("  Flowers  {planting.flowering(season).dates()}")
   lines.push("  Seed     ripe by {full_date(planting.ripe_by(season))}")
 
-  for other in basket.plantings {
-    if other.variety != variety and can_cross(other.variety, variety) {
-      lines.push("  Careful  keep to these dates, or it may cross with {other.variety.title()}")
-    }
+  for rival in basket.rivals(variety) {
+    lines.push("  Careful  keep to these dates, or it may cross with {rival.title()}")
   }
 
   lines.join("\n") + "\n"

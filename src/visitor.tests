@@ -1,9 +1,11 @@
-// Drives the whole interface with no terminal, on the sample catalog.
+// Drives the whole interface with no terminal. The catalog is the sample, unless another is given.
 import extra/term_ui as ui
 import extra/tui { Frame }
 import ./app { App }
 import ./catalog
+import ./plan
 import ./samples { january_7_2027 }
+import ./variety { Variety }
 import ./view
 
 const sample: [u8] = embed "../catalog.csv"
@@ -18,6 +20,10 @@ pub data Visitor { app: App, session: ui.Session }
 
 pub fn Visitor.new(columns: Int = 80, rows: Int = 24) -> Visitor {
   varieties = catalog.parse(sample.utf8_lossy()) catch e { panic("the sample is valid: {e}") }
+  Visitor.of(varieties, columns, rows)
+}
+
+pub fn Visitor.of(take varieties: List<Variety>, columns: Int = 80, rows: Int = 24) -> Visitor {
   Visitor { app: App.new(varieties, january_7_2027), session: ui.Session.new((columns, rows)) }
 }
 
@@ -58,4 +64,16 @@ pub fn Visitor.highlighted(edit self) -> Text {
 pub fn Visitor.chosen(self) -> List<Text> {
   browser = @app.browser else return []
   browser.basket.varieties().map(variety => variety.name)
+}
+
+// The rows between the catalog and the basket, as one line.
+pub fn Visitor.details(edit self) -> Text {
+  rows = @frame().text().lines().filter(row => row.starts_with(" "))
+  rows.join(" ").words().list().join(" ")
+}
+
+// What quitting now would print.
+pub fn Visitor.plan(self) -> Text {
+  browser = @app.browser else panic("the garden was given")
+  plan.text(browser.basket)
 }
