@@ -39,6 +39,12 @@ pub spec fn is_in_flower(variety: Variety, season: Season, sown: Int, day: Int) 
   variety.days_to_flower <= age < variety.days_to_flower + variety.flowering_days
 }
 
+// Whether the seed of a plant that was sown on `sown` is ripe on `day`.
+pub spec fn is_ripe(variety: Variety, season: Season, sown: Int, day: Int) -> Bool {
+  age = if variety.life is :annual { day - sown } else { day - season.next_year.last }
+  age >= variety.days_to_seed
+}
+
 // A variety, and the days on which to sow it. Any one of them will do.
 pub data Planting { variety: Variety, sowing: Span }
 
@@ -59,6 +65,10 @@ pub fn Planting.flowering(self, season: Season) -> Span {
     }
   }
 
+  // It's no wider than that.
+  claim is_in_flower(@variety, season, @sowing.first, result.first)
+  claim is_in_flower(@variety, season, @sowing.last, result.last)
+
   start = @growth_start(season)
   Span {
     first: start.first + @variety.days_to_flower,
@@ -68,6 +78,10 @@ pub fn Planting.flowering(self, season: Season) -> Span {
 
 // The day by which its seed is ripe, whichever of its sowing days is used.
 pub fn Planting.ripe_by(self, season: Season) -> Day {
+  // She never harvests unripe seed, and no earlier day could promise that.
+  claim every sown in @sowing.first..=@sowing.last { is_ripe(@variety, season, sown, result) }
+  claim not is_ripe(@variety, season, @sowing.last, result - 1)
+
   claim if is_workable(@variety, season, @sowing.last) {
     result < if @variety.life is :annual { season.this_year.first } else { season.next_year.first }
   }
