@@ -19,10 +19,20 @@ const common_year = 2027
 // Reads "May 10" or "10 May". A form such as 5/10 is refused, since it's May in some countries and
 // October in others.
 pub fn MonthDay.parse(text: Str) -> MonthDay? {
+  claim if result is some(date) {
+    text.word_list() is [a, b] and (date.is_written(a, b) or date.is_written(b, a))
+  }
+
   [first, second] = text.words().list() else return none
   (name, digits) = if first.to_int() is none { (first, second) } else { (second, first) }
   date = try time.Date.of(common_year, try month_named(name), try digits.to_int())
   MonthDay { month: date.month, day: date.day }
+}
+
+spec fn MonthDay.is_written(self, name: [u8], digits: [u8]) -> Bool {
+  parsed_int(digits) == some(@day)
+    and name.size >= 3
+    and time.month_names[@month - 1].lower_ascii().starts_with(name.lower_ascii())
 }
 
 // Three letters are enough to tell the months apart.
@@ -33,32 +43,90 @@ fn month_named(name: Str) -> Int? {
   index + 1
 }
 
-fn MonthDay.in_year(self, year: Int) -> Day {
-  date = time.Date.of(year, @month, @day) else panic("the clock is years away from 0 and 9999")
+pub spec fn MonthDay.falls_on(self, day: Int) -> Bool {
+  date = time.date_of_epoch_day(day)
+  date.month == @month and date.day == @day
+}
+
+// Whether `found` is the first day after `day` that has this date.
+pub spec fn MonthDay.is_next(self, day: Int, found: Int) -> Bool {
+  day < found and @falls_on(found) and every other in day + 1..found { not @falls_on(other) }
+}
+
+// Whether `found` is the last day before `day` that has this date.
+pub spec fn MonthDay.is_previous(self, day: Int, found: Int) -> Bool {
+  found < day and @falls_on(found) and every other in found + 1..day { not @falls_on(other) }
+}
+
+fn MonthDay.in_year(self, year: Int) -> time.DayNumber {
+  require 0 <= year <= 9999
+  claim time.date_of_epoch_day(result).year == year and @falls_on(result)
+
+  date = time.Date.of(year, @month, @day) else never
+  proof time.epoch_day_round_trip(date)
   date.day_number()
 }
 
+proof fn days_are_in_date_order() {
+  claim every a: time.DayNumber {
+    every b: time.DayNumber {
+      (a < b) == is_earlier(time.date_of_epoch_day(a), time.date_of_epoch_day(b))
+    }
+  } by {
+    time.date_round_trip_from_day(a)
+    time.date_round_trip_from_day(b)
+    time.epoch_day_is_monotonic(time.date_of_epoch_day(a), time.date_of_epoch_day(b))
+  }
+}
+
+spec fn is_earlier(a: time.Date, b: time.Date) -> Bool {
+  a.year < b.year
+    or a.year == b.year and (a.month < b.month or a.month == b.month and a.day < b.day)
+}
+
 // Returns the first day with this date that comes after `day`.
-pub fn MonthDay.after(self, day: Day) -> Day {
+pub fn MonthDay.after(self, day: time.DayNumber) -> time.DayNumber {
+  require date_of(day).year < 9999
+  claim @is_next(day, result)
+  claim date_of(day).year <= date_of(result).year <= date_of(day).year + 1
+
+  proof days_are_in_date_order()
   year = date_of(day).year
   if @in_year(year) > day { @in_year(year) } else { @in_year(year + 1) }
 }
 
 // Returns the last day with this date that comes before `day`.
-fn MonthDay.before(self, day: Day) -> Day {
+fn MonthDay.before(self, day: time.DayNumber) -> time.DayNumber {
+  require date_of(day).year > 0
+  claim @is_previous(day, result)
+
+  proof days_are_in_date_order()
   year = date_of(day).year
   if @in_year(year) < day { @in_year(year) } else { @in_year(year - 1) }
 }
 
 // The days on which one year's frosts end and begin again.
-pub data Frosts { last: Day, first: Day }
+pub data Frosts { last: time.DayNumber, first: time.DayNumber } where last < first
 
 // `start` is the first day on which the gardener can sow. Biennials ripen in `next_year`.
-pub data Season { start: Day, this_year: Frosts, next_year: Frosts }
+pub data Season { start: time.DayNumber, this_year: Frosts, next_year: Frosts }
+  where start < this_year.first <= next_year.last
+
+// Whether these are the season's frost dates, with no frost inside either year and no year skipped.
+pub spec fn Season.has_frosts(self, last_frost: MonthDay, first_frost: MonthDay) -> Bool {
+  first_frost.is_next(@start, @this_year.first)
+    and last_frost.is_previous(@this_year.first, @this_year.last)
+    and first_frost.is_next(@this_year.first, @next_year.first)
+    and last_frost.is_previous(@next_year.first, @next_year.last)
+}
 
 // The season is the one that's under way on `start`, or else the next to begin. South of the
 // equator it runs through New Year.
-pub fn Season.new(last_frost: MonthDay, first_frost: MonthDay, start: Day) -> Season {
+pub fn Season.new(last_frost: MonthDay, first_frost: MonthDay, start: time.DayNumber) -> Season {
+  require 1 <= date_of(start).year <= 9997  // Both years have to be in the calendar.
+  claim never panics                        // So the frosts are always in order.
+  claim result.start == start and result.has_frosts(last_frost, first_frost)
+
   end = first_frost.after(start)
   Season {
     start,

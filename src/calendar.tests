@@ -58,3 +58,22 @@ test dates_between {
   "2027-05-30", "2027-06-12" => "May 30-Jun 12, 2027"
   "2027-12-30", "2028-01-12" => "Dec 30, 2027-Jan 12, 2028"
 }
+
+test "every date of the year is read, however much of its month is typed" {
+  for index, month in time.month_names {
+    for day_of_month in 1..=time.days_in_month(2027, index + 1) {
+      date = MonthDay { month: index + 1, day: day_of_month }
+      for letters in 3..=month.size {
+        expect MonthDay.parse("{month[..letters]} {day_of_month}") == date
+        expect MonthDay.parse("{day_of_month} {month[..letters].upper_ascii()}") == date
+      }
+    }
+  }
+}
+
+test "a leap day lengthens the season that it falls in" {
+  season =
+    Season.new(MonthDay { month: 2, day: 28 }, MonthDay { month: 3, day: 1 }, day("2027-01-07"))
+  expect season.this_year.first - season.this_year.last == 1
+  expect season.next_year.first - season.next_year.last == 2
+}

@@ -17,7 +17,10 @@ fn Form.answer(self, field: Field) -> Str { @answers[Int(field)].trim() }
 
 // Fails with the first Field that can't be read.
 pub fn Form.garden(self, today: Day) -> Garden {
-  claim if succeeds { result.season.start >= today }
+  claim if succeeds { @describes(result, today) and result.season.start >= today }
+
+  // Answers that can be read are never refused.
+  claim succeeds == Field.all.all(field => @is_readable(field))
 
   last_frost = MonthDay.parse(@answer(:last_frost)) else fail Field.last_frost
   first_frost = MonthDay.parse(@answer(:first_frost)) else fail Field.first_frost
@@ -27,6 +30,31 @@ pub fn Form.garden(self, today: Day) -> Garden {
   space = BedSpace.of(area) else fail Field.space
   start = start_day(@answer(:start), today) else fail Field.start
   Garden { season: Season.new(last_frost, first_frost, start), space }
+}
+
+// Whether the garden has the space, the frost dates and the start that were typed.
+pub spec fn Form.describes(self, garden: Garden, today: Day) -> Bool {
+  has_start = if MonthDay.parse(@answer(:start)) is some(start) {
+    start.is_next(today - 1, garden.season.start)
+  } else {
+    garden.season.start == today
+  }
+
+  has_start
+    and Area.read(@answer(:space)) == some(garden.space)
+    and MonthDay.parse(@answer(:last_frost)) is some(last_frost)
+    and MonthDay.parse(@answer(:first_frost)) is some(first_frost)
+    and garden.season.has_frosts(last_frost, first_frost)
+}
+
+spec fn Form.is_readable(self, field: Field) -> Bool {
+  date = MonthDay.parse(@answer(field))
+  match field {
+    :last_frost => date is not none
+    :first_frost => date is not none and date != MonthDay.parse(@answer(:last_frost))
+    :space => Area.read(@answer(field)) is some(area) and area > 0
+    :start => date is not none or @answer(field).is_empty()
+  }
 }
 
 // A date that has passed this year means next year's.
