@@ -3,6 +3,8 @@
 //
 // Placing each window in the first gap would refuse some varieties just because of the order in
 // which they were chosen, so this searches the orders too.
+part proofs/overbooking
+
 import ./calendar { Day }
 
 // A window that can start on any day from `earliest` to `latest`. Two that are both shared may
@@ -13,6 +15,9 @@ pub data Slot { earliest: Day, latest: Day, length: Int, is_shared: Bool } where
 pub fn Slot.can_meet(self, other: Slot) -> Bool {
   @earliest < other.latest + other.length and other.earliest < @latest + @length
 }
+
+// A start for each slot.
+pub spec data Schedule { starts: List<Int> }
 
 // Whether `starts` keeps each wanted slot in its own range, and clear of the others.
 pub spec fn is_staggered(slots: [Slot], wanted: [Bool], starts: [Int]) -> Bool {
@@ -143,15 +148,45 @@ fn should_wait(unshared: [Slot], index: Size, free: Day) -> Bool {
   false
 }
 
+// Whether `starts` keeps each slot in its own range, on or after `free`, and clear of all the
+// others.
+spec fn is_lined_up(slots: [Slot], free: Int, starts: [Int]) -> Bool {
+  starts.size == slots.size and every i in 0..slots.size {
+    max(slots[i].earliest, free) <= starts[i] <= slots[i].latest and every j in 0..i {
+      starts[i] + slots[i].length <= starts[j] or starts[j] + slots[j].length <= starts[i]
+    }
+  }
+}
+
+spec fn can_line_up(slots: [Slot], free: Int) -> Bool {
+  any schedule: Schedule { is_lined_up(slots, free, schedule.starts) }
+}
+
 // Whether some stretch of days has to hold more than its length. This ends most hopeless searches
 // before they try every order.
 fn is_overbooked(unshared: [Slot], free: Day) -> Bool {
+  claim if result { not can_line_up(unshared, free) }
+
   by_deadline = unshared.sorted_by(slot => slot.latest + slot.length)
   for opening in unshared {
-    var day = opening.start_from(free)
-    for slot in by_deadline {
-      if slot.start_from(free) < opening.start_from(free) { continue }
-      if day > slot.latest { return true }
+    from = opening.start_from(free)
+    var day = from
+    for at, slot in by_deadline {
+      invariant day == from + length_from(by_deadline[..at], free, from) and day >= from
+
+      if slot.start_from(free) < from { continue }
+      if day > slot.latest {
+        proof {
+          to = slot.latest + slot.length
+          due_slots_are_confined(by_deadline, free, from, at + 1, to)
+          prove length_confined(by_deadline, free, from, to)
+            == length_confined(unshared, free, from, to)
+          overfull_stretch_has_no_line_up(unshared, free, from, to)
+        }
+
+        return true
+      }
+
       day += slot.length
     }
   }
