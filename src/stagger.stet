@@ -3,7 +3,7 @@
 //
 // Placing each window in the first gap would refuse some varieties just because of the order in
 // which they were chosen, so this searches the orders too.
-part proofs/overbooking
+part proofs/overbooking, proofs/turns
 
 import ./calendar { Day }
 
@@ -32,11 +32,22 @@ pub spec fn is_staggered(slots: [Slot], wanted: [Bool], starts: [Int]) -> Bool {
   }
 }
 
+pub spec fn can_stagger(slots: [Slot], wanted: [Bool]) -> Bool {
+  any schedule: Schedule { is_staggered(slots, wanted, schedule.starts) }
+}
+
 // Returns a start for each slot, or none if there's no way to stagger those that are wanted. The
 // others are ignored.
 pub fn find_starts(slots: [Slot], wanted: [Bool]) -> List<Day>? {
   require wanted.size == slots.size
   claim if result is some(starts) { is_staggered(slots, wanted, starts) }
+  claim if result is none { not can_stagger(slots, wanted) } by {
+    prove every schedule: Schedule {
+      if is_staggered(slots, wanted, schedule.starts) {
+        is_placement(slots, wanted, Int.min_value(), true, schedule.starts)
+      }
+    }
+  }
 
   var dead_ends = DeadEnds()
   search(slots, wanted, Int.min_value(), true, edit dead_ends)
@@ -58,6 +69,35 @@ fn Turn.holds(self, index: Size, slot: Slot, free: Day) -> Bool {
   is_invited and slot.start_from(free) <= slot.latest and slot.end_from(free) <= @end
 }
 
+// Whether `starts` staggers the waiting slots on or after `free`. Unless `may_share`, an unshared
+// one has to come first.
+spec fn is_placement(
+  slots: [Slot],
+  waiting: [Bool],
+  free: Int,
+  may_share: Bool,
+  starts: [Int],
+) -> Bool {
+  is_staggered(slots, waiting, starts) and every i in 0..slots.size {
+    if waiting[i] {
+      starts[i] >= free
+        and (may_share or not slots[i].is_shared or any j in 0..slots.size {
+          waiting[j] and not slots[j].is_shared and starts[j] < starts[i]
+        })
+    }
+  }
+}
+
+spec fn can_place(slots: [Slot], waiting: [Bool], free: Int, may_share: Bool) -> Bool {
+  any schedule: Schedule {
+    is_placement(slots, waiting, free, may_share, schedule.starts)
+  }
+}
+
+spec fn are_dead_ends(dead_ends: DeadEnds, slots: [Slot]) -> Bool {
+  every key, day in dead_ends { not can_place(slots, key.0, day, key.1) }
+}
+
 // Places the waiting slots on or after the day `free`. One shared turn never follows another, as
 // that would hold a slot back for one that it may overlap.
 fn search(
@@ -68,6 +108,9 @@ fn search(
   edit dead_ends: DeadEnds,
 ) -> List<Day>? {
   require waiting.size == slots.size
+  proved require are_dead_ends(dead_ends, slots)
+  claim are_dead_ends(dead_ends, slots)
+  claim if result is none { not can_place(slots, waiting, free, may_share) }
   claim if result is some(starts) {
     is_staggered(slots, waiting, starts) and every i in 0..slots.size {
       if waiting[i] { starts[i] >= free }
@@ -79,8 +122,13 @@ fn search(
   key = (copy waiting, may_share)
   if dead_ends.get(key) is some(day) and day <= free { return none }
 
-  for turn in turns_to_try(slots, waiting, free, may_share) {
+  turns = turns_to_try(slots, waiting, free, may_share)
+  for at, turn in turns {
+    invariant are_dead_ends(dead_ends, slots)
+    invariant every tried in turns[..at] { not tried.leads_on(slots, waiting, free) }
+
     rest = List.filled_by(slots.size, i => waiting[i] and not turn.holds(i, slots[i], free))
+    prove rest == turn.leaves(slots, waiting, free)
     later =
       search(slots, rest, max(free, turn.end), turn.only is not none, edit dead_ends) else continue
     return List.filled_by(slots.size, i => if rest[i] {
@@ -96,8 +144,32 @@ fn search(
 
 // Returns the turns that could come next, those that end soonest first.
 fn turns_to_try(slots: [Slot], waiting: [Bool], free: Day, may_share: Bool) -> List<Turn> {
+  require waiting.size == slots.size
+  proved require waiting.has(true)
+  claim if can_place(slots, waiting, free, may_share) {
+    any turn in result { turn.leads_on(slots, waiting, free) }
+  }
+
   var shared = List<Slot>(), unshared = List<Slot>(), unshared_at = List<Size>()
   for index, slot in slots {
+    invariant unshared.size == unshared_at.size and every n, at in unshared_at {
+      at < index
+        and waiting[at]
+        and unshared[n] == slots[at]
+        and not slots[at].is_shared
+        and every earlier in 0..n { unshared_at[earlier] < at }
+    }
+
+    invariant every each in shared {
+      each.is_shared and any i in 0..index { waiting[i] and slots[i] == each }
+    }
+
+    invariant every i in 0..index {
+      if waiting[i] {
+        if slots[i].is_shared { shared.has(slots[i]) } else { unshared_at.has(i) }
+      }
+    }
+
     if not waiting[index] { continue }
     if slot.start_from(free) > slot.latest { return [] }
 
@@ -109,27 +181,51 @@ fn turns_to_try(slots: [Slot], waiting: [Bool], free: Day, may_share: Bool) -> L
     }
   }
 
+  prove if can_place(slots, waiting, free, may_share) { can_place(slots, waiting, free, true) }
+  proof placement_lines_up(slots, waiting, free, unshared, unshared_at)
   if is_overbooked(unshared, free) { return [] }
+
+  spec all_unshared = unshared
 
   // Any one shared slot has to be kept as clear of these as they are of each other.
   for slot in shared {
+    invariant unshared == all_unshared
+
     unshared.push(slot)
+    proof if range_list(0, slots.size).first_where(i => waiting[i] and slots[i] == slot)
+        is some(at) {
+      placement_lines_up(slots, waiting, free, unshared, unshared_at + [at])
+    }
+
     if is_overbooked(unshared, free) { return [] }
     _ = unshared.pop()
   }
 
   var turns = List<Turn>()
   if may_share {
-    for slot in shared {
+    for n, slot in shared {
+      invariant every each in shared[..n] {
+        any turn in turns { turn.is_shared_until(each.soonest_end(free)) }
+      }
+
       turns.push_unique(Turn { only: none, end: slot.end_from(free) })
     }
   }
 
   for n, slot in unshared {
+    invariant if may_share { has_shared_turns(turns, slots, waiting, free) }
+    invariant every i in unshared_at[..n] {
+      if is_worth_trying(slots, waiting, free, i) {
+        any turn in turns { turn.is_for(i, slots[i].soonest_end(free)) }
+      }
+    }
+
     if should_wait(unshared, n, free) { continue }
     turns.push(Turn { only: unshared_at[n], end: slot.end_from(free) })
   }
 
+  prove has_unshared_turns(turns, slots, waiting, free)
+  proof some_turn_leads_on(slots, waiting, free, may_share, turns)
   turns.sort_by(turn => turn.end)
   turns
 }
@@ -137,6 +233,12 @@ fn turns_to_try(slots: [Slot], waiting: [Bool], free: Day, may_share: Bool) -> L
 // Whether another slot is sure to do as well in this one's place. That's one that fits in before
 // it, or one that's just as long, can start as soon, and is more urgent.
 fn should_wait(unshared: [Slot], index: Size, free: Day) -> Bool {
+  require index < unshared.size
+  proved require every each in unshared { not each.is_shared }
+  claim if result {
+    any other in 0..unshared.size { gives_way(unshared, free, index, other) }
+  }
+
   slot = unshared[index]
   for other_index, other in unshared {
     if other.end_from(free) <= slot.earliest { return true }
