@@ -186,7 +186,8 @@ fn replanned(plantings: [Planting], species: Species, season: Season) -> List<Pl
   wanted = plantings.map(each => each.variety.species == species)
   for leeway in leeways {
     slots = plantings.map(each => slot_for(each.variety, season, leeway))
-    starts = stagger.find_starts(slots, wanted) else continue
+    found = stagger.find_starts(slots, wanted) else continue
+    starts = stagger.moved_up(slots, wanted, found)
     return List.filled_by(plantings.size, i => if wanted[i] {
       earliest_planting(plantings[i].variety, season, leeway).delayed(starts[i] - slots[i].earliest)
     } else {

@@ -45,6 +45,13 @@ test "two that pollinate themselves are sown together" {
   expect basket_of(beans, 101).refusal(annual("Open", "Phaseolus vulgaris", :insect)) == :clash
 }
 
+test "one that pollinates itself isn't sown late, if it can flower before the one that doesn't" {
+  early = Variety { ..annual("Early", pollination: :selfing), days_to_flower: 30 }
+  open = Variety { ..annual("Open"), days_to_flower: 90 }
+  basket = basket_of([early, annual("Middling", pollination: :selfing), open], 200)
+  expect sowings(basket) == [(0, 13), (0, 13), (0, 13)]
+}
+
 test "a rival is one that could cross, and could flower at the same time" {
   basket = basket_of([bantam, beet, annual("Annual", "Beta vulgaris")], 200)
   expect basket.rivals(chard) == [beet] and basket.rivals(evergreen) == [bantam]

@@ -53,6 +53,47 @@ pub fn find_starts(slots: [Slot], wanted: [Bool]) -> List<Day>? {
   search(slots, wanted, Int.min_value(), true, edit dead_ends)
 }
 
+// Moves each wanted slot to the earliest day that the others leave it. The search can put a shared
+// slot after another that it has time to go before.
+pub fn moved_up(slots: [Slot], wanted: [Bool], take starts: List<Day>) -> List<Day> {
+  proved require is_staggered(slots, wanted, starts)
+  claim is_staggered(slots, wanted, result)
+
+  // In this order, the days that one slot frees are no use to those before it.
+  for index in List.filled_by(slots.size, i => i).sorted_by(i => starts[i]) {
+    invariant is_staggered(slots, wanted, starts)
+
+    if not wanted[index] { continue }
+    var day = slots[index].earliest
+    while day < starts[index] {
+      invariant is_staggered(slots, wanted, starts) and day >= slots[index].earliest
+
+      if in_the_way(slots, wanted, starts, index, day) is some(other) {
+        day = starts[other] + slots[other].length
+      } else {
+        starts[index] = day
+      }
+    }
+  }
+
+  starts
+}
+
+// Returns a slot that the one at `index` would run into, if it started on `day`.
+fn in_the_way(slots: [Slot], wanted: [Bool], starts: [Day], index: Size, day: Day) -> Size? {
+  slot = slots[index]
+  for other_index, other in slots {
+    if other_index == index or not wanted[other_index] or (slot.is_shared and other.is_shared) {
+      continue
+    }
+
+    start = starts[other_index]
+    if day < start + other.length and start < day + slot.length { return other_index }
+  }
+
+  none
+}
+
 // A schedule is a series of turns. Each goes to one slot, or to all the shared slots that can
 // finish within it.
 data Turn { only: Size?, end: Day }
