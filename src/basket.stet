@@ -1,8 +1,10 @@
 // The gardener's choices, each with its sowing days. Only this module can change them, so the
 // claims on Basket hold wherever there is one.
+part proofs/sowing
+
 import ./calendar { Season, Span }
 import ./planting { Planting, is_in_flower, is_workable, workable_days }
-import ./stagger { Slot }
+import ./stagger { Schedule, Slot, can_stagger, is_staggered }
 import ./variety { Area, Species, Variety, can_cross }
 
 pub type BedSpace = Area where it > 0
@@ -53,6 +55,37 @@ spec fn first_flower(variety: Variety, season: Season, sown: Int) -> Int {
   variety.days_to_flower + if variety.life is :annual { sown } else { season.next_year.last }
 }
 
+// A day to sow each variety on.
+spec data Sowings { days: List<Int> }
+
+// Whether, sown on these days, every variety ripens and has a clear week between its flowers and
+// any that it can cross with.
+spec fn saves_all(varieties: [Variety], season: Season, days: [Int]) -> Bool {
+  days.size == varieties.size and every i, a in varieties {
+    is_workable(a, season, days[i]) and every j, b in varieties {
+      i == j
+        or a.species != b.species
+        or (a.pollination is :selfing and b.pollination is :selfing)
+        or first_flower(a, season, days[i]) + a.flowering_days + 7
+          <= first_flower(b, season, days[j])
+        or first_flower(b, season, days[j]) + b.flowering_days + 7
+          <= first_flower(a, season, days[i])
+    }
+  }
+}
+
+spec fn can_save_all(varieties: [Variety], season: Season) -> Bool {
+  any sowings: Sowings { saves_all(varieties, season, sowings.days) }
+}
+
+// Whether she could grow all of these together, and bring back true seed of each.
+pub spec fn Garden.suits(self, varieties: [Variety]) -> Bool {
+  can_save_all(varieties, @season)
+    and varieties.sum(each => each.area_per_plant * each.min_plants) <= @space
+}
+
+pub spec fn Basket.chosen(self) -> [Variety] { @plantings.map(each => each.variety) }
+
 // The harm that the claims above are there to prevent: on whichever of their days two varieties are
 // sown, there's no day on which pollen can pass between them.
 pub proof fn no_seed_is_crossed(
@@ -92,9 +125,12 @@ pub type Refusal = already_chosen | too_slow | clash | no_room
 
 // Returns why this variety can't be added, or none if it can.
 pub fn Basket.refusal(self, variety: Variety) -> Refusal? {
+  // She's refused nothing that she could have saved, whatever days the others were given.
+  claim (result is none) == (not @chosen().has(variety) and @garden.suits(@chosen() + [variety]))
   claim (result == :too_slow) == (workable_days(variety, @garden.season) is none)
   claim if result == :already_chosen { @plantings.any(each => each.variety == variety) }
   claim if result == :clash { @plantings.any(each => can_cross(each.variety, variety)) }
+  claim if result == :clash { not can_save_all(@chosen() + [variety], @garden.season) }
   claim if result == :no_room { @space_used() + variety.area() > @garden.space }
 
   if workable_days(variety, @garden.season) is none { return :too_slow }
@@ -107,16 +143,25 @@ pub fn Basket.refusal(self, variety: Variety) -> Refusal? {
 // Whether there are no sowing days, for this variety and those already chosen, that keep them
 // apart.
 fn Basket.clashes_with(self, variety: Variety) -> Bool {
-  if not @plantings.any(each => can_cross(each.variety, variety)) { return false }
+  proved require workable_days(variety, @garden.season) is not none
+  claim result == not can_save_all(@chosen() + [variety], @garden.season)
+  claim if result { @plantings.any(each => can_cross(each.variety, variety)) }
 
-  var slots: List<Slot> = [slot_for(variety, @garden.season, 0)]
-  for each in @plantings {
-    if each.variety.species == variety.species {
-      slots.push(slot_for(each.variety, @garden.season, 0))
-    }
+  if not @plantings.any(each => can_cross(each.variety, variety)) {
+    proof a_stranger_can_be_saved(self, variety)
+    return false
   }
 
-  stagger.find_starts(slots, List.filled(slots.size, true)) is none
+  season = @garden.season
+  var slots = @plantings.map(each => slot_for(each.variety, season, 0))
+  var wanted = @plantings.map(each => each.variety.species == variety.species)
+  slots.push(slot_for(variety, season, 0))
+  wanted.push(true)
+
+  proof saved_varieties_stagger(slots, wanted, @chosen() + [variety], variety.species, season)
+  starts = stagger.find_starts(slots, wanted) else return true
+  proof staggered_varieties_are_saved(self, variety, slots, wanted, starts)
+  false
 }
 
 // Returns the chosen varieties that this one would cross with, if they were sown on the wrong days.
@@ -213,6 +258,8 @@ fn earliest_planting(variety: Variety, season: Season, leeway: Size) -> Planting
 
 // The days that a variety's flowering takes up, and how far a later sowing can move them.
 fn slot_for(variety: Variety, season: Season, leeway: Size) -> Slot {
+  claim if leeway == 0 { is_slot_for(result, variety, season) }
+
   earliest = earliest_planting(variety, season, leeway)
   flowering = earliest.flowering(season)
   max_delay = match variety.life {

@@ -1,0 +1,91 @@
+// Why varieties can all be saved exactly when the slots of their flowers can be staggered.
+part of basket
+
+// Whether the slot is for one day of sowing, and can start wherever a workable day would put it.
+spec fn is_slot_for(slot: Slot, variety: Variety, season: Season) -> Bool {
+  first = first_day(variety, season)
+  slot.length == variety.flowering_days + 7
+    and slot.is_shared == (variety.pollination is :selfing)
+    and is_workable(variety, season, first)
+    and slot.earliest == first_flower(variety, season, first)
+    and slot.latest
+      == first_flower(variety, season, season.this_year.first - 1 - variety.days_to_seed)
+}
+
+spec fn first_day(variety: Variety, season: Season) -> Int {
+  max(season.start, season.this_year.last + variety.sow_from)
+}
+
+spec fn are_slots_for(
+  slots: [Slot],
+  wanted: [Bool],
+  varieties: [Variety],
+  species: Species,
+  season: Season,
+) -> Bool {
+  slots.size == varieties.size and wanted.size == varieties.size and every i in 0..varieties.size {
+    is_slot_for(slots[i], varieties[i], season) and wanted[i] == (varieties[i].species == species)
+  }
+}
+
+proof fn shows_all_can_be_saved(varieties: [Variety], season: Season, days: [Int]) {
+  require saves_all(varieties, season, days)
+  claim can_save_all(varieties, season)
+
+  prove saves_all(varieties, season, Sowings { days }.days)
+}
+
+proof fn saved_varieties_stagger(
+  slots: [Slot],
+  wanted: [Bool],
+  varieties: [Variety],
+  species: Species,
+  season: Season,
+) {
+  require are_slots_for(slots, wanted, varieties, species, season)
+  claim if can_save_all(varieties, season) { can_stagger(slots, wanted) }
+
+  prove every sowings: Sowings {
+    if saves_all(varieties, season, sowings.days) { can_stagger(slots, wanted) }
+  } by {
+    starts = range_list(0, slots.size).map(i => first_flower(varieties[i], season, sowings.days[i]))
+    prove is_staggered(slots, wanted, Schedule { starts }.starts)
+  }
+}
+
+// The newcomer's species is sown by `starts`, and the others keep their days.
+proof fn staggered_varieties_are_saved(
+  basket: Basket,
+  variety: Variety,
+  slots: [Slot],
+  wanted: [Bool],
+  starts: [Int],
+) {
+  spec season = basket.garden.season
+  spec varieties = basket.chosen() + [variety]
+
+  require are_slots_for(slots, wanted, varieties, variety.species, season)
+  require is_staggered(slots, wanted, starts)
+
+  claim can_save_all(varieties, season)
+
+  days = range_list(0, slots.size).map(i => if wanted[i] {
+    first_day(varieties[i], season) + starts[i] - slots[i].earliest
+  } else {
+    basket.plantings[i].sowing.first
+  })
+
+  shows_all_can_be_saved(varieties, season, days)
+}
+
+proof fn a_stranger_can_be_saved(basket: Basket, variety: Variety) {
+  spec season = basket.garden.season
+
+  require is_workable(variety, season, first_day(variety, season))
+  require every each in basket.plantings { not can_cross(each.variety, variety) }
+
+  claim can_save_all(basket.chosen() + [variety], season)
+
+  days = basket.plantings.map(each => each.sowing.first) + [first_day(variety, season)]
+  shows_all_can_be_saved(basket.chosen() + [variety], season, days)
+}
