@@ -179,6 +179,7 @@ pub fn Basket.rivals(self, variety: Variety) -> List<Variety> {
 
 // Adds a variety. The sowing days of others of its species may move to make way for it.
 pub fn Basket.add(edit self, variety: Variety) {
+  claim never panics except ["deep recursion"]
   claim succeeds == ((old self).refusal(variety) is none)
   claim @garden == old @garden
   claim if fails { @plantings == old @plantings }
@@ -190,19 +191,24 @@ pub fn Basket.add(edit self, variety: Variety) {
 
   if @refusal(variety) is some(reason) { fail reason }
   chosen = @plantings + [earliest_planting(variety, @garden.season, 0)]
+  prove chosen.map(each => each.variety) == @chosen() + [variety]
   @plantings = replanned(chosen, variety.species, @garden.season)
-    else panic("there are sowing days for a variety that doesn't clash")
 }
 
 // Removes a variety, and lets others of its species use the days that it has freed.
 pub fn Basket.remove(edit self, index: Size) {
   require index < @plantings.size
+  claim never panics except ["deep recursion"]
   claim @garden == old @garden
   claim same_varieties(@plantings, (old @plantings)[..index] + (old @plantings)[index + 1..])
 
   removed = @plantings.remove(index)
+  proof shows_all_can_be_saved(
+    @plantings.map(each => each.variety),
+    @garden.season,
+    @plantings.map(each => each.sowing.first),
+  )
   @plantings = replanned(@plantings, removed.variety.species, @garden.season)
-    else panic("fewer varieties are no harder to keep apart")
 }
 
 // A basket in another garden, and the varieties that couldn't come along.
@@ -225,12 +231,28 @@ spec fn same_varieties(a: [Planting], b: [Planting]) -> Bool {
   a.size == b.size and every i in 0..a.size { a[i].variety == b[i].variety }
 }
 
-// Gives new sowing days to the varieties of one species, or returns none if they can't be kept
-// apart.
-fn replanned(plantings: [Planting], species: Species, season: Season) -> List<Planting>? {
+// Gives new sowing days to the varieties of one species.
+fn replanned(plantings: [Planting], species: Species, season: Season) -> List<Planting> {
+  spec varieties = plantings.map(each => each.variety)
+  proved require all_workable(plantings, season), can_save_all(varieties, season)
+  claim never panics except ["deep recursion"]
+  claim same_varieties(result, plantings) and all_workable(result, season)
+  claim every i, each in plantings { each.variety.species == species or result[i] == each }
+  claim every i, a in result {
+    every j, b in result {
+      i == j or a.variety.species != species or stay_true(a, b, season)
+    }
+  }
+
   wanted = plantings.map(each => each.variety.species == species)
-  for leeway in leeways {
+  for at, leeway in leeways {
+    invariant at < leeways.size  // The last try has no leeway, so it can't fail.
+
     slots = plantings.map(each => slot_for(each.variety, season, leeway))
+    proof if leeway == 0 {
+      saved_varieties_stagger(slots, wanted, varieties, species, season)
+    }
+
     found = stagger.find_starts(slots, wanted) else continue
     starts = stagger.moved_up(slots, wanted, found)
     return List.filled_by(plantings.size, i => if wanted[i] {
@@ -240,7 +262,7 @@ fn replanned(plantings: [Planting], species: Species, season: Season) -> List<Pl
     })
   }
 
-  none
+  never
 }
 
 fn offered_days(variety: Variety, season: Season) -> Span {

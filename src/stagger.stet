@@ -7,9 +7,13 @@ part proofs/overbooking, proofs/turns
 
 import ./calendar { Day }
 
+// These bounds are far beyond the calendar's, and keep the search from overflowing.
+type SlotDay = Day where -10_000_000 <= it <= 10_000_000
+type SlotLength = Int where 1 <= it <= 10_000_000
+
 // A window that can start on any day from `earliest` to `latest`. Two that are both shared may
 // overlap.
-pub data Slot { earliest: Day, latest: Day, length: Int, is_shared: Bool } where length >= 1
+pub data Slot { earliest: SlotDay, latest: SlotDay, length: SlotLength, is_shared: Bool }
 
 // Whether there are starting days on which the two would overlap.
 pub fn Slot.can_meet(self, other: Slot) -> Bool {
