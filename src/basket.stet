@@ -1,6 +1,6 @@
 // The gardener's choices, each with its sowing days. Only this module can change them, so the
 // claims on Basket hold wherever there is one.
-part proofs/sowing
+part proofs/sowing, proofs/subsets
 
 import ./calendar { Season, Span }
 import ./planting { Planting, is_in_flower, is_workable, workable_days }
@@ -19,8 +19,9 @@ const leeways = [13, 6, 2, 0]
 
 pub type Basket { pub readonly garden: Garden, pub readonly plantings: List<Planting> }
   // The minimum plant counts fit the bed.
-  claim @plantings.sum(each => each.variety.area_per_plant * each.variety.min_plants)
-    <= @garden.space
+  claim space_needed(@plantings.map(each => each.variety)) <= @garden.space.units
+
+  claim has_no_repeats(@plantings.map(each => each.variety))
 
   // No sowing day is too early, or too late for the seed to ripen.
   claim all_workable(@plantings, @garden.season)
@@ -31,6 +32,12 @@ pub type Basket { pub readonly garden: Garden, pub readonly plantings: List<Plan
       i == j or stay_true(@plantings[i], @plantings[j], @garden.season)
     }
   }
+
+spec fn has_no_repeats(varieties: [Variety]) -> Bool {
+  every i in 0..varieties.size {
+    every j in 0..i { varieties[i] != varieties[j] }
+  }
+}
 
 spec fn all_workable(plantings: [Planting], season: Season) -> Bool {
   every each in plantings {
@@ -80,8 +87,12 @@ spec fn can_save_all(varieties: [Variety], season: Season) -> Bool {
 
 // Whether she could grow all of these together, and bring back true seed of each.
 pub spec fn Garden.suits(self, varieties: [Variety]) -> Bool {
-  can_save_all(varieties, @season)
-    and varieties.sum(each => each.area_per_plant * each.min_plants) <= @space
+  can_save_all(varieties, @season) and space_needed(varieties) <= @space.units
+}
+
+// In hundredths of a square foot.
+spec fn space_needed(varieties: [Variety]) -> Int {
+  varieties.sum(each => each.area_per_plant.units * each.min_plants)
 }
 
 pub spec fn Basket.chosen(self) -> [Variety] { @plantings.map(each => each.variety) }
@@ -109,6 +120,15 @@ pub proof fn no_seed_is_frosted(basket: Basket, i: Size, sown: Int) {
   claim is_workable(basket.plantings[i].variety, basket.garden.season, sown)
 }
 
+// If she could save a whole wish list, she's refused none of it, whatever order she chooses in.
+pub proof fn no_wish_is_refused(basket: Basket, wishes: [Variety], next: Variety) {
+  require basket.garden.suits(wishes), every each in basket.chosen() { wishes.has(each) }
+  require wishes.has(next), not basket.chosen().has(next)
+  claim basket.refusal(next) is none
+
+  fewer_suit_too(basket.garden, basket.chosen() + [next], wishes)
+}
+
 pub fn Basket.new(garden: Garden) -> Basket { Basket { garden, plantings: [] } }
 
 pub fn Basket.varieties(self) -> List<Variety> { @plantings.map(each => each.variety) }
@@ -117,7 +137,17 @@ pub fn Basket.position_of(self, variety: Variety) -> Size? {
   @plantings.find_where(each => each.variety == variety)
 }
 
-pub fn Basket.space_used(self) -> Area { @plantings.sum(each => each.variety.area()) }
+pub fn Basket.space_used(self) -> Area {
+  claim never panics
+  claim result.units == space_needed(@chosen())
+
+  prove @plantings.sum(each => each.variety.area()).units == space_needed(@chosen())
+  prove every n in 0..=@plantings.size {
+    0 <= @plantings[..n].sum(each => each.variety.area()) <= @garden.space
+  }
+
+  @plantings.sum(each => each.variety.area())
+}
 
 pub fn Basket.space_left(self) -> Area { @garden.space - @space_used() }
 
@@ -125,6 +155,8 @@ pub type Refusal = already_chosen | too_slow | clash | no_room
 
 // Returns why this variety can't be added, or none if it can.
 pub fn Basket.refusal(self, variety: Variety) -> Refusal? {
+  claim never panics except ["deep recursion"]
+
   // She's refused nothing that she could have saved, whatever days the others were given.
   claim (result is none) == (not @chosen().has(variety) and @garden.suits(@chosen() + [variety]))
   claim (result == :too_slow) == (workable_days(variety, @garden.season) is none)
@@ -190,6 +222,7 @@ pub fn Basket.add(edit self, variety: Variety) {
   }
 
   if @refusal(variety) is some(reason) { fail reason }
+  prove is_workable(variety, @garden.season, first_day(variety, @garden.season))
   chosen = @plantings + [earliest_planting(variety, @garden.season, 0)]
   prove chosen.map(each => each.variety) == @chosen() + [variety]
   @plantings = replanned(chosen, variety.species, @garden.season)
@@ -203,11 +236,13 @@ pub fn Basket.remove(edit self, index: Size) {
   claim same_varieties(@plantings, (old @plantings)[..index] + (old @plantings)[index + 1..])
 
   removed = @plantings.remove(index)
-  proof shows_all_can_be_saved(
-    @plantings.map(each => each.variety),
-    @garden.season,
-    @plantings.map(each => each.sowing.first),
-  )
+  proof {
+    left = @plantings.map(each => each.variety)
+    prove left == (old self).chosen().without(index)
+    prove space_needed(left) <= @garden.space.units
+    shows_all_can_be_saved(left, @garden.season, @plantings.map(each => each.sowing.first))
+  }
+
   @plantings = replanned(@plantings, removed.variety.species, @garden.season)
 }
 
@@ -236,6 +271,7 @@ fn replanned(plantings: [Planting], species: Species, season: Season) -> List<Pl
   spec varieties = plantings.map(each => each.variety)
   proved require all_workable(plantings, season), can_save_all(varieties, season)
   claim never panics except ["deep recursion"]
+  claim result.map(each => each.variety) == varieties
   claim same_varieties(result, plantings) and all_workable(result, season)
   claim every i, each in plantings { each.variety.species == species or result[i] == each }
   claim every i, a in result {
@@ -280,6 +316,8 @@ fn earliest_planting(variety: Variety, season: Season, leeway: Size) -> Planting
 
 // The days that a variety's flowering takes up, and how far a later sowing can move them.
 fn slot_for(variety: Variety, season: Season, leeway: Size) -> Slot {
+  proved require is_workable(variety, season, first_day(variety, season)), leeway <= 13
+  claim never panics
   claim if leeway == 0 { is_slot_for(result, variety, season) }
 
   earliest = earliest_planting(variety, season, leeway)
