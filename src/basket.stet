@@ -215,11 +215,7 @@ pub fn Basket.add(edit self, variety: Variety) {
   claim succeeds == ((old self).refusal(variety) is none)
   claim @garden == old @garden
   claim if fails { @plantings == old @plantings }
-  claim if succeeds {
-    @plantings.size == old @plantings.size + 1
-      and @plantings[@plantings.size - 1].variety == variety
-      and same_varieties(@plantings[..@plantings.size - 1], old @plantings)
-  }
+  claim if succeeds { @chosen() == (old self).chosen() + [variety] }
 
   if @refusal(variety) is some(reason) { fail reason }
   prove is_workable(variety, @garden.season, first_day(variety, @garden.season))
@@ -233,7 +229,7 @@ pub fn Basket.remove(edit self, index: Size) {
   require index < @plantings.size
   claim never panics except ["deep recursion"]
   claim @garden == old @garden
-  claim same_varieties(@plantings, (old @plantings)[..index] + (old @plantings)[index + 1..])
+  claim @chosen() == (old self).chosen().without(index)
 
   removed = @plantings.remove(index)
   proof {
@@ -249,21 +245,60 @@ pub fn Basket.remove(edit self, index: Size) {
 // A basket in another garden, and the varieties that couldn't come along.
 pub data Move { basket: Basket, dropped: List<Variety> }
 
+// Whether `dropped` names exactly what's missing from the earlier basket, and the rest is in order.
+pub spec fn Move.is_made_from(self, earlier: Basket) -> Bool {
+  @basket.chosen() == earlier.chosen().filter(variety => not @dropped.has(variety))
+    and every lost in @dropped { earlier.chosen().has(lost) }
+}
+
 // Keeps whatever still suits. Where two no longer go together, the one that was chosen first stays.
 pub fn Basket.moved_to(self, garden: Garden) -> Move {
   claim result.basket.garden == garden
   claim result.basket.plantings.size + result.dropped.size == @plantings.size
+  claim result.basket.chosen() == garden.kept_from(@chosen())
+  claim result.is_made_from(self)
+
+  // She loses nothing if it would all still grow, and nothing that could be put back.
+  claim if garden.suits(@chosen()) { result.dropped.is_empty() }
+  claim every lost in result.dropped { not garden.suits(result.basket.chosen() + [lost]) }
 
   var move = Move { basket: Basket.new(garden), dropped: [] }
-  for each in @plantings {
+  for at, each in @plantings {
+    spec done = @chosen()[..at]
+
+    invariant move.basket.garden == garden and move.basket.plantings.size + move.dropped.size == at
+    invariant move.basket.chosen() == garden.kept_from(done)
+    invariant move.basket.chosen() == done.filter(variety => not move.dropped.has(variety))
+    invariant every lost in move.dropped { done.has(lost) }
+    invariant every lost in move.dropped { not garden.suits(move.basket.chosen() + [lost]) }
+    invariant if garden.suits(@chosen()) { move.dropped.is_empty() }
+
+    spec kept = move.basket.chosen()
+    spec dropped = move.dropped
+    prove @chosen()[..at + 1] == done + [each.variety] and not done.has(each.variety)
+    proof fewer_suit_too(garden, kept + [each.variety], @chosen())
+    prove every lost in dropped { not garden.suits(kept + [each.variety] + [lost]) } by {
+      fewer_suit_too(garden, kept + [lost], kept + [each.variety] + [lost])
+    }
+
     move.basket.add(each.variety) catch _ { move.dropped.push(each.variety) }
+    prove done.filter(variety => not move.dropped.has(variety)) == kept by {
+      filter_same(
+        done,
+        variety => not move.dropped.has(variety),
+        variety => not dropped.has(variety),
+      )
+    }
   }
 
   move
 }
 
-spec fn same_varieties(a: [Planting], b: [Planting]) -> Bool {
-  a.size == b.size and every i in 0..a.size { a[i].variety == b[i].variety }
+// Goes through the varieties in order, and keeps each that can be grown with those kept so far.
+spec fn Garden.kept_from(self, varieties: [Variety]) -> [Variety] {
+  last = varieties.last() else return []
+  earlier = @kept_from(varieties[..varieties.size - 1])
+  if @suits(earlier + [last]) { earlier + [last] } else { earlier }
 }
 
 // Gives new sowing days to the varieties of one species.
@@ -272,7 +307,7 @@ fn replanned(plantings: [Planting], species: Species, season: Season) -> List<Pl
   proved require all_workable(plantings, season), can_save_all(varieties, season)
   claim never panics except ["deep recursion"]
   claim result.map(each => each.variety) == varieties
-  claim same_varieties(result, plantings) and all_workable(result, season)
+  claim all_workable(result, season)
   claim every i, each in plantings { each.variety.species == species or result[i] == each }
   claim every i, a in result {
     every j, b in result {
