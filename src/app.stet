@@ -30,7 +30,25 @@ pub fn App.ripening_count(self, season: Season) -> Size {
   @catalog.value.count(variety => workable_days(variety, season) is not none)
 }
 
+spec fn App.chosen(self) -> [Variety] {
+  if @browser is some(browser) { browser.basket.chosen() } else { [] }
+}
+
 pub fn App.submit_form(edit self) {
+  // A change that would cost her a choice waits for her to agree.
+  claim @chosen() == (old self).chosen()
+
+  // The garden that she typed is either taken, or offered along with exactly what it would cost.
+  claim if @wrong_field is none {
+    @browser is some(browser)
+      and (@form.describes(browser.basket.garden, @today)
+        or (@pending_move is some(move)
+          and @form.describes(move.basket.garden, @today)
+          and move.is_made_from(browser.basket)))
+  }
+
+  claim (@wrong_field is none) == (@form.garden(@today) returns _)
+
   garden = @form.garden(@today) catch field {
     @wrong_field = field
     return
@@ -46,16 +64,28 @@ pub fn App.submit_form(edit self) {
   if move.dropped.is_empty() { @settle_in(move.basket) } else { @pending_move = move }
 }
 
-pub fn App.change_garden(edit self) { @earlier_form = @form }
+pub fn App.change_garden(edit self) {
+  claim @chosen() == (old self).chosen()
+
+  @earlier_form = @form
+}
 
 pub fn App.is_changing_garden(self) -> Bool { @earlier_form is not none }
 
 pub fn App.cancel_change(edit self) {
+  claim @chosen() == (old self).chosen()
+
   if @earlier_form.take() is some(earlier) { @form = earlier }
   @wrong_field = none
 }
 
 pub fn App.confirm_move(edit self) {
+  claim if old @pending_move is some(move) and old @browser is not none {
+    @browser is some(browser) and browser.basket == move.basket
+  } else {
+    @chosen() == (old self).chosen()
+  }
+
   if @pending_move.take() is some(move) { @settle_in(move.basket) }
 }
 

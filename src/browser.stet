@@ -15,6 +15,8 @@ pub type Browser {
 }
 
 pub fn Browser.new(take catalog: Frozen<List<Variety>>, take basket: Basket) -> Browser {
+  claim result.basket == basket
+
   shelf = Frozen.of(Shelf.new(catalog.value, basket, :ripening, :by_crop))
   Browser { catalog, basket, shelf }
 }
@@ -23,6 +25,7 @@ pub fn Browser.selected(self) -> Entry? { @shelf.entries.get(@cursor) }
 
 pub fn Browser.move_to(edit self, position: Size) {
   require position < @shelf.entries.size
+  claim @basket == old @basket
 
   @cursor = position
 }
@@ -30,6 +33,19 @@ pub fn Browser.move_to(edit self, position: Size) {
 // Adds the selected variety, or puts it back if it's already chosen. One that's refused stays where
 // it is, with its reason beside it.
 pub fn Browser.toggle_selected(edit self) {
+  spec before = (old @basket).chosen()
+  claim @basket.garden == old @basket.garden
+  claim match (old self).selected() {
+    none => @basket == old @basket
+    some(entry) => if before.find(entry.variety) is some(index) {
+      @basket.chosen() == before.without(index)
+    } else if @basket.garden.suits(before + [entry.variety]) {
+      @basket.chosen() == before + [entry.variety]
+    } else {
+      @basket.chosen() == before
+    }
+  }
+
   entry = @selected() else return
   if @basket.position_of(entry.variety) is some(index) {
     @remove(index)
@@ -40,9 +56,19 @@ pub fn Browser.toggle_selected(edit self) {
   }
 }
 
-pub fn Browser.move_in_basket(edit self, row: Size) { @basket_row = row }
+pub fn Browser.move_in_basket(edit self, row: Size) {
+  claim @basket == old @basket
 
-pub fn Browser.remove_basket_row(edit self) { @remove(@basket_row) }
+  @basket_row = row
+}
+
+pub fn Browser.remove_basket_row(edit self) {
+  require @basket_row < @basket.plantings.size
+  claim @basket.garden == old @basket.garden
+  claim @basket.chosen() == (old @basket).chosen().without(old @basket_row)
+
+  @remove(@basket_row)
+}
 
 fn Browser.remove(edit self, index: Size) {
   @basket.remove(index)
@@ -51,17 +77,25 @@ fn Browser.remove(edit self, index: Size) {
 }
 
 pub fn Browser.replace_basket(edit self, take basket: Basket) {
+  claim @basket == basket
+
   @basket = basket
   @basket_row = 0
   @reshelve(@shelf.grouping)
 }
 
 pub fn Browser.next_filter(edit self) {
+  claim @basket == old @basket
+
   @filter = @filter.next()
   @reshelve(@shelf.grouping)
 }
 
-pub fn Browser.regroup(edit self) { @reshelve(@shelf.grouping.other()) }
+pub fn Browser.regroup(edit self) {
+  claim @basket == old @basket
+
+  @reshelve(@shelf.grouping.other())
+}
 
 fn Browser.reshelve(edit self, grouping: Grouping) {
   shelf = Shelf.new(@catalog.value, @basket, @filter, grouping)
