@@ -36,6 +36,7 @@
 - The plan is in order of sowing. An empty basket prints nothing, and a basket isn't kept between runs.
 - If the plan can't be written, it goes to standard error, and the exit code is 1.
 - When the garden changes, earlier choices are kept before later ones, and she's asked before any go.
+  The question says how many, and Page Down shows the rest of a long list.
 - The screen and the plan warn of the same varieties: those in the basket that could cross with this
   one and, on some sowing days that the frosts allow, flower without a clear week between them. The
   screen has seven rows for their names, and the plan lists them all.

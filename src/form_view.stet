@@ -31,13 +31,14 @@ fn confirm_losses(edit app: App) {
   move = app.pending_move else return
   titles = move.dropped.map(variety => variety.title())
   ui.dialog("losses", "Take these out of your basket?", () => {
-    ui.text("They would no longer ripen, stay true or fit:")
-    for title in titles { ui.label("  {title}") }
-
     // This is the basket's key for removing. A y could come from someone who's still typing "May".
     if ui.is_pressed(:char('x'), help: "take them out") { app.confirm_move() }
     if ui.is_pressed(:escape, help: "keep them") { app.pending_move = none }
+
+    // A long list runs off the screen, so the keys and the count come before it.
     ui.key_help()
+    ui.text("{titles.size} of your choices would no longer ripen, stay true or fit:")
+    for title in titles { ui.label("  {title}") }
   })
 }
 

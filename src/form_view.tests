@@ -1,4 +1,5 @@
-import ./visitor { Visitor, down, escape, up }
+import ./samples { annual }
+import ./visitor { Visitor, down, escape, right, up }
 
 test "the season is shown as soon as the answers make one" {
   var visitor = Visitor.new()
@@ -73,4 +74,19 @@ test "Esc keeps the basket, and another brings back the garden's earlier answers
   expect visitor.sees("125 sq ft left") and visitor.chosen().size == 2
   visitor.press("g")
   expect visitor.sees("200") and not visitor.session.has_quit()
+}
+
+test "a loss that's too long for the screen is counted, and all of it can be read" {
+  beans = List.filled_by(30, n => annual("Kind {n + 10}", pollination: :selfing))
+  var visitor = Visitor.of(beans)
+  visitor.press("May 10\rOct 5\r300\r\r" + right + right + ("\r" + down).repeat(30))
+  visitor.press("g\r\r\x1520\r\r")
+  expect visitor.sees("28 of your choices") and visitor.sees("x take them out")
+
+  first_page = visitor.frame().text()
+  visitor.press("\x1b[6~")
+  named = beans.filter(bean => first_page.contains(bean.title()) or visitor.sees(bean.title()))
+  expect named == beans[2..]
+  visitor.press("x")
+  expect visitor.chosen() == ["Kind 10", "Kind 11"]
 }

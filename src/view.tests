@@ -40,8 +40,17 @@ test "whatever is pressed, the catalog and the plan agree with the basket" (seed
     }
 
     before = visitor.chosen()
+    question = visitor.app.pending_move.map(move => move.dropped.map(variety => variety.name))
     visitor.press(pressed)
     if pressed is not "\r" | "x" { expect visitor.chosen() == before }
+
+    // Only what she was asked about goes, and otherwise no key takes more than one.
+    lost = before.filter(name => not visitor.chosen().has(name))
+    if question is some(named) {
+      expect lost == if pressed == "x" { named } else { [] }
+    } else {
+      expect lost.size <= 1
+    }
   }
 
   browser = visitor.app.browser else panic("the garden was given")
