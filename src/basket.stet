@@ -69,14 +69,25 @@ spec data Sowings { days: List<Int> }
 // any that it can cross with.
 spec fn saves_all(varieties: [Variety], season: Season, days: [Int]) -> Bool {
   days.size == varieties.size and every i, a in varieties {
-    is_workable(a, season, days[i]) and every j, b in varieties {
-      i == j
-        or a.species != b.species
-        or (a.pollination is :selfing and b.pollination is :selfing)
-        or first_flower(a, season, days[i]) + a.flowering_days + 7
-          <= first_flower(b, season, days[j])
-        or first_flower(b, season, days[j]) + b.flowering_days + 7
-          <= first_flower(a, season, days[i])
+    is_workable(a, season, days[i])
+      and every j, b in varieties { i == j or are_apart(a, days[i], b, days[j], season) }
+  }
+}
+
+spec fn are_apart(a: Variety, sown_a: Int, b: Variety, sown_b: Int, season: Season) -> Bool {
+  a.species != b.species
+    or (a.pollination is :selfing and b.pollination is :selfing)
+    or first_flower(a, season, sown_a) + a.flowering_days + 7 <= first_flower(b, season, sown_b)
+    or first_flower(b, season, sown_b) + b.flowering_days + 7 <= first_flower(a, season, sown_a)
+}
+
+// Whether there are days on which both would ripen, but not stay true.
+spec fn are_rivals(a: Variety, b: Variety, season: Season) -> Bool {
+  a != b and any sown_a: Int {
+    any sown_b: Int {
+      is_workable(a, season, sown_a)
+        and is_workable(b, season, sown_b)
+        and not are_apart(a, sown_a, b, sown_b, season)
     }
   }
 }
@@ -198,15 +209,24 @@ fn Basket.clashes_with(self, variety: Variety) -> Bool {
 
 // Returns the chosen varieties that this one would cross with, if they were sown on the wrong days.
 pub fn Basket.rivals(self, variety: Variety) -> List<Variety> {
+  claim result == @chosen().filter(other => are_rivals(variety, other, @garden.season))
+
   season = @garden.season
   if workable_days(variety, season) is none { return [] }
 
   slot = slot_for(variety, season, 0)
-  @varieties().filter(
-    other => other != variety
-      and can_cross(other, variety)
-      and slot.can_meet(slot_for(other, season, 0))
-  )
+  var rivals = List<Variety>()
+  for at, each in @plantings {
+    invariant rivals == @chosen()[..at].filter(other => are_rivals(variety, other, season))
+
+    other = each.variety
+    if other == variety or not can_cross(other, variety) { continue }
+    other_slot = slot_for(other, season, 0)
+    proof rivals_can_meet(variety, slot, other, other_slot, season)
+    if slot.can_meet(other_slot) { rivals.push(other) }
+  }
+
+  rivals
 }
 
 // Adds a variety. The sowing days of others of its species may move to make way for it.
@@ -276,6 +296,9 @@ pub fn Basket.moved_to(self, garden: Garden) -> Move {
     spec kept = move.basket.chosen()
     spec dropped = move.dropped
     prove @chosen()[..at + 1] == done + [each.variety] and not done.has(each.variety)
+    prove @chosen()[..at + 1][..at] == done and not kept.has(each.variety)
+    prove garden.kept_from(@chosen()[..at + 1])
+      == if garden.suits(kept + [each.variety]) { kept + [each.variety] } else { kept }
     proof fewer_suit_too(garden, kept + [each.variety], @chosen())
     prove every lost in dropped { not garden.suits(kept + [each.variety] + [lost]) } by {
       fewer_suit_too(garden, kept + [lost], kept + [each.variety] + [lost])

@@ -54,6 +54,18 @@ pub data Section { heading: Heading, subheadings: List<Heading> }
 pub data Shelf { grouping: Grouping, entries: List<Entry>, sections: List<Section> }
 
 pub fn Shelf.new(catalog: [Variety], basket: Basket, filter: Filter, grouping: Grouping) -> Shelf {
+  // Each entry is marked as the basket would answer, and nothing that she can add is hidden.
+  claim every entry in result.entries {
+    catalog.has(entry.variety) and entry.refusal == basket.refusal(entry.variety)
+  }
+
+  claim every variety in catalog {
+    if basket.refusal(variety) is none { result.entries.any(entry => entry.variety == variety) }
+  }
+
+  // What can't ripen is shown only with the whole file.
+  claim filter is :everything or every entry in result.entries { entry.refusal != :too_slow }
+
   var entries = List<Entry>()
   for variety in catalog {
     refusal = basket.refusal(variety)

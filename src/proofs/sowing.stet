@@ -89,3 +89,18 @@ proof fn a_stranger_can_be_saved(basket: Basket, variety: Variety) {
   days = basket.plantings.map(each => each.sowing.first) + [first_day(variety, season)]
   shows_all_can_be_saved(basket.chosen() + [variety], season, days)
 }
+
+proof fn rivals_can_meet(a: Variety, slot_a: Slot, b: Variety, slot_b: Slot, season: Season) {
+  require is_slot_for(slot_a, a, season), is_slot_for(slot_b, b, season)
+  claim are_rivals(a, b, season) == (a != b and can_cross(b, a) and slot_a.can_meet(slot_b))
+
+  // These days bring their flowers closest.
+  start_a = max(slot_a.earliest, min(slot_b.earliest, slot_a.latest))
+  start_b = max(slot_b.earliest, min(start_a, slot_b.latest))
+  sown_a = first_day(a, season) + start_a - slot_a.earliest
+  sown_b = first_day(b, season) + start_b - slot_b.earliest
+  prove is_workable(a, season, sown_a) and is_workable(b, season, sown_b)
+  prove if can_cross(b, a) and slot_a.can_meet(slot_b) {
+    not are_apart(a, sown_a, b, sown_b, season)
+  }
+}
