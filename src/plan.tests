@@ -1,5 +1,9 @@
+import random
+import time
 import ./basket { Garden }
-import ./calendar { MonthDay, Season }
+import ./calendar { Day, MonthDay, Season, Span }
+import ./catalog
+import ./form { Form }
 import ./samples { annual, basket_of, biennial, january_7_2027 }
 import ./variety { Variety }
 
@@ -43,4 +47,97 @@ test "the plan has every choice, in the order that they're sown" {
 test "a sowing before the last frost comes with a warning" {
   expect text(basket_of([Variety { ..annual("Early"), sow_from: -1 }], 150))
     .contains("Frost    until Jan 1, so start it indoors unless it's hardy")
+}
+
+// What follows reads the page as the gardener would, and checks it against the file's figures and
+// her answers. It shares no date arithmetic with the program.
+
+const sample: [u8] = embed "../catalog.csv"
+const months = ["Jan", "Feb", "Mar", "Apr", "May", "Jun", "Jul", "Aug", "Sep", "Oct", "Nov", "Dec"]
+
+// Reads "May 10, 2027".
+fn read_day(date: Str) -> Day {
+  [name, digits, year] =
+    date.replace(",", "").words().map(word => Text(word)) else panic("{date} isn't a date")
+  found =
+    time.Date.of(year.to_int() else -1, (months.find(name) else -1) + 1, digits.to_int() else 0)
+  found?.day_number() else panic("{date} isn't a date")
+}
+
+// Reads "May 10-23, 2027". Each end takes from the other what it leaves out.
+fn read_span(dates: Str) -> Span {
+  (from, rest) = dates.cut('-')
+  to = rest else from
+  Span {
+    first: read_day(if from.has(',') { Text(from) } else { from + to.last_bytes(6) }),
+    last: read_day(if to[0].is_digit() { from[..4] + to } else { Text(to) }),
+  }
+}
+
+fn line_after(entry: Str, label: Str) -> Str {
+  rest = entry.cut_text(label).1 else panic("{entry} has no {label}")
+  rest.cut('\n').0.trim()
+}
+
+// Each of these is a last frost, a first frost and the year of each, on January 7, 2027.
+const climates: List<(Text, Text, Int, Int)> = [
+  ("May 10", "Oct 5", 2027, 2027),
+  ("Jun 1", "Sep 15", 2027, 2027),
+  ("Jan 20", "Dec 31", 2027, 2027),
+  ("Oct 1", "May 30", 2026, 2027),
+  ("Feb 1", "Jan 6", 2027, 2028),
+]
+
+test "whoever follows the printed page brings back ripe, true seed" (seed: u64) {
+  set_time_limit(120s)
+  var rng = random.new(seed), varieties = catalog.parse(sample.utf8_lossy())
+  (last, first, last_year, first_year) = climates[rng.below(climates.size)]
+  space = 100 + rng.below(900)
+  var basket = Basket.new(Form { answers: [last, first, "{space}", ""] }.garden(january_7_2027))
+  rng.shuffle(edit varieties)
+  for variety in varieties {
+    basket.add(variety) catch _ {}
+  }
+
+  entries = text(basket).split_text("\n\n").map(entry => Text(entry))
+  expect entries[0].contains("Last frost {last}, {last_year}. First frost {first}, {first_year}.")
+  expect entries[0].contains("of {space} sq ft")
+
+  var printed = List<(Variety, Span)>(), last_sown = january_7_2027
+  for entry in entries[1..] {
+    variety = varieties.first_where(each => entry.starts_with(each.title()))
+      else panic("{entry} is in the file")
+    sowing = read_span(line_after(entry, "  Sow "))
+    expect sowing.first >= max(last_sown, read_day("{last}, {last_year}") + variety.sow_from)
+    expect line_after(entry, "  Grow ").starts_with("at least {variety.min_plants} plants")
+    last_sown = sowing.first
+
+    var growth = sowing, frost = read_day("{first}, {first_year}")
+    if variety.life is :biennial(days) {
+      expect sowing.last + days < frost
+      spring = read_day("{last}, {last_year + 1}")
+      growth = Span { first: spring, last: spring }
+      frost = read_day("{first}, {first_year + 1}")
+    }
+
+    ripe = read_day(line_after(entry, "ripe by "))
+    expect ripe == growth.last + variety.days_to_seed and ripe < frost
+
+    flowers = read_span(line_after(entry, "  Flowers "))
+    expect flowers.first == growth.first + variety.days_to_flower
+    expect flowers.last + 1 == growth.last + variety.days_to_flower + variety.flowering_days
+    for (other, its_flowers) in printed {
+      if other.species != variety.species { continue }
+      if other.pollination is :selfing and variety.pollination is :selfing { continue }
+      expect flowers.first - its_flowers.last > 7 or its_flowers.first - flowers.last > 7
+    }
+
+    printed.push((variety, flowers))
+  }
+
+  titles = printed.map(((variety, _)) => variety.title())
+  expect titles.size > 1
+    and titles.sorted() == basket.varieties().map(each => each.title()).sorted()
+  expect printed.sum(((variety, _)) => variety.area_per_plant * variety.min_plants)
+    <= basket.garden.space
 }
