@@ -1,7 +1,7 @@
 // These tests run the real main on a fake terminal. Time is simulated, and starts on March 1, 2027.
 import sockets { FakeSignals }
 import system { FakeDisk, FakeEnv, FakeLog, FakeStdin, FakeStdout }
-import unix { FakeTerminal }
+import unix { FakeTerminal, Stderr }
 
 const sample: [u8] = embed "../catalog.csv"
 const choose_arugula = "\r\r\r"
@@ -69,4 +69,36 @@ test "it says which line of the catalog is wrong" {
 test "it says so if the catalog is missing" {
   Fs.files.clear()
   expect main() == 1 and Log.lines.any(line => line.contains("no such file"))
+}
+
+shared type FakeStderr { out: List<u8> = [] }
+
+FakeStderr is Stderr {
+  fn write(edit self, bytes: [u8]) -> Stderr.write {
+    @out.extend(bytes)
+    :done
+  }
+}
+
+// The screen is drawn through Stdout too, so only the plan is refused.
+type FullDisk {}
+
+FullDisk is Stdout {
+  forward write, flush
+
+  fn write_unbuffered(self, data: [u8], more_ms: Int) -> Stdout.write_unbuffered {
+    if data.contains("sowing plan") {
+      :failed(:full)
+    } else {
+      Stdout.write_unbuffered(data, more_ms)
+    }
+  }
+}
+
+test "a plan that can't be written goes to standard error" with Stderr = FakeStderr {} {
+  run_as_written()
+  Stdin.after(1s, garden + choose_arugula)
+  Stdin.after(2s, "q")
+  exit_code = with Stdout = FullDisk {} { main() }
+  expect exit_code == 1 and Stderr.out.contains("Astro (Arugula), Eruca sativa\n  Sow ")
 }
