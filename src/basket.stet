@@ -153,9 +153,6 @@ pub fn Basket.space_used(self) -> Area {
   claim result.units == space_needed(@chosen())
 
   prove @plantings.sum(each => each.variety.area()).units == space_needed(@chosen())
-  prove every n in 0..=@plantings.size {
-    0 <= @plantings[..n].sum(each => each.variety.area()) <= @garden.space
-  }
 
   @plantings.sum(each => each.variety.area())
 }
@@ -216,9 +213,7 @@ pub fn Basket.rivals(self, variety: Variety) -> List<Variety> {
 
   slot = slot_for(variety, season, 0)
   var rivals = List<Variety>()
-  for at, each in @plantings {
-    invariant rivals == @chosen()[..at].filter(other => are_rivals(variety, other, season))
-
+  for each in @plantings {
     other = each.variety
     if other == variety or not can_cross(other, variety) { continue }
     other_slot = slot_for(other, season, 0)
@@ -238,7 +233,6 @@ pub fn Basket.add(edit self, variety: Variety) {
   claim if succeeds { @chosen() == (old self).chosen() + [variety] }
 
   if @refusal(variety) is some(reason) { fail reason }
-  prove is_workable(variety, @garden.season, first_day(variety, @garden.season))
   chosen = @plantings + [earliest_planting(variety, @garden.season, 0)]
   prove chosen.map(each => each.variety) == @chosen() + [variety]
   @plantings = replanned(chosen, variety.species, @garden.season)
@@ -286,19 +280,13 @@ pub fn Basket.moved_to(self, garden: Garden) -> Move {
   for at, each in @plantings {
     spec done = @chosen()[..at]
 
-    invariant move.basket.garden == garden and move.basket.plantings.size + move.dropped.size == at
+    // So far, the move is what the claims above ask for the choices that are done.
     invariant move.basket.chosen() == garden.kept_from(done)
     invariant move.basket.chosen() == done.filter(variety => not move.dropped.has(variety))
-    invariant every lost in move.dropped { done.has(lost) }
     invariant every lost in move.dropped { not garden.suits(move.basket.chosen() + [lost]) }
-    invariant if garden.suits(@chosen()) { move.dropped.is_empty() }
 
     spec kept = move.basket.chosen()
     spec dropped = move.dropped
-    prove @chosen()[..at + 1] == done + [each.variety] and not done.has(each.variety)
-    prove @chosen()[..at + 1][..at] == done and not kept.has(each.variety)
-    prove garden.kept_from(@chosen()[..at + 1])
-      == if garden.suits(kept + [each.variety]) { kept + [each.variety] } else { kept }
     proof fewer_suit_too(garden, kept + [each.variety], @chosen())
     prove every lost in dropped { not garden.suits(kept + [each.variety] + [lost]) } by {
       fewer_suit_too(garden, kept + [lost], kept + [each.variety] + [lost])

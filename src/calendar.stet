@@ -63,25 +63,7 @@ fn MonthDay.in_year(self, year: Int) -> time.DayNumber {
   claim time.date_of_epoch_day(result).year == year and @falls_on(result)
 
   date = time.Date.of(year, @month, @day) else never
-  proof time.epoch_day_round_trip(date)
   date.day_number()
-}
-
-proof fn days_are_in_date_order() {
-  claim every a: time.DayNumber {
-    every b: time.DayNumber {
-      (a < b) == is_earlier(time.date_of_epoch_day(a), time.date_of_epoch_day(b))
-    }
-  } by {
-    time.date_round_trip_from_day(a)
-    time.date_round_trip_from_day(b)
-    time.epoch_day_is_monotonic(time.date_of_epoch_day(a), time.date_of_epoch_day(b))
-  }
-}
-
-spec fn is_earlier(a: time.Date, b: time.Date) -> Bool {
-  a.year < b.year
-    or a.year == b.year and (a.month < b.month or a.month == b.month and a.day < b.day)
 }
 
 // Returns the first day with this date that comes after `day`.
@@ -90,7 +72,6 @@ pub fn MonthDay.after(self, day: time.DayNumber) -> time.DayNumber {
   claim @is_next(day, result)
   claim date_of(day).year <= date_of(result).year <= date_of(day).year + 1
 
-  proof days_are_in_date_order()
   year = date_of(day).year
   if @in_year(year) > day { @in_year(year) } else { @in_year(year + 1) }
 }
@@ -100,7 +81,6 @@ fn MonthDay.before(self, day: time.DayNumber) -> time.DayNumber {
   require date_of(day).year > 0
   claim @is_previous(day, result)
 
-  proof days_are_in_date_order()
   year = date_of(day).year
   if @in_year(year) < day { @in_year(year) } else { @in_year(year - 1) }
 }

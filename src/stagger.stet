@@ -45,13 +45,7 @@ pub spec fn can_stagger(slots: [Slot], wanted: [Bool]) -> Bool {
 pub fn find_starts(slots: [Slot], wanted: [Bool]) -> List<Day>? {
   require wanted.size == slots.size
   claim if result is some(starts) { is_staggered(slots, wanted, starts) }
-  claim if result is none { not can_stagger(slots, wanted) } by {
-    prove every schedule: Schedule {
-      if is_staggered(slots, wanted, schedule.starts) {
-        is_placement(slots, wanted, Int.min_value(), true, schedule.starts)
-      }
-    }
-  }
+  claim if result is none { not can_stagger(slots, wanted) }
 
   var dead_ends = DeadEnds()
   search(slots, wanted, Int.min_value(), true, edit dead_ends)
@@ -326,8 +320,6 @@ fn is_overbooked(unshared: [Slot], free: Day) -> Bool {
         proof {
           to = slot.latest + slot.length
           due_slots_are_confined(by_deadline, free, from, at + 1, to)
-          prove length_confined(by_deadline, free, from, to)
-            == length_confined(unshared, free, from, to)
           overfull_stretch_has_no_line_up(unshared, free, from, to)
         }
 

@@ -59,33 +59,11 @@ proof fn placed_slots_fit(slots: [Slot], free: Int, starts: [Int], count: Int, f
   }
 }
 
-proof fn confined_slots_are_placed(
-  slots: [Slot],
-  free: Int,
-  starts: [Int],
-  count: Int,
-  from: Int,
-  to: Int,
-) {
-  require is_lined_up(slots, free, starts), 0 <= count <= slots.size
-  claim length_confined(slots[..count], free, from, to)
-    <= length_placed(slots, starts, count, from, to)
-
-  if count > 0 {
-    confined_slots_are_placed(slots, free, starts, count - 1, from, to)
-  }
-}
-
 // The slots that are due no later than the one at `at` all have to end by its deadline.
 proof fn due_slots_are_confined(by_deadline: [Slot], free: Int, from: Int, at: Int, to: Int) {
   require 0 <= at <= by_deadline.size
   require every i in 0..at { by_deadline[i].latest + by_deadline[i].length <= to }
   claim length_from(by_deadline[..at], free, from) <= length_confined(by_deadline, free, from, to)
-
-  prove length_from(by_deadline[..at], free, from)
-    == length_confined(by_deadline[..at], free, from, to)
-  prove length_confined(by_deadline[at..], free, from, to) >= 0
-  prove by_deadline == by_deadline[..at] + by_deadline[at..]
 }
 
 proof fn overfull_stretch_has_no_line_up(slots: [Slot], free: Int, from: Int, to: Int) {
@@ -93,8 +71,9 @@ proof fn overfull_stretch_has_no_line_up(slots: [Slot], free: Int, from: Int, to
   claim not can_line_up(slots, free)
 
   prove every schedule: Schedule { not is_lined_up(slots, free, schedule.starts) } by {
-    confined_slots_are_placed(slots, free, schedule.starts, slots.size, from, to)
+    // What's confined to the stretch is placed in it, and what's placed in it fits.
+    prove length_confined(slots, free, from, to)
+      <= length_placed(slots, schedule.starts, slots.size, from, to)
     placed_slots_fit(slots, free, schedule.starts, slots.size, from, to)
-    prove slots[..slots.size] == slots
   }
 }

@@ -31,8 +31,6 @@ spec fn are_slots_for(
 proof fn shows_all_can_be_saved(varieties: [Variety], season: Season, days: [Int]) {
   require saves_all(varieties, season, days)
   claim can_save_all(varieties, season)
-
-  prove saves_all(varieties, season, Sowings { days }.days)
 }
 
 proof fn saved_varieties_stagger(
@@ -100,7 +98,4 @@ proof fn rivals_can_meet(a: Variety, slot_a: Slot, b: Variety, slot_b: Slot, sea
   sown_a = first_day(a, season) + start_a - slot_a.earliest
   sown_b = first_day(b, season) + start_b - slot_b.earliest
   prove is_workable(a, season, sown_a) and is_workable(b, season, sown_b)
-  prove if can_cross(b, a) and slot_a.can_meet(slot_b) {
-    not are_apart(a, sown_a, b, sown_b, season)
-  }
 }

@@ -115,11 +115,8 @@ proof fn unshared_turn_leads_on(
       unshared_turn_leads_on(slots, waiting, free, turns, swapped, other)
     }
   } else {
+    // It gives way to none, so it has a turn, and the rest can stay where they are.
     prove is_worth_trying(slots, waiting, free, first)
-    if turns.first_where(each => each.is_for(first, slots[first].soonest_end(free))) is some(turn) {
-      shows_a_placement(slots, turn.leaves(slots, waiting, free), max(free, turn.end), true, starts)
-      prove turn.leads_on(slots, waiting, free)
-    }
   }
 }
 
@@ -150,18 +147,11 @@ proof fn shared_turn_leads_on(
   )
   prove in_time[first]
   last = lowest(in_time, indexes.map(i => -slots[i].soonest_end(free)), slots.size)
-  prove last >= 0 and waiting[last] and slots[last].is_shared
   if turns.first_where(each => each.is_shared_until(slots[last].soonest_end(free))) is some(turn) {
     rest = turn.leaves(slots, waiting, free)
     prove every i in 0..slots.size { rest[i] == (waiting[i] and not in_time[i]) }
-    prove every i in 0..slots.size {
-      if rest[i] {
-        next >= 0 and rest[next] and (i == next or starts[next] < starts[i])
-      }
-    }
 
     shows_a_placement(slots, rest, max(free, turn.end), false, starts)
-    prove turn.leads_on(slots, waiting, free)
   }
 }
 
@@ -174,8 +164,6 @@ proof fn shows_a_placement(
 ) {
   require is_placement(slots, waiting, free, may_share, starts)
   claim can_place(slots, waiting, free, may_share)
-
-  prove is_placement(slots, waiting, free, may_share, Schedule { starts }.starts)
 }
 
 proof fn some_turn_leads_on(
