@@ -30,6 +30,7 @@ test "a biennial doesn't clash with an annual that flowered the year before" {
 test "two of a species are sown so that a clear week separates their flowers" {
   expect basket_of([bantam], 127).refusal(evergreen) == :clash
   expect sowings(basket_of([bantam, evergreen], 128)) == [(0, 0), (27, 27)]
+  expect sowings(basket_of([bantam, evergreen], 132)) == [(0, 2), (29, 31)]
   expect sowings(basket_of([bantam, evergreen], 140)) == [(0, 6), (33, 39)]
   expect sowings(basket_of([bantam, evergreen], 200)) == [(0, 13), (40, 53)]
 }
