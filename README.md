@@ -38,21 +38,48 @@ ignored. catalog.csv is a sample with rough figures, so replace them with your l
 | min_plants, sq_ft_per_plant | The fewest plants to save seed from, and the space for each, to two decimal places. |
 
 ## What's proved
-For any basket, going by the file's figures and whichever of its sowing days you use:
+All of this goes by the file's figures, and holds for any garden and any basket.
+
+**The basket,** whichever of its sowing days you use:
 - Two varieties of one species have a clear week between their flowers, unless both pollinate
   themselves.
 - Every variety's seed is ripe before the first frost, and none is sown before its earliest day or
   before you can start.
-- The minimum plant counts fit the bed.
+- The minimum plant counts fit the bed, and no variety is in it twice.
+- A variety's flowering days run from its first possible flower to its last. Its "ripe by" day is the
+  first on which its seed is sure to be ripe. Writing those days out is only tested.
 
-Adding or removing a variety leaves the others in the basket, though their dates may move. A variety
-is called too slow exactly when no sowing day would ripen it. One that ripens, fits and has nothing
-to cross with is never refused, unless it's already chosen.
+**Choosing:**
+- A variety is refused only if it's already chosen, or there are no sowing days or no room to save it
+  along with the rest. So if you could save a whole list, you can choose it in any order.
+- A variety is called too slow exactly when no sowing day would ripen it, and a clash only when no
+  sowing days would avoid one.
+- Adding or removing a variety leaves the others in the basket, though their dates may move. The
+  basket always finds those dates, and can't crash doing so unless memory or the stack runs out. How
+  long it takes isn't proved: the search is exhaustive, so it can take many seconds if a basket has
+  dozens of varieties of one species that each flower for only a few days.
+- A variety's rivals are exactly the choices that it could cross with on some workable sowing days.
+  That the screen and the plan both name them is only tested.
+- When the catalog is listed for a basket, each variety is marked as the basket would answer, all
+  that you can add are there, and one that can't ripen is there only with the whole file. That it's
+  listed again after each change is only tested.
+
+**The garden:**
+- It has the space, the frost dates and the start that you typed, and the form refuses no garden whose
+  answers can all be read. A date that's read has the day and month that you wrote. That every date
+  can be read is tested for all 365, and reading the number is left to Stet's library.
+- The season ends at the next first frost after the start, a biennial's second year at the one after
+  that, and the four frosts are in order.
+- When it changes, each choice is kept exactly if it can be grown with the earlier ones that were
+  kept. Nothing goes if all of it would still grow, and nothing goes that could be put back.
+- Submitting the form takes nothing from the basket. What it would cost is listed exactly, and waits
+  to be confirmed. Which key confirms it, and the question on the screen, are only tested.
 
 ## What's only tested
-- That a clash is reported only when no sowing dates would avoid it. This is compared with a model
-  that tries every day. The search is exhaustive, so it can take many seconds if a basket has dozens
-  of varieties of one species that each flower for only a few days.
-- Reading the file, matching the spellings of a species, and turning your frost dates into a season.
-- Which choices are kept when the garden changes.
-- The screen, its keys and the printed page.
+- That each variety is sown as early as the others allow, and how many days it gets to be sown in.
+- Reading the file, and matching the spellings of a species.
+- The screen and its keys, and today's date.
+- The printed page. A test reads it back, in northern and southern seasons, and checks its dates
+  against the file.
+
+That the start is in the years 1 to 9997 is checked at run time.
