@@ -44,6 +44,7 @@ pub fn App.submit_form(edit self) {
       and (@form.describes(browser.basket.garden, @today)
         or (@pending_move is some(move)
           and @form.describes(move.basket.garden, @today)
+          and move.basket.chosen() == move.basket.garden.kept_from(browser.basket.chosen())
           and move.is_made_from(browser.basket)))
   }
 

@@ -306,7 +306,7 @@ pub fn Basket.moved_to(self, garden: Garden) -> Move {
 }
 
 // Goes through the varieties in order, and keeps each that can be grown with those kept so far.
-spec fn Garden.kept_from(self, varieties: [Variety]) -> [Variety] {
+pub spec fn Garden.kept_from(self, varieties: [Variety]) -> [Variety] {
   last = varieties.last() else return []
   earlier = @kept_from(varieties[..varieties.size - 1])
   if @suits(earlier + [last]) { earlier + [last] } else { earlier }
