@@ -22,34 +22,61 @@ const keys: List<Text> = [
   "y",
 ]
 
-// Each of these types a whole new garden into the form.
+// From the catalog, each of these types a whole new garden into the form.
 const gardens: List<Text> = [
   "g\x15Jun 1\r\x15Sep 20\r\x1560\r\r",
   "g\x15Oct 1\r\x15May 30\r\x15900\r\r",
   "g\x15Jul 1\r\x15Jul 2\r\x151\r\r",
 ]
 
+// Presses one key, and checks what it did to the basket.
+fn press_checked(edit visitor: Visitor, key: Str) {
+  before = visitor.chosen()
+  was_on_form = visitor.app.is_changing_garden()
+  question = visitor.app.pending_move.map(move => move.dropped.map(variety => variety.name))
+  visitor.press(key)
+
+  // Only what she was asked about goes, and otherwise no key takes more than one.
+  if question is some(named) and key == "x" {
+    expect visitor.chosen() == before.filter(name => not named.has(name))
+    expect visitor.chosen().size == before.size - named.size
+  } else if not was_on_form and key is "\r" | " " | "x" {
+    expect before.count(name => not visitor.chosen().has(name)) <= 1
+  } else {
+    expect visitor.chosen() == before
+  }
+}
+
+// If the form is already open on a later field, it's submitted early, and the other keys go on to
+// the catalog.
+fn type_garden(edit visitor: Visitor, garden: Str) {
+  before = visitor.chosen()
+  may_overrun = visitor.app.is_changing_garden() and visitor.app.pending_move is none
+  for char in garden.chars { press_checked(edit visitor, "{char}") }
+  if not may_overrun { expect visitor.chosen() == before }
+}
+
+test "keys that are typed past the end of the form act on the catalog" {
+  var visitor = Visitor.browsing(space: "500")
+  visitor.go_to("Basil")
+  visitor.press("\r" + down + "\r")
+  type_garden(edit visitor, gardens[1])
+  press_checked(edit visitor, escape)
+  expect visitor.session.focused_name() == "start" and visitor.chosen().size == 2
+
+  // The first Enter submits the form, and the last puts the selected basil back.
+  type_garden(edit visitor, gardens[2])
+  expect visitor.chosen() == ["Genovese"]
+}
+
 test "whatever is pressed, the catalog and the plan agree with the basket" (seed: u64) {
   set_time_limit(120s)
   var rng = random.new(seed), visitor = Visitor.browsing(space: "500")
   for _ in 0..40 {
-    pressed = if rng.below(25) == 0 {
-      gardens[rng.below(gardens.size)]
+    if rng.below(25) == 0 {
+      type_garden(edit visitor, gardens[rng.below(gardens.size)])
     } else {
-      keys[rng.below(keys.size)]
-    }
-
-    before = visitor.chosen()
-    question = visitor.app.pending_move.map(move => move.dropped.map(variety => variety.name))
-    visitor.press(pressed)
-    if pressed is not "\r" | "x" { expect visitor.chosen() == before }
-
-    // Only what she was asked about goes, and otherwise no key takes more than one.
-    lost = before.filter(name => not visitor.chosen().has(name))
-    if question is some(named) {
-      expect lost == if pressed == "x" { named } else { [] }
-    } else {
-      expect lost.size <= 1
+      press_checked(edit visitor, keys[rng.below(keys.size)])
     }
   }
 
