@@ -35,6 +35,12 @@ test "a mistake is reported with its line" {
     == "line 4: this variety is already in the file"
 }
 
+test "chard that's filed with no epithet isn't taken for a stranger to beets" {
+  beet = "Beet,Beta vulgaris,Chioggia,wind,55,45,35,35,110,20,1.5\n"
+  chard = "Chard,Beta ssp cicla,Fordhook Giant,wind,60,30,30,35,110,20,2\n"
+  expect parse(header + beet + chard) fails CatalogError.in_row(3, :species)
+}
+
 test "a cell that's out of range is refused by its column" {
   (row, column) = each(
     (",Zea mays,Bantam,wind,,0,50,20,100,5,2", "crop"),
