@@ -21,6 +21,42 @@ test "a name that could hide a clash is refused" {
   expect Species.parse(written) is none
 }
 
+// Ways to write a plant's name that leave out its genus or its epithet, or cut them short.
+fn shortened(genus: Str, epithet: Str, kind: Str) -> List<Text> {
+  var names: List<Text> = ["{genus} {kind} Group", "{genus} ({kind} Group)", "{genus} '{kind}'"]
+  for dot in ["", "."] {
+    for letters in 1..=2 { names.push("{genus[..letters]}{dot} {epithet}") }
+    for rank in "subsp ssp subspecies var variety convar f forma cv cultivar group".words() {
+      names.push("{genus} {rank}{dot} {kind}")
+    }
+
+    for doubt in ["cf", "aff"] { names.push("{genus} {doubt}{dot} {epithet}") }
+    for stand_in in "sp spp species hybrid hybrids mix mixed unknown -- ?".words() {
+      names.push("{genus} {stand_in}{dot}")
+    }
+  }
+
+  names
+}
+
+test "however a name is shortened, it's never taken for another species" {
+  (genus, epithet, kind) = each(
+    ("Beta", "vulgaris", "cicla"),
+    ("Zea", "mays", "saccharata"),
+    ("Glycine", "max", "soja"),
+    ("Capsella", "bursa-pastoris", "integrifolia"),
+  )
+  full = "{genus} {epithet}"
+  expect Species.parse("{full} {each("", "var {kind}", "{kind} Group", "Group {kind}")}")?.name
+    == full
+
+  for name in shortened(genus, epithet, kind) {
+    for written in [name, name.upper_ascii(), name.replace(" ", " x ")] {
+      if Species.parse(written) is some(species) { expect species.name == full }
+    }
+  }
+}
+
 test "crossing goes by species, and not by crop" {
   expect can_cross(biennial("Beet", "Chioggia"), biennial("Chard", "Fordhook Giant"))
   expect not can_cross(
