@@ -42,6 +42,8 @@
   screen has seven rows for their names, and the plan lists them all.
 - A variety that both clashes and doesn't fit is marked as a clash.
 - One bad row refuses the whole file, with its line number and exit code 1. That includes a variety
-  that's listed twice, an abbreviated species, and seed that's ripe no later than the first flower.
+  that's listed twice, and seed that's ripe no later than the first flower.
+- A species is refused if its genus or epithet has a dot or under three letters, or if a rank, a
+  group or a word such as `hybrid` stands where its epithet should, as in `Beta ssp cicla`.
 - In the file, a count of days is from 1 to 365, and `sow_from` is from -365 to 365. A plant count
   and a plant's square feet are above 0 and at most a million.

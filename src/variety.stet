@@ -28,18 +28,25 @@ pub type Life =
 pub type Species { pub readonly name: Text }
 
 // Drops whatever follows the first two names, since a subspecies or a group crosses with the rest
-// of its species. An abbreviation such as "B. vulgaris" is refused, because it would match nothing,
-// and its clashes would be missed.
+// of its species. A name that's short of either, such as "B. vulgaris" or "Beta ssp cicla", is
+// refused, because it would match nothing, and its clashes would be missed.
 pub fn Species.parse(text: Str) -> Species? {
   plain = text.replace("×", " ").lower_ascii()
-  [genus, epithet, ..] = plain.words().filter(word => word != "x") else return none
+  words = plain.words().filter(word => word != "x")
+  [genus, epithet, ..] = words else return none
   if not is_latin_name(genus) or not is_latin_name(epithet) { return none }
-  if epithet is "sp" | "spp" { return none }
+  if not_epithets.words().has(epithet) { return none }
+  if words is [_, _, "group"] { return none }  // As in "Beta Cicla Group", which names no species.
   Species { name: "{genus[..1].upper_ascii()}{genus[1..]} {epithet}" }
 }
 
+// Ranks, and the words that stand in for an epithet that isn't known.
+const not_epithets = "subsp ssp subspecies var variety convar forma cultivar group "
+  + "aff spp species hybrid hybrids mix mixed unknown"
+
+// Zea and max have three letters. Anything shorter is an abbreviation, such as sp or cv.
 fn is_latin_name(word: Str) -> Bool {
-  word.size >= 2 and word.bytes.all(byte => byte is 'a'..='z' | '-')
+  word.size >= 3 and word[0].is_letter() and word.bytes.all(byte => byte is 'a'..='z' | '-')
 }
 
 // An annual's days to flower and to seed are counted from sowing. A biennial's are counted from the

@@ -52,7 +52,7 @@ test "however a name is shortened, it's never taken for another species" {
 
   for name in shortened(genus, epithet, kind) {
     for written in [name, name.upper_ascii(), name.replace(" ", " x ")] {
-      if Species.parse(written) is some(species) { expect species.name == full }
+      expect Species.parse(written) is none
     }
   }
 }
