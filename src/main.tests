@@ -41,6 +41,12 @@ test "q prints the basket, with sowing days that haven't passed" {
   expect Stdout.out.contains("Astro (Arugula), Eruca sativa\n  Sow      Mar 1-14, 2027\n")
 }
 
+test "a form that's left open overnight doesn't tell her to sow yesterday" {
+  run_as_written()
+  Stdin.after(24h, "Mar 15\rOct 5\r200\r\r" + choose_arugula + "q")
+  expect main() == 0 and Stdout.out.contains("  Sow      Mar 2-15, 2027\n")
+}
+
 test "Ctrl-C isn't a success, and prints no plan" {
   run_as_written()
   Stdin.after(1s, garden + choose_arugula)
