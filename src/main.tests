@@ -47,6 +47,29 @@ test "a form that's left open overnight doesn't tell her to sow yesterday" {
   expect main() == 0 and Stdout.out.contains("  Sow      Mar 2-15, 2027\n")
 }
 
+// She describes a garden, chooses arugula, and changes the garden. The arugula could have gone in
+// on February 15, so only her start holds it back.
+test "wherever she pauses, sowing starts from the day that she last gave her garden" {
+  run_as_written()
+  start = each("", "Mar 3")
+  steps = ["Mar 15\rOct 5\r", "200\r{start}", "\r", choose_arugula, "g", "\r\r\r", "\r", "q"]
+  pause_before = each(0..7)
+  days = each(1, 2, 3)
+  for at, keys in steps {
+    Stdin.after(1s * (at + 1) + if at < pause_before { 0s } else { 24h * days }, keys)
+  }
+
+  sown = if start.is_empty() {
+    "Mar {1 + days}-{14 + days}, 2027"
+  } else if days <= 2 {
+    "Mar 3-16, 2027"
+  } else {
+    "Mar 3-16, 2028"  // A start that has passed is next year's.
+  }
+
+  expect main() == 0 and Stdout.out.contains("  Sow      {sown}\n")
+}
+
 test "Ctrl-C isn't a success, and prints no plan" {
   run_as_written()
   Stdin.after(1s, garden + choose_arugula)
