@@ -26,7 +26,7 @@
 ## Other rules
 - A date is typed as `May 10` or `10 May`. Feb 29 is refused, and so is one day for both frosts.
 - Sowing starts today, unless she gives a later start. A start that has passed this year is next
-  year's.
+  year's. Today is the day on which she last submitted the form, however long the program has run.
 - The season is the one that ends at the next first frost after the start. If the first frost comes
   earlier in the year than the last, it runs through New Year.
 - Seed that would be ripe on the day of the first frost is too late.

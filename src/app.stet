@@ -10,7 +10,6 @@ import ./variety { Variety }
 // The state is copied for every key, so what may be large is Frozen.
 pub data App {
   catalog: Frozen<List<Variety>>,
-  today: Day,
   form: Form = Form {},
   // The field that was wrong when the form was last submitted.
   wrong_field: Field? = none,
@@ -22,9 +21,7 @@ pub data App {
   pending_move: Move? = none,
 }
 
-pub fn App.new(take catalog: List<Variety>, today: Day) -> App {
-  App { catalog: Frozen.of(catalog), today }
-}
+pub fn App.new(take catalog: List<Variety>) -> App { App { catalog: Frozen.of(catalog) } }
 
 pub fn App.ripening_count(self, season: Season) -> Size {
   @catalog.value.count(variety => workable_days(variety, season) is not none)
@@ -34,23 +31,23 @@ spec fn App.chosen(self) -> [Variety] {
   if @browser is some(browser) { browser.basket.chosen() } else { [] }
 }
 
-pub fn App.submit_form(edit self) {
+pub fn App.submit_form(edit self, today: Day) {
   // A change that would cost her a choice waits for her to agree.
   claim @chosen() == (old self).chosen()
 
   // The garden that she typed is either taken, or offered along with exactly what it would cost.
   claim if @wrong_field is none {
     @browser is some(browser)
-      and (@form.describes(browser.basket.garden, @today)
+      and (@form.describes(browser.basket.garden, today)
         or (@pending_move is some(move)
-          and @form.describes(move.basket.garden, @today)
+          and @form.describes(move.basket.garden, today)
           and move.basket.chosen() == move.basket.garden.kept_from(browser.basket.chosen())
           and move.is_made_from(browser.basket)))
   }
 
-  claim (@wrong_field is none) == (@form.garden(@today) returns _)
+  claim (@wrong_field is none) == (@form.garden(today) returns _)
 
-  garden = @form.garden(@today) catch field {
+  garden = @form.garden(today) catch field {
     @wrong_field = field
     return
   }

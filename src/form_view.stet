@@ -3,16 +3,16 @@ import extra/term_ui as ui
 import extra/tui { Style }
 import ./app { App }
 import ./basket { Garden }
-import ./calendar { Span }
+import ./calendar { Day, Span }
 import ./form { Field }
 
-pub fn show(edit app: App) {
+pub fn show(edit app: App, today: Day) {
   ui.panel("Seeds That Stay True", height: :fill, gap: 1, padding: (2, 1), () => {
     ui.text(
       "Tell us about your garden, and we'll show the varieties whose seed you can ripen and bring back true."
     )
-    ui.column(() => for field in Field.all { question(edit app, field) })
-    feedback(app)
+    ui.column(() => for field in Field.all { question(edit app, field, today) })
+    feedback(app, today)
 
     if ui.is_pressed(:up) { move_focus(-1) }
     if ui.is_pressed(:down) { move_focus(1) }
@@ -42,7 +42,7 @@ fn confirm_losses(edit app: App) {
   })
 }
 
-fn question(edit app: App, field: Field) {
+fn question(edit app: App, field: Field, today: Day) {
   ui.row(gap: 1, () => {
     has_focus = ui.has_focus(field.name)
     ui.label(
@@ -55,16 +55,16 @@ fn question(edit app: App, field: Field) {
       edit app.form.answers[Int(field)],
       placeholder: field.placeholder,
     ) {
-      go_on_from(edit app, field)
+      go_on_from(edit app, field, today)
     }
   })
 
   if ui.has_changed("typed {field.name}", app.form.answers[Int(field)]) { app.wrong_field = none }
 }
 
-fn go_on_from(edit app: App, field: Field) {
+fn go_on_from(edit app: App, field: Field, today: Day) {
   if Field.all.get(Int(field) + 1) is some(next) { return ui.focus(next.name) }
-  app.submit_form()
+  app.submit_form(today)
   if app.wrong_field is some(wrong) { ui.focus(wrong.name) }
 }
 
@@ -73,11 +73,11 @@ fn move_focus(step: Int) {
   if Field.all.get(current + step) is some(next) { ui.focus(next.name) }
 }
 
-fn feedback(app: App) {
+fn feedback(app: App, today: Day) {
   if app.wrong_field is some(wrong) { return ui.text(wrong.advice, style: Style { color: :red }) }
 
   // An answer that's still being typed isn't a mistake yet.
-  garden = app.form.garden(app.today) catch _ { return }
+  garden = app.form.garden(today) catch _ { return }
   preview(app, garden)
 }
 

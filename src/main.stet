@@ -25,29 +25,31 @@ const time_to_stop = 5s
 
 type Failure { message: LogLine }
 
-fn today() -> Day {
-  local = zone.local(system.time_zone()) catch e {
+fn local_zone() -> zone.Zone {
+  zone.local(system.time_zone()) catch e {
     fail Failure { message: "can't tell today's date: {e}" }
   }
-
-  local.to_local(Clock.now()).date.day_number()
 }
+
+// This is asked again for every key, since the screen may wait days for the next borrower.
+fn today(local: zone.Zone) -> Day { local.to_local(Clock.now()).date.day_number() }
 
 fn load(path: Path) -> App {
   varieties = catalog.parse(io.read_text(path)) catch e {
     fail Failure { message: "can't read the catalog: {e}" }
   }
 
-  App.new(varieties, today())
+  App.new(varieties)
 }
 
 // Takes over the terminal, runs the view until it ends, and then puts the terminal back. The screen
 // doesn't go to standard output, so that the plan can be sent to a file or a printer.
 fn run_on_screen(edit app: App) -> ui.Ending {
+  local = local_zone()
   (ending, received) = terminal.take_over_output(() => {
     terminal.full_screen(time_to_stop, screen => with ScreenIo = screen.io() {
       ui.run(edit app, (edit draft, edit provider) => with ui.View = edit provider {
-        view.show(edit draft)
+        view.show(edit draft, today(local))
       })
     })
   }) catch e {

@@ -5,16 +5,16 @@ import ./app { App }
 import ./basket { Basket }
 import ./basket_view
 import ./browser { Browser }
-import ./calendar { Span }
+import ./calendar { Day, Span }
 import ./details_view
 import ./form_view
 import ./shelf_view
 import ./variety { square_feet }
 
 // This runs again after every key, so it changes the state only inside a handler.
-pub fn show(edit app: App) {
-  if app.is_changing_garden() { return form_view.show(edit app) }
-  edit browser = app.browser else return form_view.show(edit app)
+pub fn show(edit app: App, today: Day) {
+  if app.is_changing_garden() { return form_view.show(edit app, today) }
+  edit browser = app.browser else return form_view.show(edit app, today)
   header(browser.basket)
   shelf_view.show(edit browser)
   details(browser)

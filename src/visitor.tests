@@ -24,11 +24,13 @@ pub fn Visitor.new(columns: Int = 80, rows: Int = 24) -> Visitor {
 }
 
 pub fn Visitor.of(take varieties: List<Variety>, columns: Int = 80, rows: Int = 24) -> Visitor {
-  Visitor { app: App.new(varieties, january_7_2027), session: ui.Session.new((columns, rows)) }
+  Visitor { app: App.new(varieties), session: ui.Session.new((columns, rows)) }
 }
 
 pub fn Visitor.frame(edit self) -> Frame {
-  @session.render((edit provider) => with ui.View = edit provider { view.show(edit @app) })
+  @session.render((edit provider) => with ui.View = edit provider {
+    view.show(edit @app, january_7_2027)
+  })
 }
 
 pub fn Visitor.press(edit self, keys: Str) {
