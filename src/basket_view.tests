@@ -1,3 +1,5 @@
+import ./samples { annual }
+import ./variety { Variety }
 import ./visitor { Visitor, up }
 
 fn with_beet_and_zucchini() -> Visitor {
@@ -18,6 +20,12 @@ test "the basket shows each choice's sowing days and flowers" {
   visitor.press(up)
   expect visitor.highlighted() == "Chioggia (Beet) Jun 24-Jul 7, 2027 ······▒▒▒▒▒▒▒··············"
   expect visitor.sees("Chioggia: wind-pollinated biennial")
+}
+
+test "sowing days that run through New Year are shown to their end" {
+  var visitor = Visitor.of([Variety { ..annual("Late"), sow_from: 88 }])
+  visitor.press("Oct 1\rMay 30\r900\rJun 1\r\r\r\r\t")
+  expect visitor.highlighted().starts_with("Late (Corn) Dec 28, 2027-Jan 10, 2028 ")
 }
 
 test "x removes the selected choice, and only from inside the basket" {

@@ -12,6 +12,18 @@ test "a variety is described, with the days that the frosts allow" {
   expect visitor.sees("Sow May 24-Jun 6, 2027. Flowers Jul 3-Aug 29, 2027.")
 }
 
+test "dates that run through New Year are shown to their end" {
+  var visitor = Visitor.new()
+  visitor.press("Oct 1\rMay 30\r900\rJun 1\r")
+  expect visitor.details().contains("to flower within Oct 18, 2027-May 8, 2028.")
+}
+
+test "a long name leaves room for the space that it needs" {
+  var visitor = Visitor.of([annual("Radiator Charlie's Mortgage Lifter", pollination: :insect)])
+  visitor.press("May 10\rOct 5\r200\r\r")
+  expect visitor.details().contains("5 plants in 10 sq ft")
+}
+
 test "a clash names the other crop, and the species that they share" {
   var visitor = Visitor.browsing()
   visitor.go_to("Beet")
