@@ -1,5 +1,9 @@
 import random
+import ./calendar { short_date }
 import ./plan
+import ./planting { Planting, workable_days }
+import ./samples { annual, january_7_2027 }
+import ./variety { Variety, square_feet }
 import ./visitor { Visitor, down, escape, left, right, up }
 
 const keys: List<Text> = [
@@ -85,6 +89,35 @@ test "whatever is pressed, the catalog and the plan agree with the basket" (seed
   page = plan.text(browser.basket)
   expect page.count("  Sow ") == browser.basket.plantings.size
   expect browser.basket.varieties().all(variety => page.contains("\n{variety.title()}"))
+}
+
+test "in any season, a variety's dates and figures are shown in full" (seed: u64) {
+  set_time_limit(120s)
+  var rng = random.new(seed)
+  variety = Variety {
+    ..annual("Heirloom" + " seed".repeat(rng.below(12)), pollination: :insect),
+    life: if rng.below(4) == 0 { :biennial(100) } else { :annual },
+    sow_from: rng.below(90) - 30,
+    min_plants: 1 + rng.below(2000),
+  }
+
+  last_frost = january_7_2027 + rng.below(365)
+  frosts = "{short_date(last_frost)}\r{short_date(last_frost - 1 - rng.below(180))}"
+  var visitor = Visitor.of([variety], columns: 80 + rng.below(3) * 20)
+  visitor.press("{frosts}\r9000\r{short_date(last_frost)}\r")
+  season = visitor.app.browser?.basket.garden.season else panic("the garden was given")
+
+  sowing = workable_days(variety, season) else panic("the season is long enough")
+  offer = visitor.details()
+  expect offer.contains(variety.name) and offer.contains("in {square_feet(variety.area())}")
+  expect offer.contains(sowing.dates())
+  expect offer.contains(Planting { variety, sowing }.flowering(season).dates())
+
+  visitor.press("\r\r\r\t")
+  planting = visitor.app.browser?.basket.plantings[0] else panic("it was chosen")
+  expect visitor.highlighted().contains(planting.sowing.dates())
+  expect visitor.details().contains(planting.sowing.dates())
+  expect visitor.details().contains(planting.flowering(season).dates())
 }
 
 test "a screen of any size can be drawn" {
