@@ -3,11 +3,15 @@ import extra/term_ui as ui
 import extra/tui { Style }
 import ./browser { Browser }
 import ./chart { Chart, next_year_mark, this_year_mark }
+import ./planting { Planting }
 
 pub const list_name = "basket"
 
-// This holds "May 30-Jun 12, 2027".
-const sowing_columns = 19
+// This holds "May 30-Jun 12, 2027". Days that run through New Year need more.
+const min_sowing_columns = 19
+
+// The name and the chart each take `shared` columns.
+data Widths { sowing: Size, shared: Size }
 
 pub fn show(edit browser: Browser) {
   count = browser.basket.plantings.size
@@ -31,17 +35,15 @@ pub fn show(edit browser: Browser) {
 
 fn plantings(edit browser: Browser, columns: Size) {
   basket = browser.basket
-
-  // The gaps and a scrollbar take three columns. The name and the chart share what's left.
-  width = max(columns - sowing_columns - 3, 0) / 2
-  chart = Chart.new(basket.plantings, basket.garden.season, width)
-  ui.row(gap: 1, style: Style { dim: true }, () => cells("Variety", "Sow", chart.months(), width))
+  widths = widths_for(basket.plantings, columns)
+  chart = Chart.new(basket.plantings, basket.garden.season, widths.shared)
+  ui.row(gap: 1, style: Style { dim: true }, () => cells("Variety", "Sow", chart.months(), widths))
 
   row = ui.list(list_name, basket.plantings.size, browser.basket_row, i => {
     planting = basket.plantings[i]
     ui.row(
       gap: 1,
-      () => cells(planting.variety.title(), planting.sowing.dates(), chart.bar(planting), width),
+      () => cells(planting.variety.title(), planting.sowing.dates(), chart.bar(planting), widths),
     )
   })
 
@@ -52,8 +54,16 @@ fn plantings(edit browser: Browser, columns: Size) {
   }
 }
 
-fn cells(name: Str, sowing: Str, flowering: Str, width: Size) {
-  ui.label(name, width: :fixed(width))
-  ui.label(sowing, width: :fixed(sowing_columns))
-  ui.label(flowering, width: :fixed(width))
+fn widths_for(chosen: [Planting], columns: Size) -> Widths {
+  var sowing = min_sowing_columns
+  for planting in chosen { sowing = max(sowing, planting.sowing.dates().size) }
+
+  // The gaps and a scrollbar take three columns.
+  Widths { sowing, shared: max(columns - sowing - 3, 0) / 2 }
+}
+
+fn cells(name: Str, sowing: Str, flowering: Str, widths: Widths) {
+  ui.label(name, width: :fixed(widths.shared))
+  ui.label(sowing, width: :fixed(widths.sowing))
+  ui.label(flowering, width: :fixed(widths.shared))
 }

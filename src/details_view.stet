@@ -14,8 +14,8 @@ pub fn show(variety: Variety, refusal: Refusal?, basket: Basket) {
     // This holds the rows open, so that the catalog doesn't jump as the selection moves.
     ui.column(width: :fixed(0), height: :fixed(min_rows), () => {})
     ui.column(width: :fill, padding: (1, 0), () => {
-      ui.label(facts(variety))
-      ui.label(dates(variety, basket))
+      ui.text(facts(variety))
+      ui.text(dates(variety, basket))
       ui.text(verdict(variety, refusal, basket), style: shelf_view.look_of(refusal).style)
     })
   })
