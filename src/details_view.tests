@@ -78,6 +78,24 @@ test "a long list of rivals is shown in full" {
   expect selfers.all(selfer => shown.contains(selfer.title()))
 }
 
+// Chooses this many self-pollinators, and then selects a variety that could cross with them all.
+fn facing(rival_count: Size, open: Variety) -> Visitor {
+  selfers = List.filled_by(rival_count, n => annual("Heirloom {n + 100}", pollination: :selfing))
+  var visitor = Visitor.of(selfers + [open])
+  visitor.press("May 10\rOct 5\r900\r\r" + right + right + ("\r" + down).repeat(rival_count))
+  visitor
+}
+
+// It needs the whole season, and flowers for too long to be timed around anything.
+const everblooming = Variety { ..annual("Open"), flowering_days: 90, days_to_seed: 147 }
+
+test "a clash with too many to name still gives its reason, and their number" {
+  var visitor = facing(30, everblooming)
+  expect visitor.highlighted() == "✗ Open clashes"
+  expect visitor.details().contains("also Zea mays. No sowing dates keep their flowers apart.")
+  expect visitor.details().contains("30 of your choices")
+}
+
 test "the screen and the plan name the same varieties as able to cross" (seed: u64) {
   set_time_limit(120s)
   var rng = random.new(seed)
