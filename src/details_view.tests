@@ -96,6 +96,21 @@ test "a clash with too many to name still gives its reason, and their number" {
   expect visitor.details().contains("30 of your choices")
 }
 
+test "however many rivals there are, she's told the verdict, and their names or their number" {
+  set_time_limit(120s)
+  count = each(1, 2, 9, 20, 26, 45)
+  (open, keys, verdict) = each(
+    (everblooming, "", "also Zea mays. No sowing dates keep their flowers apart."),
+    (annual("Open"), "", "You can add this. It will be timed to flower apart"),
+    (annual("Open"), "\r", "In your basket, and timed to flower apart"),
+  )
+  var visitor = facing(count, Variety { ..open, name: "Open" + " and long".repeat(each(0, 6)) })
+  visitor.press(keys)
+  shown = visitor.details()
+  expect shown.contains(verdict) and shown.contains("Heirloom 100 (Corn)")
+  expect shown.count("(Corn)") == count or shown.contains(" {count} of your choices")
+}
+
 test "the screen and the plan name the same varieties as able to cross" (seed: u64) {
   set_time_limit(120s)
   var rng = random.new(seed)
