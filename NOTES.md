@@ -39,7 +39,8 @@
   The question says how many, and Page Down shows the rest of a long list.
 - The screen and the plan warn of the same varieties: those in the basket that could cross with this
   one and, on some sowing days that the frosts allow, flower without a clear week between them. The
-  screen has up to seven rows for their names, and the plan lists them all.
+  screen gives their number, and the names that fit in up to seven rows. The plan lists them all,
+  for each variety that's in the basket.
 - A variety that both clashes and doesn't fit is marked as a clash.
 - One bad row refuses the whole file, with its line number and exit code 1. That includes a variety
   that's listed twice, and seed that's ripe no later than the first flower.

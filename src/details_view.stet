@@ -47,14 +47,21 @@ fn time_needed(variety: Variety) -> Text {
   }
 }
 
+// A long list of rivals runs out of rows, so the verdict counts them, and their names come last.
 fn verdict(variety: Variety, refusal: Refusal?, basket: Basket) -> Text {
-  rivals = basket.rivals(variety).map(rival => rival.title()).join(", ")
+  titles = basket.rivals(variety).map(rival => rival.title())
+  (rivals, names) = if titles is [only] {
+    (only, Text())
+  } else {
+    ("{titles.size} of your choices", " They are {titles.join(", ")}.")
+  }
+
   match refusal {
-    none if rivals.is_empty() => "You can add this. Nothing in your basket would cross with it."
-    none => "You can add this. It will be timed to flower apart from {rivals}."
-    some(:already_chosen) if rivals.is_empty() => "In your basket."
-    some(:already_chosen) => "In your basket, and timed to flower apart from {rivals}."
-    some(:clash) => "Would cross with {rivals}, also {variety.species.name}. No sowing dates keep their flowers apart."
+    none if titles.is_empty() => "You can add this. Nothing in your basket would cross with it."
+    none => "You can add this. It will be timed to flower apart from {rivals}.{names}"
+    some(:already_chosen) if titles.is_empty() => "In your basket."
+    some(:already_chosen) => "In your basket, and timed to flower apart from {rivals}.{names}"
+    some(:clash) => "Would cross with {rivals}, also {variety.species.name}. No sowing dates keep their flowers apart.{names}"
     some(:no_room) => "It needs {square_feet(variety.area())}, and you have {square_feet(basket.space_left())} left."
     some(:too_slow) => "Its seed can't ripen before your first frost."
   }
