@@ -53,16 +53,18 @@ All of this goes by the file's figures, and holds for any garden and any basket.
 - A variety is refused only if it's already chosen, or there are no sowing days or no room to save it
   along with the rest. So if you could save a whole list, you can choose it in any order.
 - A variety is called too slow exactly when no sowing day would ripen it, and a clash only when no
-  sowing days would avoid one.
+  sowing days would avoid one. It's marked as chosen exactly when it is, and as having no room only
+  when more space would be enough.
 - Adding or removing a variety leaves the others in the basket, though their dates may move. The
   basket always finds those dates, and can't crash doing so unless memory or the stack runs out. How
   long it takes isn't proved: the search is exhaustive, so it can take many seconds if a basket has
   dozens of varieties of one species that each flower for only a few days.
 - A variety's rivals are exactly the choices that it could cross with on some workable sowing days.
   That the screen and the plan both name them is only tested.
-- When the catalog is listed for a basket, each variety is marked as the basket would answer, all
-  that you can add are there, and one that can't ripen is there only with the whole file. That it's
-  listed again after each change is only tested.
+- When the catalog is listed for a basket, each variety is marked as the basket would answer. Your
+  choices and all that you can add are always there, and so are the clashes unless you hide them. One
+  that can't ripen is there only with the whole file. That each is under the right headings, and
+  that it's listed again after each change, are only tested.
 
 **The garden:**
 - It has the space, the frost dates and the start that you typed, and the form refuses no garden whose

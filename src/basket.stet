@@ -168,10 +168,13 @@ pub fn Basket.refusal(self, variety: Variety) -> Refusal? {
   // She's refused nothing that she could have saved, whatever days the others were given.
   claim (result is none) == (not @chosen().has(variety) and @garden.suits(@chosen() + [variety]))
   claim (result == :too_slow) == (workable_days(variety, @garden.season) is none)
-  claim if result == :already_chosen { @plantings.any(each => each.variety == variety) }
+  claim (result == :already_chosen) == @chosen().has(variety)
   claim if result == :clash { @plantings.any(each => can_cross(each.variety, variety)) }
   claim if result == :clash { not can_save_all(@chosen() + [variety], @garden.season) }
   claim if result == :no_room { @space_used() + variety.area() > @garden.space }
+
+  // More space would be enough, so a clash is never passed off as a lack of room.
+  claim if result == :no_room { can_save_all(@chosen() + [variety], @garden.season) }
 
   if workable_days(variety, @garden.season) is none { return :too_slow }
   if @position_of(variety) is not none { return :already_chosen }

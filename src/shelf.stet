@@ -63,11 +63,24 @@ pub fn Shelf.new(catalog: [Variety], basket: Basket, filter: Filter, grouping: G
     if basket.refusal(variety) is none { result.entries.any(entry => entry.variety == variety) }
   }
 
+  // Nor is a choice, and a clash is there to be seen unless she asks for only what she can add.
+  claim every variety in catalog {
+    result.entries.any(entry => entry.variety == variety) or match basket.refusal(variety) {
+      none | some(:already_chosen) => false
+      some(:clash) | some(:no_room) => filter is :addable
+      some(:too_slow) => filter is not :everything
+    }
+  }
+
   // What can't ripen is shown only with the whole file.
   claim filter is :everything or every entry in result.entries { entry.refusal != :too_slow }
 
   var entries = List<Entry>()
-  for variety in catalog {
+  for at, variety in catalog {
+    invariant every each in catalog[..at] {
+      if is_shown(filter, basket.refusal(each)) { entries.any(entry => entry.variety == each) }
+    }
+
     refusal = basket.refusal(variety)
     if is_shown(filter, refusal) {
       entries.push(Entry { variety, refusal, place: grouping.place(variety) })
