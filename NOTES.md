@@ -1,6 +1,12 @@
 # Notes
 
 ## Open questions
+- **Should the file's species be checked against a list?** `Capsicum annum`, `Beta cicla` and
+  `Cucurbita max` each load as a species of their own, so nothing warns that they cross with
+  `Capsicum annuum`, `Beta vulgaris` or `Cucurbita maxima`. Pressing s lists the species, for a
+  librarian to look over. To refuse such names would take the library's own list of good ones.
+- **What about a row that names two species?** `Cucurbita maxima x moschata` is read as the first
+  alone, so it's offered beside a moschata. It could be refused, or made to clash with both.
 - **Is sowing apart enough to keep two varieties true?** The spec says that varieties cross when
   they flower together, so two that could cross are accepted if they can be sown to flower at
   different times. Weather moves flowering, so a clear week is left between them. The spec gives no
@@ -12,6 +18,14 @@
   again. So they clash with each other, but not with an annual that flowered the year before.
 - **Should a clashing variety be hidden or marked?** The spec says both "narrows" and "marks". It's
   marked and can't be added, and a key hides it.
+- **Should the search for dates have a time limit?** It has none, since giving up would break rule 5,
+  and the screen waits for it. The slowest key in some 700 made-up catalogs took 3 seconds, with about
+  30 varieties of one species in the basket. A worse case is possible.
+- **Does she need the name of every rival of a clash?** Past about 15, the screen gives their number
+  and the first names, and the plan doesn't list what was refused. A list that scrolls could.
+- **Should a basket that's left overnight move its dates?** It keeps them until she submits the form
+  again, so a plan that's printed days later can include days that have passed. To move them unasked
+  could cost her a choice, against rule 6.
 
 ## Rules that must always hold
 1. Nothing in my basket flowers together with something it can cross with, whatever their crops are

@@ -38,7 +38,8 @@ ignored. catalog.csv is a sample with rough figures, so replace them with your l
 | min_plants, sq_ft_per_plant | The fewest plants to save seed from, and the space for each, to two decimal places. |
 
 ## What's proved
-All of this goes by the file's figures, and holds for any garden and any basket.
+All of this goes by the file's figures, and holds for any garden and any basket. A species that's
+misspelled, or filed under a second name, counts as another species, so its clashes are missed.
 
 **The basket,** whichever of its sowing days you use:
 - Two varieties of one species have a clear week between their flowers, unless both pollinate
