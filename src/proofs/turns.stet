@@ -149,6 +149,8 @@ proof fn shared_turn_leads_on(
   last = lowest(in_time, indexes.map(i => -slots[i].soonest_end(free)), slots.size)
   if turns.first_where(each => each.is_shared_until(slots[last].soonest_end(free))) is some(turn) {
     rest = turn.leaves(slots, waiting, free)
+
+    // The turn takes exactly those that are in time.
     prove every i in 0..slots.size { rest[i] == (waiting[i] and not in_time[i]) }
 
     shows_a_placement(slots, rest, max(free, turn.end), false, starts)
