@@ -90,6 +90,13 @@ const climates: List<(Text, Text, Int, Int)> = [
 
 test "whoever follows the printed page brings back ripe, true seed" (seed: u64) {
   set_time_limit(120s)
+  check_random_page(seed)
+}
+
+// This draws a bed of 122 square feet, and first a pumpkin that takes 120.
+test "so does she whose first choice fills the bed" { check_random_page(9029700945090903394) }
+
+fn check_random_page(seed: u64) {
   var rng = random.new(seed), varieties = catalog.parse(sample.utf8_lossy())
   (last, first, last_year, first_year) = climates[rng.below(climates.size)]
   space = 100 + rng.below(900)
@@ -136,7 +143,8 @@ test "whoever follows the printed page brings back ripe, true seed" (seed: u64) 
   }
 
   titles = printed.map(((variety, _)) => variety.title())
-  expect titles.size > 1
+  is_full = varieties.all(variety => variety.area() > basket.space_left())
+  expect (titles.size > 1 or is_full)
     and titles.sorted() == basket.varieties().map(each => each.title()).sorted()
   expect printed.sum(((variety, _)) => variety.area_per_plant * variety.min_plants)
     <= basket.garden.space
