@@ -66,3 +66,47 @@ test "a file that lacks a column is refused" {
 test "a file with no varieties is refused" {
   expect parse(each("", header)) fails CatalogError.no_varieties
 }
+
+// The sample, with another species for one of its varieties.
+fn refiled(variety: Str, species: Str) -> Text {
+  rows = sample.utf8_lossy().lines().map(row => {
+    var cells: List<Text> = row.split(',').map(cell => "{cell}")
+    if cells[2] == variety { cells[1] = species }
+    cells.join(",") + "\n"
+  })
+
+  rows.join("")
+}
+
+// A variety of each of these species, to go below the header or the sample.
+fn rows_for(species: [Text]) -> Text {
+  var rows = ""
+  for at, name in species {
+    rows.add("Crop,{name},Kind {at},insect,,14,55,45,130,5,16\n")
+  }
+
+  rows
+}
+
+test "a misspelled pepper refuses the file, with both spellings and their lines" {
+  expect complaint(refiled("Jimmy Nardello", "Capsicum annum"))
+    .starts_with(`"Capsicum annuum" on line 38 and "Capsicum annum" on line 39 `)
+  expect complaint(refiled("Early Jalapeno", "Capsicum annum"))
+    .starts_with(`"Capsicum annum" on line 38 and "Capsicum annuum" on line 39 `)
+}
+
+test "a misspelled kale is shown beside the first row of its species" {
+  (written, shown) = each(
+    ("Brassica oleraceae", "Brassica oleraceae"),
+    ("Brassica oleracia", "Brassica oleracia"),
+    ("Brasica oleracea", "Brasica oleracea"),
+    ("BRASSICA oleracae var. acephala", "Brassica oleracae"),
+  )
+  expect complaint(refiled("Lacinato", written))
+    .starts_with("\"Brassica oleracea\" on line 11 and \"{shown}\" on line 27 ")
+}
+
+test "names that are two slips apart are two species" {
+  varieties = parse(sample.utf8_lossy() + rows_for(["Viola tricolor", "Viola bicolor"]))
+  expect varieties[57..].map(variety => variety.species.name) == ["Viola tricolor", "Viola bicolor"]
+}

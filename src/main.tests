@@ -95,6 +95,14 @@ test "it says which line of the catalog is wrong" {
   expect main() == 1 and Log.lines.any(line => line.contains("line 2: the species needs its genus"))
 }
 
+test "a misspelled species stops the program before it shows anything" {
+  run_as_written()  // If the mistake were mended, the program would rightly keep running.
+  Fs.files["catalog.csv"] = sample.replace("annuum,Jimmy", "annum,Jimmy")
+  Stdin.after(1s, "\x03")
+  expect main() == 1 and Stdout.out.is_empty()
+  expect Log.lines.any(line => line.contains(`"Capsicum annum" on line 39`))
+}
+
 test "it says so if the catalog is missing" {
   Fs.files.clear()
   expect main() == 1 and Log.lines.any(line => line.contains("no such file"))
