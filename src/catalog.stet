@@ -1,6 +1,7 @@
 // Reads the library's file, which is CSV with a row for each variety.
 import csv
 import unicode
+import ./slips { are_one_slip_apart }
 import ./variety { Days, FrostOffset, PlantArea, PlantCount, Pollination, Species, Variety }
 
 type Name = Text
@@ -43,6 +44,10 @@ pub CatalogError is Shown {
 
 // One bad row refuses the whole file, so that a variety can't go missing unnoticed.
 pub fn parse(text: Str) -> List<Variety> {
+  claim if succeeds {
+    every a in result, b in result { not are_one_slip_apart(a.species, b.species) }
+  }
+
   var reader = csv.named_reader(text, ',')
   reader.rename_columns(name => name.trim().lower_ascii())
 

@@ -1,3 +1,4 @@
+import random
 import ./samples { annual, biennial }
 
 const sample: [u8] = embed "../catalog.csv"
@@ -109,4 +110,66 @@ test "a misspelled kale is shown beside the first row of its species" {
 test "names that are two slips apart are two species" {
   varieties = parse(sample.utf8_lossy() + rows_for(["Viola tricolor", "Viola bicolor"]))
   expect varieties[57..].map(variety => variety.species.name) == ["Viola tricolor", "Viola bicolor"]
+}
+
+// Every word that's one slip from this one, and has only these letters.
+fn slips_of(word: Str, letters: Str) -> List<Text> {
+  var slips = List<Text>()
+  for at in 0..=word.size {
+    (before, rest) = (word[..at], word[at..])
+    for letter in letters.chars {
+      slips.push("{before}{letter}{rest}")
+      if rest.size >= 1 { slips.push("{before}{letter}{rest[1..]}") }
+    }
+
+    if rest.size >= 1 { slips.push("{before}{rest[1..]}") }
+    if rest.size >= 2 { slips.push("{before}{rest[1..2]}{rest[..1]}{rest[2..]}") }
+  }
+
+  slips.filter(slip => slip != word)
+}
+
+// With so few letters, names that are drawn are often one or two slips apart.
+const few_letters = "ab-"
+
+data LatinName { genus: Text, epithet: Text }
+
+fn LatinName.shown(self) -> Text { "{@genus[..1].upper_ascii()}{@genus[1..]} {@epithet}" }
+
+fn LatinName.slips(self) -> List<LatinName> {
+  slips_of(@genus, few_letters).map(genus => LatinName { ..self, genus })
+    + slips_of(@epithet, few_letters).map(epithet => LatinName { ..self, epithet })
+}
+
+// What's said of the first slip that's met, reading down from line 2.
+fn first_slip(names: [LatinName]) -> Text? {
+  for at, name in names {
+    slips = name.slips()
+    if names[..at].find_where(earlier => slips.has(earlier)) is some(first) {
+      return "\"{names[first].shown()}\" on line {first + 2} and \"{name.shown()}\" on line {at + 2} "
+    }
+  }
+
+  none
+}
+
+test "a file is refused exactly when two of its species are one slip apart" (seed: u64) {
+  var rng = random.new(seed), names = List<LatinName>(), written = List<Text>()
+  for _ in 0..2 + rng.below(5) {
+    var name = LatinName { genus: "abbaab", epithet: "ba-aab" }
+    for _ in 0..rng.below(4) {
+      slips = name.slips().filter(slip => slip.genus[0] != '-' and slip.epithet[0] != '-')
+      name = rng.choice(slips) else panic("a name has slips")
+    }
+
+    ways = [name.shown(), name.shown().upper_ascii(), "{name.genus}  {name.epithet} var. alba"]
+    written.push(rng.choice(ways) else panic("there are three"))
+    names.push(name)
+  }
+
+  expect complaint(header + rows_for(written)).starts_with(first_slip(names) else "none")
+}
+
+test "the space after a genus isn't a letter that can be swapped" {
+  expect parse(header + rows_for(["Beta vulgaris", "Betav ulgaris"])).size == 2
 }
