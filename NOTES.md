@@ -1,10 +1,6 @@
 # Notes
 
 ## Open questions
-- **Should the file's species be checked against a list?** `Capsicum annum`, `Beta cicla` and
-  `Cucurbita max` each load as a species of their own, so nothing warns that they cross with
-  `Capsicum annuum`, `Beta vulgaris` or `Cucurbita maxima`. Pressing s lists the species, for a
-  librarian to look over. To refuse such names would take the library's own list of good ones.
 - **What about a row that names two species?** `Cucurbita maxima x moschata` is read as the first
   alone, so it's offered beside a moschata. It could be refused, or made to clash with both.
 - **Is sowing apart enough to keep two varieties true?** The spec says that varieties cross when
@@ -36,6 +32,7 @@
 4. I'm never told to sow before the variety can stand it, or before I can start.
 5. I'm not refused a variety that I could have saved, whatever order I choose in.
 6. Nothing leaves my basket unless I agree to it, and what's printed is what's in my basket.
+7. No file that loads has two species that are one slip apart, whatever the order of its rows.
 
 ## Other rules
 - A date is typed as `May 10` or `10 May`. Feb 29 is refused, and so is one day for both frosts.
@@ -58,6 +55,9 @@
 - A variety that both clashes and doesn't fit is marked as a clash.
 - One bad row refuses the whole file, with its line number and exit code 1. That includes a variety
   that's listed twice, and seed that's ripe no later than the first flower.
+- A file with several mistakes is refused for the first that's met, reading down. A slip is met at the
+  later of its two spellings, and is shown beside the earliest species that's one slip from it.
+- The space between a genus and its epithet isn't a letter, so moving it isn't a slip.
 - A species is refused if its genus or epithet has a dot or under three letters, or if a rank, a
   group or a word such as `hybrid` stands where its epithet should, as in `Beta ssp cicla`.
 - In the file, a count of days is from 1 to 365, and `sow_from` is from -365 to 365. A plant count

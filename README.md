@@ -37,9 +37,19 @@ ignored. catalog.csv is a sample with rough figures, so replace them with your l
 | flowering_days | How long it stays in flower. |
 | min_plants, sq_ft_per_plant | The fewest plants to save seed from, and the space for each, to two decimal places. |
 
+**Spell each species one way.** The file is refused if two of its species are one slip apart: one
+letter added, dropped or changed, or two neighboring letters swapped. Only the genus and epithet are
+compared, whatever their capitals, and a hyphen counts as a letter. The message gives both spellings
+and the line on which each first appears. There's no list of good names, so this has limits:
+- Synonyms and worse misspellings still get through. Each counts as another species, so its clashes
+  are missed. Press s to look over the species.
+- Two real names that are one slip apart can't share a file.
+- Every pair of species is compared, which takes about a second for 20,000 different ones.
+
 ## What's proved
-All of this goes by the file's figures, and holds for any garden and any basket. A species that's
-misspelled, or filed under a second name, counts as another species, so its clashes are missed.
+All of this goes by the file's figures and species, and holds for any garden and any basket.
+
+**The file:** if it loads, no two of the species that were read from it are one slip apart.
 
 **The basket,** whichever of its sowing days you use:
 - Two varieties of one species have a clear week between their flowers, unless both pollinate
@@ -80,7 +90,8 @@ misspelled, or filed under a second name, counts as another species, so its clas
 
 ## What's only tested
 - That each variety is sown as early as the others allow, and how many days it gets to be sown in.
-- Reading the file, and matching the spellings of a species.
+- Reading the file, and finding the genus and epithet in a row.
+- That a file isn't refused for a slip that it doesn't have, and which lines a refusal names.
 - The screen and its keys, and today's date.
 - The printed page. A test reads it back, in northern and southern seasons, and checks its dates
   against the file.

@@ -1,7 +1,7 @@
 // Reads the library's file, which is CSV with a row for each variety.
 import csv
 import unicode
-import ./slips { are_one_slip_apart }
+import ./slips { Slip, Spellings, are_one_slip_apart }
 import ./variety { Days, FrostOffset, PlantArea, PlantCount, Pollination, Species, Variety }
 
 type Name = Text
@@ -31,12 +31,13 @@ pub table Mistake | message: LogLine {
   repeated        | "this variety is already in the file"
 }
 
-pub type CatalogError = in_row(line: Size, mistake: Mistake) | no_varieties
+pub type CatalogError = in_row(line: Size, mistake: Mistake) | misspelled(Slip) | no_varieties
 
 pub CatalogError is Shown {
   fn text(self) -> LogLine {
     match self {
       :in_row(line, mistake) => "line {line}: {mistake.message}"
+      :misspelled(Slip { earlier, later }) => "{earlier.species.name} on line {earlier.line} and {later.species.name} on line {later.line} are one slip apart, so one of them may be misspelled"
       :no_varieties => "it lists no varieties"
     }
   }
@@ -51,13 +52,16 @@ pub fn parse(text: Str) -> List<Variety> {
   var reader = csv.named_reader(text, ',')
   reader.rename_columns(name => name.trim().lower_ascii())
 
-  var varieties = List<Variety>(), seen = Set<(Text, Text, Text)>()
+  var varieties = List<Variety>(), seen = Set<(Text, Text, Text)>(), spellings = Spellings.new()
   while reader.next() {
+    invariant every variety in varieties { spellings.has(variety.species) }
+
     // A spreadsheet writes an empty row as a line of commas.
     if reader.row.all(cell => cell.is_blank()) { continue }
 
     row = reader.decode<Row>(csv.RecordOptions { trim_cells: true })
     variety = row.to_variety() catch mistake { fail CatalogError.in_row(reader.line, mistake) }
+    spellings.add(variety.species, reader.line) catch slip { fail CatalogError.misspelled(slip) }
     key = (unicode.name_key(variety.crop), variety.species.name, unicode.name_key(variety.name))
     if not seen.add(key) { fail CatalogError.in_row(reader.line, :repeated) }
     varieties.push(variety)

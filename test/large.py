@@ -19,7 +19,8 @@ def write_catalog():
     with open("large.csv", "w") as out:
         print(HEADER, file=out)
         for crop in range(CROPS):
-            epithet = "".join(chr(ord("a") + int(digit)) for digit in f"{crop:03}") + "ensis"
+            # Each letter is doubled, so that no two epithets are one slip apart.
+            epithet = "".join(chr(ord("a") + int(digit)) * 2 for digit in f"{crop:03}") + "ensis"
             for n in range(VARIETIES_PER_CROP):
                 habit = "self" if n % 5 == 4 else "insect"
                 print(f"Crop {crop:03},Planta {epithet},Kind {n:02},{habit},,{n % 7},"
