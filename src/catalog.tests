@@ -173,3 +173,41 @@ test "a file is refused exactly when two of its species are one slip apart" (see
 test "the space after a genus isn't a letter that can be swapped" {
   expect parse(header + rows_for(["Beta vulgaris", "Betav ulgaris"])).size == 2
 }
+
+const two_species = "a row can name only one species"
+
+test "a squash of two species refuses the file" {
+  species = each(
+    "Cucurbita maxima x moschata",
+    "Cucurbita maxima X C. moschata",
+    "Cucurbita maxima×Cucurbita moschata",
+    "Cucurbita maxima/moschata",
+    "Cucurbita maxima or moschata",
+    "Cucurbita maxima & C. moschata",
+  )
+  expect complaint(sample.utf8_lossy() + rows_for([species])).starts_with("line 59: {two_species}")
+}
+
+test "a hybrid's own name, its authors and a cultivar don't make a second species" {
+  added = rows_for([
+    "Fragaria x ananassa",
+    "Petunia ×hybrida",
+    "Citrullus lanatus (Thunb.) Matsum. & Nakai",
+    "Citrullus lanatus 'Moon and Stars'",
+  ])
+  varieties = parse(sample.utf8_lossy() + added)
+  expect varieties[57..].map(variety => variety.species.name)
+    == ["Fragaria ananassa", "Petunia hybrida", "Citrullus lanatus", "Citrullus lanatus"]
+  expect varieties[55].name == "Blacktail Mountain"
+    and varieties[59..].all(variety => variety.species == varieties[55].species)
+}
+
+test "a file with several mistakes is refused for the first, reading down" {
+  misspelled = refiled("Jimmy Nardello", "Capsicum annum")
+  expect parse(misspelled + rows_for(["Cucurbita maxima x moschata"])) fails :misspelled(_)
+  expect parse(misspelled + "Squash,too few cells\n") fails :misspelled(_)
+
+  // The slip isn't met until its second spelling.
+  rows = rows_for(["Capsicum annuum", "Cucurbita maxima x moschata", "Capsicum annum"])
+  expect complaint(header + rows).starts_with("line 3: {two_species}")
+}
