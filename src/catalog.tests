@@ -211,3 +211,44 @@ test "a file with several mistakes is refused for the first, reading down" {
   rows = rows_for(["Capsicum annuum", "Cucurbita maxima x moschata", "Capsicum annum"])
   expect complaint(header + rows).starts_with("line 3: {two_species}")
 }
+
+// Ways to write the first species, with the name that it's read as.
+const first_species: List<(Text, Text)> = [
+  ("Cucurbita maxima", "Cucurbita maxima"),
+  (" CAPSELLA  Bursa-Pastoris", "Capsella bursa-pastoris"),
+  ("Fragaria x ananassa", "Fragaria ananassa"),
+  ("Petunia×hybrida", "Petunia hybrida"),
+  ("X Triticosecale rimpaui", "Triticosecale rimpaui"),
+  ("×Triticosecale × rimpaui", "Triticosecale rimpaui"),
+]
+
+// Ways to join a second species to the first. Pasted names often have no-break spaces.
+fn joints() -> List<Text> {
+  var joints: List<Text> = [" and/or ", " x×"]
+  for before in ["", " ", " \t", "\u{a0}", " \u{a0}"] {
+    for after in ["", " ", " \t", "\u{a0}"] {
+      for sign in ["×", "/", "&"] { joints.push("{before}{sign}{after}") }
+      if before.is_empty() or after.is_empty() { continue }
+      for word in "x X or OR Or and AND aNd".words() { joints.push("{before}{word}{after}") }
+    }
+  }
+
+  joints
+}
+
+test "however a second species is joined to an epithet, the row is refused for it" {
+  (first, _) = each(first_species)
+  second = each("moschata", "C. moschata", "Cucurbita moschata 'Waltham'", "")
+  for joint in joints() {
+    expect complaint(header + rows_for([first + joint + second]))
+      .starts_with("line 2: {two_species}")
+  }
+}
+
+test "anything else after an epithet is ignored" {
+  (first, name) = each(first_species)
+  rest = each("xanthina", "orientalis", "andreana", "X. Li", "L.", "var. alba", "(x)", "+", "'Or'")
+  for more in joints() + [""] {
+    expect parse(header + rows_for(["{first} {rest}{more}"]))[0].species.name == name
+  }
+}
