@@ -1,8 +1,6 @@
 # Notes
 
 ## Open questions
-- **What about a row that names two species?** `Cucurbita maxima x moschata` is read as the first
-  alone, so it's offered beside a moschata. It could be refused, or made to clash with both.
 - **Is sowing apart enough to keep two varieties true?** The spec says that varieties cross when
   they flower together, so two that could cross are accepted if they can be sown to flower at
   different times. Weather moves flowering, so a clear week is left between them. The spec gives no
@@ -60,5 +58,8 @@
 - The space between a genus and its epithet isn't a letter, so moving it isn't a slip.
 - A species is refused if its genus or epithet has a dot or under three letters, or if a rank, a
   group or a word such as `hybrid` stands where its epithet should, as in `Beta ssp cicla`.
+- After an epithet, `x`, `or` and `and` count as words only if a space of any kind, one of the three
+  signs or the cell's end is on each side. So an author's initial, as in `X. Li`, is ignored. A word
+  or a sign refuses the row even if no second name follows it.
 - In the file, a count of days is from 1 to 365, and `sow_from` is from -365 to 365. A plant count
   and a plant's square feet are above 0 and at most a million.

@@ -29,13 +29,19 @@ ignored. catalog.csv is a sample with rough figures, so replace them with your l
 | Column | What it holds |
 |-|-|
 | crop, variety | The everyday names, such as Chard and Fordhook Giant. |
-| species | The genus and epithet in full, such as Beta vulgaris. What follows them is ignored, since subspecies cross. |
+| species | The genus and epithet in full, such as Beta vulgaris. A subspecies or a group after them is ignored, since those cross. |
 | pollination | `self`, `insect` or `wind`. |
 | first_year_days | Blank for an annual. For a biennial, how long it has to grow before the first frost. |
 | sow_from | The earliest sowing, in days after the last frost. It's negative for a hardy crop, or one that's started indoors. |
 | days_to_flower, days_to_seed | Days to the first flower and to ripe seed. They count from sowing, or for a biennial from the last frost of its second spring. |
 | flowering_days | How long it stays in flower. |
 | min_plants, sq_ft_per_plant | The fewest plants to save seed from, and the space for each, to two decimal places. |
+
+**Give each row one species.** The file is refused if the first thing after an epithet is the word
+`x`, `or` or `and`, or the sign `×`, `/` or `&`. A hybrid's own name, such as `Fragaria x ananassa`,
+is fine. Anything else after the epithet is ignored, so `Cucurbita maxima (x moschata)` and
+`Cucurbita maxima Duchesne x moschata` are read as plain Cucurbita maxima, and their clashes with a
+moschata are missed.
 
 **Spell each species one way.** The file is refused if two of its species are one slip apart: one
 letter added, dropped or changed, or two neighboring letters swapped. Only the genus and epithet are
@@ -90,7 +96,7 @@ All of this goes by the file's figures and species, and holds for any garden and
 
 ## What's only tested
 - That each variety is sown as early as the others allow, and how many days it gets to be sown in.
-- Reading the file, and finding the genus and epithet in a row.
+- Reading the file, finding the genus and epithet in a row, and refusing a row of two species.
 - That a file isn't refused for a slip that it doesn't have, and which lines a refusal names.
 - The screen and its keys, and today's date.
 - The printed page. A test reads it back, in northern and southern seasons, and checks its dates

@@ -2,7 +2,9 @@
 import csv
 import unicode
 import ./slips { Slip, Spellings, are_one_slip_apart }
-import ./variety { Days, FrostOffset, PlantArea, PlantCount, Pollination, Species, Variety }
+import ./variety {
+  Days, FrostOffset, PlantArea, PlantCount, Pollination, Species, Variety, names_several_species,
+}
 
 type Name = Text
   where not it.is_blank(), "can't be blank",
@@ -26,6 +28,7 @@ Row is csv.Csv
 
 pub table Mistake | message: LogLine {
   species         | "the species needs its genus and epithet in full, as in Beta vulgaris"
+  several_species | "a row can name only one species, but this names more than one"
   pollination     | "the pollination must be self, insect or wind"
   early_seed      | "days_to_seed must be more than days_to_flower"
   repeated        | "this variety is already in the file"
@@ -72,6 +75,7 @@ pub fn parse(text: Str) -> List<Variety> {
 }
 
 fn Row.to_variety(self) -> Variety {
+  if names_several_species(@species) { fail Mistake.several_species }
   species = Species.parse(@species) else fail Mistake.species
   pollination = Pollination.all.first_where(habit => habit.word == @pollination.lower_ascii())
     else fail Mistake.pollination

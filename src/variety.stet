@@ -1,4 +1,5 @@
 // What the library knows about a variety, and which varieties can cross.
+import unicode
 
 // In square feet.
 pub type Area = Decimal(2)
@@ -38,6 +39,19 @@ pub fn Species.parse(text: Str) -> Species? {
   if not_epithets.words().has(epithet) { return none }
   if words is [_, _, "group"] { return none }  // As in "Beta Cicla Group", which names no species.
   Species { name: "{genus[..1].upper_ascii()}{genus[1..]} {epithet}" }
+}
+
+// Whether the first thing after the epithet joins another species to it, as in "Cucurbita maxima x
+// moschata". An x that comes earlier, as in "Fragaria x ananassa", is part of one hybrid's name.
+pub fn names_several_species(text: Str) -> Bool {
+  spaced = text.lower_ascii().replace("×", " x ").replace("/", " / ").replace("&", " & ")
+  var names_seen = 0
+  for word in unicode.words(spaced) {
+    if names_seen == 2 { return word is "x" | "or" | "and" | "/" | "&" }
+    if word != "x" { names_seen += 1 }
+  }
+
+  false
 }
 
 // Ranks, and the words that stand in for an epithet that isn't known.
