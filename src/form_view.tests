@@ -90,3 +90,20 @@ test "a loss that's too long for the screen is counted, and all of it can be rea
   visitor.press("x")
   expect visitor.chosen() == ["Kind 10", "Kind 11"]
 }
+
+test "a space can be typed with commas, as the screen writes it" {
+  (space, left) = each(("1,200", "1,190"), ("1,200.5", "1,190.5"))
+  var visitor = Visitor.new()
+  visitor.press("May 1\rOct 15\r{space}\r\r")
+  expect visitor.sees("{space} sq ft left")
+  visitor.go_to("Arugula")
+  visitor.press("\r")
+  expect visitor.chosen() == ["Astro"] and visitor.sees(" {left} sq ft left")
+  expect visitor.plan().contains("Bed space: 10 sq ft of {space} sq ft.")
+}
+
+test "a space with any other comma leaves the form open" {
+  var visitor = Visitor.new()
+  visitor.press("May 1\rOct 15\r{each("12,5", "1,20", "1200,000", "0,200", "1,200,")}\r\r")
+  expect visitor.sees("Give the square feet") and visitor.session.focused_name() == "space"
+}
