@@ -31,6 +31,7 @@
 5. I'm not refused a variety that I could have saved, whatever order I choose in.
 6. Nothing leaves my basket unless I agree to it, and what's printed is what's in my basket.
 7. No file that loads has two species that are one slip apart, whatever the order of its rows.
+8. The bed has exactly the space that I typed, with commas or without.
 
 ## Other rules
 - A date is typed as `May 10` or `10 May`. Feb 29 is refused, and so is one day for both frosts.
@@ -40,6 +41,8 @@
   earlier in the year than the last, it runs through New Year.
 - Seed that would be ripe on the day of the first frost is too late.
 - Space is in square feet. Every variety holds its space all season, even if another is sown after it.
+- A space may have no commas, or all those that the screen would give it, as in `1,200.5`. Any other
+  comma is refused, since `12,5` may mean twelve and a half.
 - Each variety is sown as early as the others allow. It gets 14 days to be sown in, or fewer if the
   frost is near. Those of a crowded species get 7, 3 or 1.
 - The plan is in order of sowing. An empty basket prints nothing, and a basket isn't kept between runs.

@@ -86,7 +86,9 @@ All of this goes by the file's figures and species, and holds for any garden and
 **The garden:**
 - It has the space, the frost dates and the start that you typed, and the form refuses no garden whose
   answers can all be read. A date that's read has the day and month that you wrote. That every date
-  can be read is tested for all 365, and reading the number is left to Stet's library.
+  can be read is tested for all 365.
+- Its space is the number that you typed, less any commas, as Stet's library reads it. That commas
+  are accepted just where the screen puts them, as in 1,200, is only tested.
 - The season ends at the next first frost after the start, a biennial's second year at the one after
   that, and the four frosts are in order.
 - When it changes, each choice is kept exactly if it can be grown with the earlier ones that were

@@ -26,7 +26,8 @@ pub fn Form.garden(self, today: Day) -> Garden {
   first_frost = MonthDay.parse(@answer(:first_frost)) else fail Field.first_frost
   if first_frost == last_frost { fail Field.first_frost }
 
-  area = Area.read(@answer(:space)) else fail Field.space
+  area = Area.read(@answer(:space).replace(",", "")) else fail Field.space
+  if has_stray_comma(@answer(:space), area) { fail Field.space }
   space = BedSpace.of(area) else fail Field.space
   start = start_day(@answer(:start), today) else fail Field.start
   Garden { season: Season.new(last_frost, first_frost, start), space }
@@ -41,7 +42,7 @@ pub spec fn Form.describes(self, garden: Garden, today: Day) -> Bool {
   }
 
   has_start
-    and Area.read(@answer(:space)) == some(garden.space)
+    and Area.read(@answer(:space).replace(",", "")) == some(garden.space)
     and MonthDay.parse(@answer(:last_frost)) is some(last_frost)
     and MonthDay.parse(@answer(:first_frost)) is some(first_frost)
     and garden.season.has_frosts(last_frost, first_frost)
@@ -52,9 +53,18 @@ spec fn Form.is_readable(self, field: Field) -> Bool {
   match field {
     :last_frost => date is not none
     :first_frost => date is not none and date != MonthDay.parse(@answer(:last_frost))
-    :space => Area.read(@answer(field)) is some(area) and area > 0
+    :space => Area.read(@answer(field).replace(",", "")) is some(area)
+      and area > 0
+      and not has_stray_comma(@answer(field), area)
     :start => date is not none or @answer(field).is_empty()
   }
+}
+
+// If a number has commas, they have to be where the screen would put them, since "12,5" may mean
+// twelve and a half.
+fn has_stray_comma(typed: Str, area: Area) -> Bool {
+  (whole, fraction) = typed.trim_prefix("+").cut('.')
+  fraction?.has(',') == true or (whole.has(',') and whole != area.to_int(:down).with_commas())
 }
 
 // A date that has passed this year means next year's.
