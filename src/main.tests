@@ -89,6 +89,24 @@ test "it says so if there's no terminal" {
   expect main() == 1 and Log.lines.any(line => line.contains("can't use the terminal"))
 }
 
+test "whenever standard input isn't a terminal, it says what to do, whatever the catalog holds" {
+  run_as_written()
+  (is_attached, is_piped) = each((true, true), (false, true), (false, false))
+  Terminal.attached = is_attached
+  Terminal.has_piped_input = is_piped
+  Terminal.has_piped_output = each(false, true)
+  Fs.files.clear()
+  if each(some(sample), some(sample[..200]), some(sample[..0]), none) is some(contents) {
+    Fs.files["catalog.csv"] = copy contents
+  }
+
+  Stdin.after(1s, "\x03")
+  expect main() == 1 and Stdout.out.is_empty()
+  for advice in ["keys are read from", "standard input has to be a terminal", "an ordinary file"] {
+    expect Log.lines.any(line => line.contains(advice))
+  }
+}
+
 test "it says which line of the catalog is wrong" {
   run_as_written()  // If the mistake were mended, the program would rightly keep running.
   Fs.files["catalog.csv"] = sample.replace("Eruca", "E.")
