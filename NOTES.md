@@ -54,6 +54,7 @@
   screen gives their number, and the names that fit in up to seven rows. The plan lists them all,
   for each variety that's in the basket.
 - A variety that both clashes and doesn't fit is marked as a clash.
+- If standard input isn't a terminal, it says so and exits with 1, without reading the catalog.
 - One bad row refuses the whole file, with its line number and exit code 1. That includes a variety
   that's listed twice, and seed that's ripe no later than the first flower.
 - A file with several mistakes is refused for the first that's met, reading down. A slip is met at the

@@ -10,7 +10,8 @@ apart, it works out the dates. When you quit, it prints your sowing plan.
     tmp/main catalog.csv > plan.txt    # or saves it
 
 Try `May 1`, `Oct 15` and `300`, choose a beet, and look at chard. Then choose both Golden Bantam and
-Painted Mountain corn. The screen is laid out for 80 by 24 or more.
+Painted Mountain corn. The screen is laid out for 80 by 24 or more. Keys are read from standard
+input, so that has to be a terminal, and the catalog can't be piped in.
 
 | Key | What it does |
 |-|-|

@@ -6,6 +6,7 @@ import io
 import screen_io { ScreenIo }
 import system
 import terminal
+import unix { Terminal }
 import zone
 import extra/term_ui as ui
 import ./app { App }
@@ -73,6 +74,13 @@ fn print_plan(basket: Basket) {
 }
 
 fn run(path: Path) -> u8 {
+  // This comes first, since a catalog that's read from standard input could fail or never end.
+  if not Terminal.is_terminal(:input) {
+    fail Failure {
+      message: "standard input has to be a terminal, since keys are read from it, and the catalog has to be an ordinary file",
+    }
+  }
+
   var app = load(path)
   if run_on_screen(edit app) is :interrupted { return 130 }  // as a shell reports Ctrl-C
   if app.browser is some(browser) { print_plan(browser.basket) }

@@ -84,8 +84,8 @@ test "the terminal is put back after SIGTERM" {
   expect Terminal.mode is :normal and Signals.exit_signal == :term
 }
 
-test "it says so if there's no terminal" {
-  Terminal.attached = false
+test "it says so if the terminal can't be used" {
+  Terminal.set_input_mode.answer_next(:failed(:other))
   expect main() == 1 and Log.lines.any(line => line.contains("can't use the terminal"))
 }
 
