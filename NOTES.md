@@ -1,25 +1,10 @@
 # Notes
 
 ## Open questions
-- **Is sowing apart enough to keep two varieties true?** The spec says that varieties cross when
-  they flower together, so two that could cross are accepted if they can be sown to flower at
-  different times. Weather moves flowering, so a clear week is left between them. The spec gives no
-  such margin, and the library may want a wider one.
-- **Can a self-pollinating variety cross?** Two of them never clash. One does clash with a wind- or
-  insect-pollinated variety of its species, since its pollen can still reach that one.
-- **What about biennials?** Beets and chard, the spec's own example, flower in their second year.
-  They're taken to survive the winter, in the ground or in storage, and to meet the same frost dates
-  again. So they clash with each other, but not with an annual that flowered the year before.
-- **Should a clashing variety be hidden or marked?** The spec says both "narrows" and "marks". It's
-  marked and can't be added, and a key hides it.
-- **Should the search for dates have a time limit?** It has none, since giving up would break rule 5,
-  and the screen waits for it. The slowest key in some 700 made-up catalogs took 3 seconds, with about
-  30 varieties of one species in the basket. A worse case is possible.
-- **Does she need the name of every rival of a clash?** Past about 15, the screen gives their number
-  and the first names, and the plan doesn't list what was refused. A list that scrolls could.
-- **Should a basket that's left overnight move its dates?** It keeps them until she submits the form
-  again, so a plan that's printed days later can include days that have passed. To move them unasked
-  could cost her a choice, against rule 6.
+- **Should a row that joins two genera, with no epithet, be refused?** `Cucurbita and Cucumis` loads
+  as a species called `Cucurbita and`, and `Cucurbita x Cucumis` as `Cucurbita cucumis`, so neither
+  clashes with anything. The rule against two species only looks after an epithet, and other files
+  are to load as they did.
 
 ## Rules that must always hold
 1. Nothing in my basket flowers together with something it can cross with, whatever their crops are
@@ -34,6 +19,14 @@
 8. The bed has exactly the space that I typed, with commas or without.
 
 ## Other rules
+- Sowing apart is enough to keep two varieties true, with a clear week between their flowers.
+- Two self-pollinators never clash. One can clash with a wind- or insect-pollinated variety of its
+  species.
+- Biennials take two years, with the same frost dates in both. So they clash with each other, but not
+  with an annual that flowered the year before.
+- A clash is marked and can't be added, and a key hides it.
+- The search for dates has no time limit, and the screen waits for it.
+- A basket keeps its dates until the form is submitted again, even if some of them have passed.
 - A date is typed as `May 10` or `10 May`. Feb 29 is refused, and so is one day for both frosts.
 - Sowing starts today, unless she gives a later start. A start that has passed this year is next
   year's. Today is the day on which she last submitted the form, however long the program has run.
@@ -51,14 +44,15 @@
   The question says how many, and Page Down shows the rest of a long list.
 - The screen and the plan warn of the same varieties: those in the basket that could cross with this
   one and, on some sowing days that the frosts allow, flower without a clear week between them. The
-  screen gives their number, and the names that fit in up to seven rows. The plan lists them all,
-  for each variety that's in the basket.
+  screen gives their number, and the first names that fit in up to seven rows, which is enough. The
+  plan lists them all, for each variety that's in the basket.
 - A variety that both clashes and doesn't fit is marked as a clash.
 - If standard input isn't a terminal, it says so and exits with 1, without reading the catalog.
 - One bad row refuses the whole file, with its line number and exit code 1. That includes a variety
   that's listed twice, and seed that's ripe no later than the first flower.
 - A file with several mistakes is refused for the first that's met, reading down. A slip is met at the
-  later of its two spellings, and is shown beside the earliest species that's one slip from it.
+  later of its two spellings, and is shown beside the earliest species that's one slip from it. A
+  file that isn't UTF-8 is refused for that, before any row is read.
 - The space between a genus and its epithet isn't a letter, so moving it isn't a slip.
 - A species is refused if its genus or epithet has a dot or under three letters, or if a rank, a
   group or a word such as `hybrid` stands where its epithet should, as in `Beta ssp cicla`.
