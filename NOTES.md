@@ -1,22 +1,29 @@
 # Notes
 
 ## Open questions
-- **Should a row that joins two genera, with no epithet, be refused?** `Cucurbita and Cucumis` loads
-  as a species called `Cucurbita and`, and `Cucurbita x Cucumis` as `Cucurbita cucumis`, so neither
-  clashes with anything. The rule against two species only looks after an epithet, and other files
-  are to load as they did.
+- **Should frost end a growing plant's flowers?** One that's given a date flowers as a choice sown
+  that day would, so its days aren't cut short. A corn sown on Oct 1 is shown in flower in December,
+  and a beet that's sown too late to ripen still clashes with next year's chard.
+- **Should a biennial that was sown last fall count as wintered?** `Nov 20` is read as last November,
+  but the plant flowers as a choice would, which is next year. She has to type `wintered` for this
+  year's flowers.
 
 ## Rules that must always hold
 1. Nothing in my basket flowers together with something it can cross with, whatever their crops are
    called, and whichever of the printed days I sow on.
 2. I'm only offered a variety whose seed can ripen before my first frost, and it does ripen from
    every sowing date that I'm given.
-3. The minimum plant counts in my basket always fit the space that I gave.
+3. The minimum plant counts in my basket, with those of my growing plants, always fit the space that
+   I gave.
 4. I'm never told to sow before the variety can stand it, or before I can start.
-5. I'm not refused a variety that I could have saved, whatever order I choose in.
+5. I'm not refused a variety that I could have saved beside what's growing, whatever order I choose
+   in.
 6. Nothing leaves my basket unless I agree to it, and what's printed is what's in my basket.
 7. No file that loads has two species that are one slip apart, whatever the order of its rows.
 8. The bed has exactly the space that I typed, with commas or without.
+9. Nothing that I choose can cross with a growing plant, whichever printed day I sow on, and that
+   plant's dates never move to make way.
+10. If a growing plant of mine will cross or won't ripen, I'm told, and never otherwise.
 
 ## Other rules
 - Sowing apart is enough to keep two varieties true, with a clear week between their flowers.
@@ -38,14 +45,27 @@
   comma is refused, since `12,5` may mean twelve and a half.
 - Each variety is sown as early as the others allow. It gets 14 days to be sown in, or fewer if the
   frost is near. Those of a crowded species get 7, 3 or 1.
-- The plan is in order of sowing. An empty basket prints nothing, and a basket isn't kept between runs.
+- The plan has the choices in order of sowing, and then the growing plants in the order entered. With
+  neither, nothing is printed. Neither is kept between runs.
 - If the plan can't be written, it goes to standard error, and the exit code is 1.
-- When the garden changes, earlier choices are kept before later ones, and she's asked before any go.
-  The question says how many, and Page Down shows the rest of a long list.
-- The screen and the plan warn of the same varieties: those in the basket that could cross with this
-  one and, on some sowing days that the frosts allow, flower without a clear week between them. The
-  screen gives their number, and the first names that fit in up to seven rows, which is enough. The
-  plan lists them all, for each variety that's in the basket.
+- When the garden changes or a plant is entered, earlier choices are kept before later ones, and she's
+  asked before any go. The question says how many, and Page Down shows the rest of a long list. If
+  she keeps them, the plant isn't entered, and she's back at the catalog.
+- The screen and the plan warn of the same rivals: the choices and growing plants that could cross
+  with this variety and, on some sowing days that the frosts allow, flower without a clear week
+  between them. The screen gives their number, and the first names that fit in up to seven rows, which
+  is enough. The plan lists them all, for each variety that's in the basket. The same goes for the
+  plants that will cross with a growing one of hers.
+- `a` enters the variety that's described below the catalog, whichever list has the focus. `wintered`
+  may have capitals.
+- A growing plant counts as another variety even beside one of its own name, chosen or growing. Two
+  growing plants may cross with each other, and both are accepted.
+- A plant with a blank date, whose earliest flower would come after the first frost, never flowers,
+  and so crosses with nothing.
+- Each growing plant of hers takes the space of its minimum plant count. If those alone wouldn't fit,
+  the new plant or the smaller space is refused, and she's told what they need.
+- When the garden changes, growing plants all stay, and their answers are read for the new season.
+- The chart widens to hold a growing plant's flowers, even those outside the frosts.
 - A variety that both clashes and doesn't fit is marked as a clash.
 - If standard input isn't a terminal, it says so and exits with 1, without reading the catalog.
 - One bad row refuses the whole file, with its line number and exit code 1. That includes a variety
@@ -58,6 +78,7 @@
   group or a word such as `hybrid` stands where its epithet should, as in `Beta ssp cicla`.
 - After an epithet, `x`, `or` and `and` count as words only if a space of any kind, one of the three
   signs or the cell's end is on each side. So an author's initial, as in `X. Li`, is ignored. A word
-  or a sign refuses the row even if no second name follows it.
+  or a sign refuses the row even if no second name follows it. One that comes before any epithet, as
+  in `Cucurbita and Cucumis`, doesn't.
 - In the file, a count of days is from 1 to 365, and `sow_from` is from -365 to 365. A plant count
   and a plant's square feet are above 0 and at most a million.

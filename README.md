@@ -42,7 +42,8 @@ ignored. catalog.csv is a sample with rough figures, so replace them with your l
 `x`, `or` or `and`, or the sign `×`, `/` or `&`. A hybrid's own name, such as `Fragaria x ananassa`,
 is fine. Anything else after the epithet is ignored, so `Cucurbita maxima (x moschata)` and
 `Cucurbita maxima Duchesne x moschata` are read as plain Cucurbita maxima, and their clashes with a
-moschata are missed.
+moschata are missed. Two genera with no epithet, such as `Cucurbita and Cucumis` or
+`Cucurbita x Cucumis`, load as a species of their own, which clashes with neither.
 
 **Spell each species one way.** The file is refused if two of its species are one slip apart: one
 letter added, dropped or changed, or two neighboring letters swapped. Only the genus and epithet are
