@@ -3,16 +3,13 @@
 part proofs/sowing, proofs/subsets
 
 import ./calendar { Season, Span }
-import ./planting { Planting, is_in_flower, is_workable, workable_days }
+import ./planting { Planting, clear_days, is_in_flower, is_workable, workable_days }
 import ./stagger { Schedule, Slot, can_stagger, is_staggered }
 import ./variety { Area, Species, Variety, can_cross }
 
 pub type BedSpace = Area where it > 0
 
 pub data Garden { season: Season, space: BedSpace }
-
-// Weather moves flowering, so this many days are left between two varieties that could cross.
-const clear_days = 7
 
 // How many days late a sowing may be. A species gets the most that its varieties can spare.
 const leeways = [13, 6, 2, 0]

@@ -77,7 +77,7 @@ pub fn MonthDay.after(self, day: time.DayNumber) -> time.DayNumber {
 }
 
 // Returns the last day with this date that comes before `day`.
-fn MonthDay.before(self, day: time.DayNumber) -> time.DayNumber {
+pub fn MonthDay.before(self, day: time.DayNumber) -> time.DayNumber {
   require date_of(day).year > 0
   claim @is_previous(day, result)
 
@@ -90,7 +90,8 @@ pub data Frosts { last: time.DayNumber, first: time.DayNumber } where last < fir
 
 // `start` is the first day on which the gardener can sow. Biennials ripen in `next_year`.
 pub data Season { start: time.DayNumber, this_year: Frosts, next_year: Frosts }
-  where start < this_year.first <= next_year.last
+  where start < this_year.first <= next_year.last,
+    date_of(this_year.first).year > 0  // So any date has a day in the calendar before it.
 
 // Whether these are the season's frost dates, with no frost inside either year and no year skipped.
 pub spec fn Season.has_frosts(self, last_frost: MonthDay, first_frost: MonthDay) -> Bool {

@@ -2,6 +2,9 @@
 import ./calendar { Day, Season, Span }
 import ./variety { Variety }
 
+// Weather moves flowering, so this many days are left between two varieties that could cross.
+pub const clear_days = 7
+
 // Whether seed that's sown on this day is in time, and not too early. Seed that would be ripe on
 // the day of the frost is too late.
 pub spec fn is_workable(variety: Variety, season: Season, sown: Int) -> Bool {

@@ -1,6 +1,7 @@
 // Values that the other tests share.
 import ./basket { Basket, BedSpace, Garden }
-import ./calendar { Frosts, Season }
+import ./calendar { Frosts, MonthDay, Season }
+import ./growing { Owner, Plant }
 import ./variety { Pollination, Species, Variety }
 
 pub fn species(name: Str) -> Species { Species.parse(name) else panic("that's a species") }
@@ -46,3 +47,12 @@ pub fn basket_of(varieties: [Variety], frost_free_days: Int, space: BedSpace = 1
 }
 
 pub const january_7_2027 = 20_825
+
+// May 1 to October 15, 2027.
+pub fn may_to_october() -> Season {
+  Season.new(MonthDay { month: 5, day: 1 }, MonthDay { month: 10, day: 15 }, january_7_2027)
+}
+
+pub fn plant(variety: Variety, answer: Str, owner: Owner = :mine) -> Plant {
+  Plant.read(variety, owner, answer) catch mistake { panic("that's an answer: {mistake}") }
+}

@@ -1,0 +1,176 @@
+// A plant that's already growing, in her garden or next door. It keeps her answers and not its
+// dates, so that they're read again for whatever season she gives.
+import ./calendar { Day, MonthDay, Season, Span }
+import ./planting { Planting, clear_days, is_in_flower, is_ripe }
+import ./variety { Area, Variety, can_cross }
+
+pub table Owner | title: Str  | place: Str {
+  mine          | "Mine"      | "in your bed"
+  next_door     | "Next door" | "next door"
+}
+
+pub type Sown = on(MonthDay) | wintered | unknown
+
+pub data Plant { variety: Variety, owner: Owner, sown: Sown }
+  where match sown {
+    :on(_) => true
+    :wintered => variety.life is :biennial(_)
+    :unknown => variety.life is :annual and owner is :next_door
+  }
+
+pub table Mistake | advice: Str {
+  not_a_date      | "Give a month and day that comes every year, such as May 10."
+  annual_wintered | "This is an annual, and only a biennial can be wintered."
+  blank_of_mine   | "A plant of yours needs an answer. Only an annual next door can be left blank."
+  blank_biennial  | "A biennial needs a date, or wintered. Only an annual can be left blank."
+}
+
+// Reads her answer to when it's sown, or fails with a Mistake.
+pub fn Plant.read(variety: Variety, owner: Owner, answer: Str) -> Plant {
+  claim if succeeds {
+    result.variety == variety and result.owner == owner and match result.sown {
+      :on(date) => MonthDay.parse(answer.trim()) == date
+      :wintered => answer.trim().equals_no_case_ascii("wintered")
+      :unknown => answer.trim().is_empty()
+    }
+  }
+
+  typed = answer.trim()
+  if typed.is_empty() {
+    if owner is :mine { fail Mistake.blank_of_mine }
+    if variety.life is not :annual { fail Mistake.blank_biennial }
+    return Plant { variety, owner, sown: :unknown }
+  }
+
+  if typed.equals_no_case_ascii("wintered") {
+    if variety.life is :annual { fail Mistake.annual_wintered }
+    return Plant { variety, owner, sown: :wintered }
+  }
+
+  date = MonthDay.parse(typed) else fail Mistake.not_a_date
+  Plant { variety, owner, sown: :on(date) }
+}
+
+// As in "Bloody Butcher (Corn) growing next door", which tells it from a choice of the same name.
+pub fn Plant.title(self) -> Text { "{@variety.title()} growing {@owner.place}" }
+
+// What it takes of her bed.
+pub fn Plant.area(self) -> Area {
+  if @owner is :mine { @variety.area() } else { 0 }
+}
+
+// The day that a date means, whether that's past or still to come.
+pub fn sowing_day(date: MonthDay, season: Season) -> Day {
+  claim date.is_previous(season.this_year.first, result)
+
+  date.before(season.this_year.first)
+}
+
+fn Plant.as_choice(self, day: Day) -> Planting {
+  Planting { variety: @variety, sowing: Span { first: day, last: day } }
+}
+
+pub spec fn Plant.flowers_on(self, season: Season, day: Int) -> Bool {
+  age = day - season.this_year.last
+  match @sown {
+    :on(date) => is_in_flower(@variety, season, sowing_day(date, season), day)
+    :wintered => @variety.days_to_flower <= age < @variety.days_to_flower + @variety.flowering_days
+    :unknown => @variety.sow_from + @variety.days_to_flower <= age and day <= season.this_year.first
+  }
+}
+
+// Returns none if its date is unknown, and even the earliest sowing wouldn't flower by the frost.
+pub fn Plant.flowering(self, season: Season) -> Span? {
+  claim every day: Int {
+    @flowers_on(season, day) == (result is some(days) and days.first <= day <= days.last)
+  }
+
+  frosts = season.this_year
+  match @sown {
+    :on(date) => @as_choice(sowing_day(date, season)).flowering(season)
+    :wintered => {
+      first = frosts.last + @variety.days_to_flower
+      Span { first, last: first + @variety.flowering_days - 1 }
+    }
+    :unknown => {
+      first = frosts.last + @variety.sow_from + @variety.days_to_flower
+      if first <= frosts.first { Span { first, last: frosts.first } } else { none }
+    }
+  }
+}
+
+// Whether its seed is ripe on this day, and no frost has come first.
+pub spec fn Plant.can_be_harvested(self, season: Season, day: Int) -> Bool {
+  match @sown {
+    :on(date) => is_ripe(@variety, season, sowing_day(date, season), day) and match @variety.life {
+      :annual => day < season.this_year.first
+      :biennial(first_year_days) => day < season.next_year.first
+        and sowing_day(date, season) + first_year_days < season.this_year.first
+    }
+    :wintered => season.this_year.last + @variety.days_to_seed <= day < season.this_year.first
+    :unknown => false
+  }
+}
+
+// Returns the first day on which its seed is ripe, or none if it won't ripen before frost.
+pub fn Plant.ripe_by(self, season: Season) -> Day? {
+  require @owner is :mine
+  claim if result is some(ripe) { @can_be_harvested(season, ripe) }
+  claim every day: Int {
+    if @can_be_harvested(season, day) { result is some(ripe) and ripe <= day }
+  }
+
+  match @sown {
+    :on(date) => {
+      day = sowing_day(date, season)
+      ripe = @as_choice(day).ripe_by(season)
+      is_in_time = match @variety.life {
+        :annual => ripe < season.this_year.first
+        :biennial(days) => day + days < season.this_year.first and ripe < season.next_year.first
+      }
+
+      if is_in_time { ripe } else { none }
+    }
+    :wintered => {
+      ripe = season.this_year.last + @variety.days_to_seed
+      if ripe < season.this_year.first { ripe } else { none }
+    }
+    :unknown => never
+  }
+}
+
+// Whether pollen can pass between the two, and they flower without a clear week between them.
+pub spec fn will_cross(a: Plant, b: Plant, season: Season) -> Bool {
+  a.variety.species == b.variety.species
+    and not (a.variety.pollination is :selfing and b.variety.pollination is :selfing)
+    and any day_a: Int {
+      any day_b: Int {
+        a.flowers_on(season, day_a) and b.flowers_on(season, day_b) and -7 <= day_a - day_b <= 7
+      }
+    }
+}
+
+fn Plant.crosses(self, other: Plant, season: Season) -> Bool {
+  claim result == will_cross(self, other, season)
+
+  if not can_cross(@variety, other.variety) { return false }
+  days = @flowering(season) else return false
+  other_days = other.flowering(season) else return false
+
+  // These days bring their flowers closest.
+  spec day = max(days.first, min(other_days.first, days.last))
+  spec other_day = max(other_days.first, min(day, other_days.last))
+  prove @flowers_on(season, day) and other.flowers_on(season, other_day)
+
+  days.first <= other_days.last + clear_days and other_days.first <= days.last + clear_days
+}
+
+// Returns the other plants that will cross with the one at `index`, even those just like it.
+pub fn crossing(plants: [Plant], index: Size, season: Season) -> List<Plant> {
+  require index < plants.size
+  claim result == plants.without(index).filter(other => will_cross(plants[index], other, season))
+
+  var others = copy plants
+  plant = others.remove(index)
+  others.filter(other => plant.crosses(other, season))
+}

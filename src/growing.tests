@@ -1,0 +1,77 @@
+import ./calendar { full_date }
+import ./samples { annual, biennial, may_to_october, plant }
+
+const corn = annual("Bantam")
+const beet = biennial("Beet", "Chioggia")
+const season = may_to_october()
+
+fn flowers(growing: Plant) -> Text? { growing.flowering(season).map(days => days.dates()) }
+fn ripe(growing: Plant) -> Text? { growing.ripe_by(season).map(day => full_date(day)) }
+
+test "a date is the last such day before the first frost" {
+  (typed, meant) = each(
+    ("Jan 1", "Jan 1, 2027"),
+    (" 14 october ", "Oct 14, 2027"),
+    ("Oct 15", "Oct 15, 2026"),
+    ("Nov 20", "Nov 20, 2026"),
+  )
+  :on(date) = plant(corn, typed).sown else panic("that's a date")
+  expect full_date(sowing_day(date, season)) == meant
+}
+
+test "any other answer is refused with its reason" {
+  owner = each(Owner.all)
+  expect Plant.read(corn, owner, "wintered") fails Mistake.annual_wintered
+  expect Plant.read(each(corn, beet), :mine, " ") fails Mistake.blank_of_mine
+  expect Plant.read(beet, :next_door, "") fails Mistake.blank_biennial
+  expect Plant.read(beet, owner, each("5/10", "Feb 29", "winter")) fails Mistake.not_a_date
+}
+
+test "a plant with a date flowers and ripens as a choice would, however early it's sown" {
+  expect flowers(plant(corn, "Jan 1")) == "Feb 20-Mar 11, 2027"
+  expect ripe(plant(corn, "Jan 1")) == "Apr 11, 2027"
+  expect flowers(plant(beet, "Jun 1")) == "Jun 20-Jul 9, 2028"
+  expect ripe(plant(beet, "Jun 1")) == "Aug 9, 2028"
+}
+
+test "a wintered plant counts from this season's last frost" {
+  wintered = plant(beet, each("wintered", " Wintered "))
+  expect flowers(wintered) == "Jun 20-Jul 9, 2027" and ripe(wintered) == "Aug 9, 2027"
+}
+
+test "seed that's ripe on the day of the frost is too late" {
+  expect ripe(plant(corn, "Jul 6")) == "Oct 14, 2027" and ripe(plant(corn, "Jul 7")) is none
+  expect ripe(plant(beet, "Aug 15")) == "Aug 9, 2028" and ripe(plant(beet, "Aug 16")) is none
+
+  answer = each("wintered", "Jun 1")
+  expect ripe(plant(Variety { ..beet, days_to_seed: 166 }, answer)) is not none
+  expect ripe(plant(Variety { ..beet, days_to_seed: 167 }, answer)) is none
+}
+
+test "a blank date means every day from the earliest flower through the first frost" {
+  hardy = plant(Variety { ..corn, sow_from: -10 }, "", :next_door)
+  expect flowers(hardy) == "Jun 10-Oct 15, 2027"
+
+  // When she can start says nothing about her neighbor.
+  late_start = Season { ..season, start: season.this_year.last + 30 }
+  expect hardy.flowering(late_start) == hardy.flowering(season)
+
+  expect flowers(plant(Variety { ..corn, sow_from: 117 }, "", :next_door)) == "Oct 15, 2027"
+  expect flowers(plant(Variety { ..corn, sow_from: 118 }, "", :next_door)) is none
+}
+
+test "two plants cross unless a clear week separates their flowers" {
+  plants = ["Apr 4", "Apr 5", "May 1", "May 27", "May 28"].map(date => plant(corn, date))
+  expect crossing(plants, 2, season) == [plants[1], plants[3]]
+}
+
+test "a plant crosses with one just like it, but not with itself" {
+  one = plant(corn, "May 1")
+  expect crossing([one], 0, season).is_empty() and crossing([one, one], each(0, 1), season) == [one]
+}
+
+test "species and habit count as they do for choices" {
+  selfer = plant(annual("Selfer", pollination: :selfing), "May 1")
+  plants = [selfer, selfer, plant(corn, "May 1"), plant(beet, "wintered")]
+  expect crossing(plants, 0, season) == [plants[2]] and crossing(plants, 3, season).is_empty()
+}
