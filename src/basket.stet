@@ -1,22 +1,32 @@
-// The gardener's choices, each with its sowing days. Only this module can change them, so the
-// claims on Basket hold wherever there is one.
+// The gardener's choices, each with its sowing days, in a garden that may have plants already. Only
+// this module can change them, so the claims on Basket hold wherever there is one.
 part proofs/sowing, proofs/subsets
 
 import ./calendar { Season, Span }
+import ./growing { Plant }
+import ./obstacles { Obstacle, can_clear, is_clear, starts_around }
 import ./planting { Planting, clear_days, is_in_flower, is_workable, workable_days }
-import ./stagger { Schedule, Slot, can_stagger, is_staggered }
+import ./stagger { Schedule, Slot }
 import ./variety { Area, Species, Variety, can_cross }
 
 pub type BedSpace = Area where it > 0
 
-pub data Garden { season: Season, space: BedSpace }
+// What's growing, here or next door, is in the order that it was entered.
+pub data Garden { season: Season, space: BedSpace, growing: List<Plant> = [] }
+
+// What her own growing plants take, which may be more than she has.
+pub fn Garden.space_taken(self) -> Area {
+  claim result.units == space_of_mine(@growing)
+
+  @growing.sum(plant => plant.area())
+}
 
 // How many days late a sowing may be. A species gets the most that its varieties can spare.
 const leeways = [13, 6, 2, 0]
 
 pub type Basket { pub readonly garden: Garden, pub readonly plantings: List<Planting> }
   // The minimum plant counts fit the bed.
-  claim space_needed(@plantings.map(each => each.variety)) <= @garden.space.units
+  claim @garden.has_room_for(@plantings.map(each => each.variety))
 
   claim has_no_repeats(@plantings.map(each => each.variety))
 
@@ -28,6 +38,11 @@ pub type Basket { pub readonly garden: Garden, pub readonly plantings: List<Plan
     every j in 0..@plantings.size {
       i == j or stay_true(@plantings[i], @plantings[j], @garden.season)
     }
+  }
+
+  // Nor within a week of a growing plant that it can cross with.
+  claim every each in @plantings {
+    @garden.is_safe(each.variety, each.sowing.first, each.sowing.last)
   }
 
 spec fn has_no_repeats(varieties: [Variety]) -> Bool {
@@ -59,15 +74,32 @@ spec fn first_flower(variety: Variety, season: Season, sown: Int) -> Int {
   variety.days_to_flower + if variety.life is :annual { sown } else { season.next_year.last }
 }
 
+// Whether a variety that's sown from `first` to `last` stays true beside this plant.
+spec fn avoids(variety: Variety, first: Int, last: Int, plant: Plant, season: Season) -> Bool {
+  variety.species != plant.variety.species
+    or (variety.pollination is :selfing and plant.variety.pollination is :selfing)
+    or if plant.flowering(season) is some(days) {
+      first_flower(variety, season, last) + variety.flowering_days + 7 <= days.first
+        or days.last + 7 < first_flower(variety, season, first)
+    } else {
+      true
+    }
+}
+
+spec fn Garden.is_safe(self, variety: Variety, first: Int, last: Int) -> Bool {
+  every plant in @growing { avoids(variety, first, last, plant, @season) }
+}
+
 // A day to sow each variety on.
 spec data Sowings { days: List<Int> }
 
 // Whether, sown on these days, every variety ripens and has a clear week between its flowers and
-// any that it can cross with.
-spec fn saves_all(varieties: [Variety], season: Season, days: [Int]) -> Bool {
+// any that it can cross with, chosen or growing.
+spec fn saves_all(varieties: [Variety], garden: Garden, days: [Int]) -> Bool {
   days.size == varieties.size and every i, a in varieties {
-    is_workable(a, season, days[i])
-      and every j, b in varieties { i == j or are_apart(a, days[i], b, days[j], season) }
+    is_workable(a, garden.season, days[i])
+      and garden.is_safe(a, days[i], days[i])
+      and every j, b in varieties { i == j or are_apart(a, days[i], b, days[j], garden.season) }
   }
 }
 
@@ -89,18 +121,37 @@ spec fn are_rivals(a: Variety, b: Variety, season: Season) -> Bool {
   }
 }
 
-spec fn can_save_all(varieties: [Variety], season: Season) -> Bool {
-  any sowings: Sowings { saves_all(varieties, season, sowings.days) }
+// Whether there's a day on which the variety would ripen, but not stay true beside this plant.
+spec fn is_growing_rival(variety: Variety, plant: Plant, season: Season) -> Bool {
+  any sown: Int {
+    is_workable(variety, season, sown) and not avoids(variety, sown, sown, plant, season)
+  }
+}
+
+spec fn can_save_all(varieties: [Variety], garden: Garden) -> Bool {
+  any sowings: Sowings { saves_all(varieties, garden, sowings.days) }
 }
 
 // Whether she could grow all of these together, and bring back true seed of each.
 pub spec fn Garden.suits(self, varieties: [Variety]) -> Bool {
-  can_save_all(varieties, @season) and space_needed(varieties) <= @space.units
+  can_save_all(varieties, self) and @has_room_for(varieties)
+}
+
+pub spec fn Garden.has_room_for(self, varieties: [Variety]) -> Bool {
+  space_needed(varieties) + space_of_mine(@growing) <= @space.units
 }
 
 // In hundredths of a square foot.
 spec fn space_needed(varieties: [Variety]) -> Int {
   varieties.sum(each => each.area_per_plant.units * each.min_plants)
+}
+
+spec fn space_of_mine(plants: [Plant]) -> Int {
+  plants.sum(plant => if plant.owner is :mine {
+    plant.variety.area_per_plant.units * plant.variety.min_plants
+  } else {
+    0
+  })
 }
 
 pub spec fn Basket.chosen(self) -> [Variety] { @plantings.map(each => each.variety) }
@@ -122,6 +173,23 @@ pub proof fn no_seed_is_crossed(
     and is_in_flower(basket.plantings[j].variety, basket.garden.season, sown_j, day))
 }
 
+// Nor is there one between a choice and a growing plant, even if the weather moves either by a
+// week.
+pub proof fn no_growing_plant_is_crossed(
+  basket: Basket,
+  choice: Planting,
+  plant: Plant,
+  sown: Int,
+  day: Int,
+  plant_day: Int,
+) {
+  require basket.plantings.has(choice), basket.garden.growing.has(plant)
+  require choice.sowing.has(sown), -7 <= day - plant_day <= 7
+  claim not (can_cross(choice.variety, plant.variety)
+    and is_in_flower(choice.variety, basket.garden.season, sown, day)
+    and plant.flowers_on(basket.garden.season, plant_day))
+}
+
 // Nor does frost catch the seed, whichever of its days a variety is sown on.
 pub proof fn no_seed_is_frosted(basket: Basket, i: Size, sown: Int) {
   require i < basket.plantings.size, basket.plantings[i].sowing.has(sown)
@@ -137,7 +205,11 @@ pub proof fn no_wish_is_refused(basket: Basket, wishes: [Variety], next: Variety
   fewer_suit_too(basket.garden, basket.chosen() + [next], wishes)
 }
 
-pub fn Basket.new(garden: Garden) -> Basket { Basket { garden, plantings: [] } }
+pub fn Basket.new(garden: Garden) -> Basket {
+  proved require garden.has_room_for([])
+
+  Basket { garden, plantings: [] }
+}
 
 pub fn Basket.varieties(self) -> List<Variety> { @plantings.map(each => each.variety) }
 
@@ -147,11 +219,11 @@ pub fn Basket.position_of(self, variety: Variety) -> Size? {
 
 pub fn Basket.space_used(self) -> Area {
   claim never panics
-  claim result.units == space_needed(@chosen())
+  claim result.units == space_needed(@chosen()) + space_of_mine(@garden.growing)
 
   prove @plantings.sum(each => each.variety.area()).units == space_needed(@chosen())
 
-  @plantings.sum(each => each.variety.area())
+  @plantings.sum(each => each.variety.area()) + @garden.space_taken()
 }
 
 pub fn Basket.space_left(self) -> Area { @garden.space - @space_used() }
@@ -166,12 +238,12 @@ pub fn Basket.refusal(self, variety: Variety) -> Refusal? {
   claim (result is none) == (not @chosen().has(variety) and @garden.suits(@chosen() + [variety]))
   claim (result == :too_slow) == (workable_days(variety, @garden.season) is none)
   claim (result == :already_chosen) == @chosen().has(variety)
-  claim if result == :clash { @plantings.any(each => can_cross(each.variety, variety)) }
-  claim if result == :clash { not can_save_all(@chosen() + [variety], @garden.season) }
+  claim if result == :clash { @could_cross_with(variety) }
+  claim if result == :clash { not can_save_all(@chosen() + [variety], @garden) }
   claim if result == :no_room { @space_used() + variety.area() > @garden.space }
 
   // More space would be enough, so a clash is never passed off as a lack of room.
-  claim if result == :no_room { can_save_all(@chosen() + [variety], @garden.season) }
+  claim if result == :no_room { can_save_all(@chosen() + [variety], @garden) }
 
   if workable_days(variety, @garden.season) is none { return :too_slow }
   if @position_of(variety) is not none { return :already_chosen }
@@ -180,14 +252,19 @@ pub fn Basket.refusal(self, variety: Variety) -> Refusal? {
   none
 }
 
-// Whether there are no sowing days, for this variety and those already chosen, that keep them
-// apart.
+fn Basket.could_cross_with(self, variety: Variety) -> Bool {
+  @plantings.any(each => can_cross(each.variety, variety))
+    or @garden.growing.any(plant => can_cross(plant.variety, variety))
+}
+
+// Whether there are no sowing days, for this variety and those already chosen, that keep them apart
+// from each other and from what's growing.
 fn Basket.clashes_with(self, variety: Variety) -> Bool {
   proved require workable_days(variety, @garden.season) is not none
-  claim result == not can_save_all(@chosen() + [variety], @garden.season)
-  claim if result { @plantings.any(each => can_cross(each.variety, variety)) }
+  claim result == not can_save_all(@chosen() + [variety], @garden)
+  claim if result { @could_cross_with(variety) }
 
-  if not @plantings.any(each => can_cross(each.variety, variety)) {
+  if not @could_cross_with(variety) {
     proof a_stranger_can_be_saved(self, variety)
     return false
   }
@@ -197,10 +274,18 @@ fn Basket.clashes_with(self, variety: Variety) -> Bool {
   var wanted = @plantings.map(each => each.variety.species == variety.species)
   slots.push(slot_for(variety, season, 0))
   wanted.push(true)
+  taken = @garden.obstacles_for(variety.species)
 
-  proof saved_varieties_stagger(slots, wanted, @chosen() + [variety], variety.species, season)
-  starts = stagger.find_starts(slots, wanted) else return true
-  proof staggered_varieties_are_saved(self, variety, slots, wanted, starts)
+  proof saved_varieties_stagger(
+    slots,
+    wanted,
+    taken,
+    @chosen() + [variety],
+    variety.species,
+    @garden,
+  )
+  starts = starts_around(slots, wanted, taken) else return true
+  proof staggered_varieties_are_saved(self, variety, slots, wanted, taken, starts)
   false
 }
 
@@ -224,6 +309,24 @@ pub fn Basket.rivals(self, variety: Variety) -> List<Variety> {
   rivals
 }
 
+// Returns the growing plants that this variety would cross with, if it were sown on the wrong days.
+pub fn Basket.growing_rivals(self, variety: Variety) -> List<Plant> {
+  claim result == @garden.growing.filter(plant => is_growing_rival(variety, plant, @garden.season))
+
+  @garden.growing.filter(plant => can_meet(variety, plant, @garden.season))
+}
+
+fn can_meet(variety: Variety, plant: Plant, season: Season) -> Bool {
+  claim result == is_growing_rival(variety, plant, season)
+
+  if not can_cross(variety, plant.variety) or workable_days(variety, season) is none {
+    return false
+  }
+
+  obstacle = obstacle_for(plant, season) else return false
+  slot_for(variety, season, 0).can_meet(obstacle.slot())
+}
+
 // Adds a variety. The sowing days of others of its species may move to make way for it.
 pub fn Basket.add(edit self, variety: Variety) {
   claim never panics except ["deep recursion"]
@@ -235,7 +338,7 @@ pub fn Basket.add(edit self, variety: Variety) {
   if @refusal(variety) is some(reason) { fail reason }
   chosen = @plantings + [earliest_planting(variety, @garden.season, 0)]
   prove chosen.map(each => each.variety) == @chosen() + [variety]
-  @plantings = replanned(chosen, variety.species, @garden.season)
+  @plantings = replanned(chosen, variety.species, @garden)
 }
 
 // Removes a variety, and lets others of its species use the days that it has freed.
@@ -249,11 +352,28 @@ pub fn Basket.remove(edit self, index: Size) {
   proof {
     left = @plantings.map(each => each.variety)
     prove left == (old self).chosen().without(index)
-    prove space_needed(left) <= @garden.space.units
-    shows_all_can_be_saved(left, @garden.season, @plantings.map(each => each.sowing.first))
+    prove @garden.has_room_for(left)
+    shows_all_can_be_saved(left, @garden, @plantings.map(each => each.sowing.first))
   }
 
-  @plantings = replanned(@plantings, removed.variety.species, @garden.season)
+  @plantings = replanned(@plantings, removed.variety.species, @garden)
+}
+
+// Removes a growing plant, and lets the choices of its species use the days that it has freed.
+pub fn Basket.remove_plant(edit self, index: Size) {
+  require index < @garden.growing.size
+  claim never panics except ["deep recursion"]
+  claim @garden.season == old @garden.season and @garden.space == old @garden.space
+  claim @garden.growing == (old @garden.growing).without(index)
+  claim @chosen() == (old self).chosen()
+
+  removed = @garden.growing.remove(index)
+  proof shows_all_can_be_saved(
+    @plantings.map(each => each.variety),
+    @garden,
+    @plantings.map(each => each.sowing.first),
+  )
+  @plantings = replanned(@plantings, removed.variety.species, @garden)
 }
 
 // A basket in another garden, and the varieties that couldn't come along.
@@ -267,6 +387,7 @@ pub spec fn Move.is_made_from(self, earlier: Basket) -> Bool {
 
 // Keeps whatever still suits. Where two no longer go together, the one that was chosen first stays.
 pub fn Basket.moved_to(self, garden: Garden) -> Move {
+  proved require garden.has_room_for([])
   claim result.basket.garden == garden
   claim result.basket.plantings.size + result.dropped.size == @plantings.size
   claim result.basket.chosen() == garden.kept_from(@chosen())
@@ -313,30 +434,36 @@ pub spec fn Garden.kept_from(self, varieties: [Variety]) -> [Variety] {
 }
 
 // Gives new sowing days to the varieties of one species.
-fn replanned(plantings: [Planting], species: Species, season: Season) -> List<Planting> {
+fn replanned(plantings: [Planting], species: Species, garden: Garden) -> List<Planting> {
   spec varieties = plantings.map(each => each.variety)
-  proved require all_workable(plantings, season), can_save_all(varieties, season)
+  proved require all_workable(plantings, garden.season), can_save_all(varieties, garden)
   claim never panics except ["deep recursion"]
   claim result.map(each => each.variety) == varieties
-  claim all_workable(result, season)
+  claim all_workable(result, garden.season)
   claim every i, each in plantings { each.variety.species == species or result[i] == each }
   claim every i, a in result {
     every j, b in result {
-      i == j or a.variety.species != species or stay_true(a, b, season)
+      i == j or a.variety.species != species or stay_true(a, b, garden.season)
     }
   }
 
+  claim every each in result {
+    each.variety.species != species
+      or garden.is_safe(each.variety, each.sowing.first, each.sowing.last)
+  }
+
+  season = garden.season
+  taken = garden.obstacles_for(species)
   wanted = plantings.map(each => each.variety.species == species)
   for at, leeway in leeways {
     invariant at < leeways.size  // The last try has no leeway, so it can't fail.
 
     slots = plantings.map(each => slot_for(each.variety, season, leeway))
     proof if leeway == 0 {
-      saved_varieties_stagger(slots, wanted, varieties, species, season)
+      saved_varieties_stagger(slots, wanted, taken, varieties, species, garden)
     }
 
-    found = stagger.find_starts(slots, wanted) else continue
-    starts = stagger.moved_up(slots, wanted, found)
+    starts = starts_around(slots, wanted, taken) else continue
     return List.filled_by(plantings.size, i => if wanted[i] {
       earliest_planting(plantings[i].variety, season, leeway).delayed(starts[i] - slots[i].earliest)
     } else {
@@ -378,5 +505,23 @@ fn slot_for(variety: Variety, season: Season, leeway: Size) -> Slot {
     latest: flowering.first + max_delay,
     length: flowering.last + 1 - flowering.first + clear_days,
     is_shared: variety.pollination is :selfing,
+  }
+}
+
+fn Garden.obstacles_for(self, species: Species) -> List<Obstacle> {
+  @growing.filter_map(plant => if plant.variety.species == species {
+    obstacle_for(plant, @season)
+  } else {
+    none
+  })
+}
+
+// Like a slot, it takes up the clear week after its flowers.
+fn obstacle_for(plant: Plant, season: Season) -> Obstacle? {
+  flowering = try plant.flowering(season)
+  Obstacle {
+    start: flowering.first,
+    end: flowering.last + 1 + clear_days,
+    is_shared: plant.variety.pollination is :selfing,
   }
 }

@@ -1,5 +1,7 @@
 import random
-import ./samples { annual, basket_of, biennial, season_of }
+import ./calendar { MonthDay, date_of, short_date }
+import ./growing { Owner }
+import ./samples { annual, basket_of, biennial, plant, season_of }
 import ./variety { Pollination }
 
 const bantam = annual("Bantam")
@@ -87,6 +89,44 @@ test "in another garden, the earlier choices stay and the rest are named" {
   expect smaller.basket.varieties() == [bantam] and smaller.dropped == [evergreen, beet]
 }
 
+// The last frost is on January 1.
+fn beside(growing: [Plant], varieties: [Variety], frost_free_days: Int) -> Basket {
+  garden = Garden { season: season_of(frost_free_days), space: 100, growing }
+  var basket = Basket.new(garden)
+  for variety in varieties { basket.add(variety) }
+  basket
+}
+
+test "a choice is dated around a growing plant, even one of its own name" {
+  growing = [plant(each(bantam, evergreen), "Jan 1", each(Owner.all))]
+  expect beside(growing, [], 127).refusal(bantam) == :clash
+  expect sowings(beside(growing, [bantam], 128)) == [(27, 27)]
+  expect sowings(beside(growing, [bantam], 200)) == [(27, 40)]
+  expect beside(growing, [], 200).growing_rivals(bantam) == growing
+}
+
+test "a choice fits between growing plants that cross with each other" {
+  growing = ["Jan 1", "Jan 1", "Jan 5", "Mar 2", "Mar 10"].map(date => plant(evergreen, date))
+  expect sowings(beside(growing, [bantam], 200)) == [(31, 33)]
+}
+
+test "a wintered biennial is no rival to one that flowers next year" {
+  basket = beside([plant(beet, "wintered")], [chard], 200)
+  expect sowings(basket) == [(0, 13)] and basket.growing_rivals(chard).is_empty()
+  expect beside([plant(beet, "Jan 1")], [], 200).refusal(chard) == :clash
+}
+
+test "only her own growing plants take space" {
+  growing = [plant(beet, "wintered"), plant(beet, "wintered", :next_door)]
+  expect beside(growing, [bantam], 200).space_left() == 80
+}
+
+test "removing a growing plant frees its days and its space" {
+  var basket = beside([plant(evergreen, "Jan 1")], [bantam], 200)
+  basket.remove_plant(0)
+  expect sowings(basket) == [(0, 13)] and basket.space_left() == 90
+}
+
 // The model, which is written from the rules in NOTES.md, and tries every sowing day for
 // everything.
 
@@ -105,22 +145,50 @@ fn Sown.flower_days(self, season: Season) -> List<Int> {
   List.filled_by(@variety.flowering_days, n => origin + @variety.days_to_flower + n)
 }
 
-fn Sown.crosses(self, other: Sown, season: Season) -> Bool {
+// A choice or a growing plant, and each day on which it's in flower.
+data Bloom { variety: Variety, days: List<Int> }
+
+fn Sown.bloom(self, season: Season) -> Bloom {
+  Bloom { variety: @variety, days: @flower_days(season) }
+}
+
+fn bloom_of(growing: Plant, season: Season) -> Bloom {
+  variety = growing.variety
+  frosts = season.this_year
+  days = match growing.sown {
+    :on(date) => {
+      var day = frosts.first - 1
+      while date_of(day).month != date.month or date_of(day).day != date.day { day -= 1 }
+      Sown { variety, day }.flower_days(season)
+    }
+    :wintered =>
+      List.filled_by(variety.flowering_days, n => frosts.last + variety.days_to_flower + n)
+    :unknown => {
+      earliest = frosts.last + variety.sow_from + variety.days_to_flower
+      List.filled_by(max(frosts.first + 1 - earliest, 0), n => earliest + n)
+    }
+  }
+
+  Bloom { variety, days }
+}
+
+fn Bloom.crosses(self, other: Bloom) -> Bool {
   if @variety.species != other.variety.species { return false }
   if [@variety.pollination, other.variety.pollination].all(habit => habit is :selfing) {
     return false
   }
 
-  other_days = other.flower_days(season)
-  @flower_days(season).any(day => other_days.any(other_day => (day - other_day).abs() <= 7))
+  @days.any(day => other.days.any(other_day => (day - other_day).abs() <= 7))
 }
 
-fn can_sow_all(varieties: [Variety], season: Season, sown: [Sown]) -> Bool {
+fn can_sow_all(varieties: [Variety], season: Season, blooms: [Bloom]) -> Bool {
   variety = varieties.first() else return true
   for day in season.start..season.this_year.first {
     next = Sown { variety, day }
-    if not next.ripens(season) or sown.any(other => next.crosses(other, season)) { continue }
-    if can_sow_all(varieties[1..], season, sown + [next]) { return true }
+    if not next.ripens(season) { continue }
+    bloom = next.bloom(season)
+    if blooms.any(other => bloom.crosses(other)) { continue }
+    if can_sow_all(varieties[1..], season, blooms + [bloom]) { return true }
   }
 
   false
@@ -131,11 +199,12 @@ fn model_refusal(chosen: [Variety], variety: Variety, garden: Garden) -> Refusal
   if chosen.has(variety) { return :already_chosen }
 
   together = chosen + [variety]
-  if not can_sow_all(together.filter(each => each.species == variety.species), garden.season, []) {
-    return :clash
-  }
+  relatives = together.filter(each => each.species == variety.species)
+  blooms = garden.growing.map(each => bloom_of(each, garden.season))
+  if not can_sow_all(relatives, garden.season, blooms) { return :clash }
 
-  if together.sum(each => each.area_per_plant * each.min_plants) > garden.space { return :no_room }
+  in_bed = together + garden.growing.filter(each => each.owner is :mine).map(each => each.variety)
+  if in_bed.sum(each => each.area_per_plant * each.min_plants) > garden.space { return :no_room }
   none
 }
 
@@ -154,22 +223,47 @@ fn random_variety(edit rng: random.Rng, name: Str) -> Variety {
   }
 }
 
+fn random_plant(edit rng: random.Rng, variety: Variety) -> Plant {
+  owner = Owner.all[rng.below(2)]
+  if rng.below(3) == 0 {
+    if variety.life is not :annual { return plant(variety, "wintered", owner) }
+    if owner is :next_door { return plant(variety, "", owner) }
+  }
+
+  plant(variety, short_date(rng.below(50) - 20), owner)
+}
+
 test "the basket agrees with the model, whatever is added and removed" (seed: u64) {
+  check_against_model(seed, plant_count: 0)
+}
+
+test "so it does beside growing plants" (seed: u64) {
+  check_against_model(seed, plant_count: each(1, 2, 4))
+}
+
+fn check_against_model(seed: u64, plant_count: Size) {
   var rng = random.new(seed), chosen = List<Variety>()
   season = Season { ..season_of(20 + rng.below(12)), start: rng.below(15) - 10 }
-  var basket = Basket.new(Garden { season, space: 30 })
   varieties = List.filled_by(8, n => random_variety(edit rng, "{n}"))
+  plants = List.filled_by(plant_count, n => random_plant(edit rng, varieties[n]))
+  var basket =
+    Basket.new(Garden { season, space: if plant_count < 4 { 30 } else { 45 }, growing: plants })
 
   for _ in 0..20 {
     if rng.below(5) == 0 and not chosen.is_empty() {
       index = rng.below(chosen.size)
       basket.remove(index)
       chosen.remove(index)
+    } else if not basket.garden.growing.is_empty() and rng.below(15) == 0 {
+      basket.remove_plant(rng.below(basket.garden.growing.size))
     } else {
       variety = varieties[rng.below(varieties.size)]
       refusal = model_refusal(chosen, variety, basket.garden)
       expect basket.refusal(variety) == refusal
-      if refusal == :clash { expect not basket.rivals(variety).is_empty() }
+      if refusal == :clash {
+        expect basket.rivals(variety).size + basket.growing_rivals(variety).size > 0
+      }
+
       if refusal is none {
         basket.add(variety)
         chosen.push(variety)
@@ -179,15 +273,22 @@ test "the basket agrees with the model, whatever is added and removed" (seed: u6
     expect basket.varieties() == chosen
   }
 
+  // Growing plants are warned of exactly when the model has them cross.
+  left = basket.garden.growing
+  var blooms = left.map(each => bloom_of(each, season))
+  for index, bloom in blooms {
+    expect growing.crossing(left, index, season).size
+      == blooms.count(other => bloom.crosses(other)) - if bloom.crosses(bloom) { 1 } else { 0 }
+  }
+
   // The gardener may sow each variety on any of its days.
-  var sown = List<Sown>()
   for each in basket.plantings {
     next = Sown {
       variety: each.variety,
       day: if rng.below(2) == 0 { each.sowing.first } else { each.sowing.last },
     }
 
-    expect next.ripens(season) and not sown.any(other => next.crosses(other, season))
-    sown.push(next)
+    expect next.ripens(season) and not blooms.any(other => next.bloom(season).crosses(other))
+    blooms.push(next.bloom(season))
   }
 }

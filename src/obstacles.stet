@@ -46,7 +46,7 @@ pub fn starts_around(slots: [Slot], wanted: [Bool], obstacles: [Obstacle]) -> Li
   starts
 }
 
-fn Obstacle.slot(self) -> Slot {
+pub fn Obstacle.slot(self) -> Slot {
   Slot { earliest: @start, latest: @start, length: @end - @start, is_shared: @is_shared }
 }
 

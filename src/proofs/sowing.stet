@@ -28,26 +28,31 @@ spec fn are_slots_for(
   }
 }
 
-proof fn shows_all_can_be_saved(varieties: [Variety], season: Season, days: [Int]) {
-  require saves_all(varieties, season, days)
-  claim can_save_all(varieties, season)
+proof fn shows_all_can_be_saved(varieties: [Variety], garden: Garden, days: [Int]) {
+  require saves_all(varieties, garden, days)
+  claim can_save_all(varieties, garden)
 }
 
 proof fn saved_varieties_stagger(
   slots: [Slot],
   wanted: [Bool],
+  taken: [Obstacle],
   varieties: [Variety],
   species: Species,
-  season: Season,
+  garden: Garden,
 ) {
+  spec season = garden.season
+
   require are_slots_for(slots, wanted, varieties, species, season)
-  claim if can_save_all(varieties, season) { can_stagger(slots, wanted) }
+  require taken == garden.obstacles_for(species)
+
+  claim if can_save_all(varieties, garden) { can_clear(slots, wanted, taken) }
 
   prove every sowings: Sowings {
-    if saves_all(varieties, season, sowings.days) { can_stagger(slots, wanted) }
+    if saves_all(varieties, garden, sowings.days) { can_clear(slots, wanted, taken) }
   } by {
     starts = range_list(0, slots.size).map(i => first_flower(varieties[i], season, sowings.days[i]))
-    prove is_staggered(slots, wanted, Schedule { starts }.starts)
+    prove is_clear(slots, wanted, taken, Schedule { starts }.starts)
   }
 }
 
@@ -57,15 +62,17 @@ proof fn staggered_varieties_are_saved(
   variety: Variety,
   slots: [Slot],
   wanted: [Bool],
+  taken: [Obstacle],
   starts: [Int],
 ) {
   spec season = basket.garden.season
   spec varieties = basket.chosen() + [variety]
 
   require are_slots_for(slots, wanted, varieties, variety.species, season)
-  require is_staggered(slots, wanted, starts)
+  require taken == basket.garden.obstacles_for(variety.species)
+  require is_clear(slots, wanted, taken, starts)
 
-  claim can_save_all(varieties, season)
+  claim can_save_all(varieties, basket.garden)
 
   days = range_list(0, slots.size).map(i => if wanted[i] {
     first_day(varieties[i], season) + starts[i] - slots[i].earliest
@@ -73,7 +80,7 @@ proof fn staggered_varieties_are_saved(
     basket.plantings[i].sowing.first
   })
 
-  shows_all_can_be_saved(varieties, season, days)
+  shows_all_can_be_saved(varieties, basket.garden, days)
 }
 
 proof fn a_stranger_can_be_saved(basket: Basket, variety: Variety) {
@@ -81,11 +88,12 @@ proof fn a_stranger_can_be_saved(basket: Basket, variety: Variety) {
 
   require is_workable(variety, season, first_day(variety, season))
   require every each in basket.plantings { not can_cross(each.variety, variety) }
+  require every plant in basket.garden.growing { not can_cross(plant.variety, variety) }
 
-  claim can_save_all(basket.chosen() + [variety], season)
+  claim can_save_all(basket.chosen() + [variety], basket.garden)
 
   days = basket.plantings.map(each => each.sowing.first) + [first_day(variety, season)]
-  shows_all_can_be_saved(basket.chosen() + [variety], season, days)
+  shows_all_can_be_saved(basket.chosen() + [variety], basket.garden, days)
 }
 
 proof fn rivals_can_meet(a: Variety, slot_a: Slot, b: Variety, slot_b: Slot, season: Season) {

@@ -18,13 +18,9 @@ proof fn fewer_suit_too(garden: Garden, fewer: [Variety], all: [Variety]) {
 
   fewer_need_less_space(fewer, all)
   prove every sowings: Sowings {
-    if saves_all(all, garden.season, sowings.days) { can_save_all(fewer, garden.season) }
+    if saves_all(all, garden, sowings.days) { can_save_all(fewer, garden) }
   } by {
     places = fewer.map(each => all.find(each) else 0)
-    shows_all_can_be_saved(
-      fewer,
-      garden.season,
-      places.map(place => sowings.days.get(place) else 0),
-    )
+    shows_all_can_be_saved(fewer, garden, places.map(place => sowings.days.get(place) else 0))
   }
 }
