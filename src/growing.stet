@@ -1,6 +1,6 @@
 // A plant that's already growing, in her garden or next door. It keeps her answers and not its
 // dates, so that they're read again for whatever season she gives.
-import ./calendar { Day, MonthDay, Season, Span }
+import ./calendar { Day, MonthDay, Season, Span, full_date }
 import ./planting { Planting, clear_days, is_in_flower, is_ripe }
 import ./variety { Area, Variety, can_cross }
 
@@ -173,4 +173,24 @@ pub fn crossing(plants: [Plant], index: Size, season: Season) -> List<Plant> {
   var others = copy plants
   plant = others.remove(index)
   others.filter(other => plant.crosses(other, season))
+}
+
+pub fn Plant.sowing_text(self, season: Season) -> Text {
+  match @sown {
+    :on(date) => full_date(sowing_day(date, season))
+    :wintered => "wintered"
+    :unknown => "date unknown"
+  }
+}
+
+pub fn Plant.flowering_text(self, season: Season) -> Text {
+  if @flowering(season) is some(days) { days.dates() } else { "not before frost" }
+}
+
+pub fn Plant.seed_text(self, season: Season) -> Text {
+  if @ripe_by(season) is some(day) {
+    "ripe by {full_date(day)}"
+  } else {
+    "won't ripen before frost"
+  }
 }

@@ -63,7 +63,7 @@ fn run_on_screen(edit app: App) -> ui.Ending {
 }
 
 fn print_plan(basket: Basket) {
-  if basket.plantings.is_empty() { return }
+  if basket.plantings.is_empty() and basket.garden.growing.is_empty() { return }
 
   page = plan.text(basket)
   io.write_stdout(page) catch e {

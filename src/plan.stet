@@ -1,10 +1,11 @@
 // The page that the gardener takes home.
-import ./basket { Basket }
+import ./basket { Basket, Garden }
 import ./calendar { full_date, short_date }
+import ./growing
 import ./planting { Planting }
 import ./variety { square_feet }
 
-// Lists the basket in the order that it's sown.
+// Lists the basket in the order that it's sown, and then what's already growing.
 pub fn text(basket: Basket) -> Text {
   frosts = basket.garden.season.this_year
   var page = """
@@ -17,6 +18,10 @@ pub fn text(basket: Basket) -> Text {
   for planting in basket.plantings.sorted_by(each => each.sowing.first) {
     page.add("\n" + entry(planting, basket))
   }
+
+  plant_count = basket.garden.growing.size
+  if plant_count > 0 { page.add("\nAlready growing\n") }
+  for index in 0..plant_count { page.add("\n" + growing_entry(basket.garden, index)) }
 
   page
 }
@@ -44,8 +49,30 @@ fn entry(planting: Planting, basket: Basket) -> Text {
   lines.push("  Flowers  {planting.flowering(season).dates()}")
   lines.push("  Seed     ripe by {full_date(planting.ripe_by(season))}")
 
-  for rival in basket.rivals(variety) {
-    lines.push("  Careful  keep to these dates, or it may cross with {rival.title()}")
+  rivals = basket.rivals(variety).map(rival => rival.title())
+    + basket.growing_rivals(variety).map(rival => rival.title())
+  for title in rivals {
+    lines.push("  Careful  keep to these dates, or it may cross with {title}")
+  }
+
+  lines.join("\n") + "\n"
+}
+
+fn growing_entry(garden: Garden, index: Size) -> Text {
+  plant = garden.growing[index]
+  season = garden.season
+  var lines: List<Text> = [
+    "{plant.variety.title()}, {plant.variety.species.name}",
+    "  Whose    {plant.owner.title.lower_ascii()}",
+    "  Sown     {plant.sowing_text(season)}",
+    "  Flowers  {plant.flowering_text(season)}",
+  ]
+
+  if plant.owner is :mine {
+    lines.push("  Seed     {plant.seed_text(season)}")
+    for other in growing.crossing(garden.growing, index, season) {
+      lines.push("  Warning  don't bring back its seed: it will cross with {other.title()}")
+    }
   }
 
   lines.join("\n") + "\n"

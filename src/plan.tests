@@ -4,7 +4,7 @@ import ./basket { Garden }
 import ./calendar { Day, MonthDay, Season, Span }
 import ./catalog
 import ./form { Form }
-import ./samples { annual, basket_of, biennial, january_7_2027 }
+import ./samples { annual, basket_of, biennial, january_7_2027, may_to_october, plant }
 import ./variety { Variety }
 
 test "the plan has every choice, in the order that they're sown" {
@@ -47,6 +47,70 @@ test "the plan has every choice, in the order that they're sown" {
 test "a sowing before the last frost comes with a warning" {
   expect text(basket_of([Variety { ..annual("Early"), sow_from: -1 }], 150))
     .contains("Frost    until Jan 1, so start it indoors unless it's hardy")
+}
+
+test "growing plants follow the choices, in the order that they were entered" {
+  plants = [
+    plant(annual("Bantam"), "Sep 1"),
+    plant(biennial("Beet", "Chioggia"), "wintered"),
+    plant(annual("Bantam"), "Aug 20", :next_door),
+    plant(Variety { ..annual("Butcher"), sow_from: 100 }, "", :next_door),
+    plant(Variety { ..annual("Giant"), days_to_flower: 200, days_to_seed: 250 }, "", :next_door),
+    plant(annual("Early"), "May 1", :next_door),
+  ]
+
+  var basket = Basket.new(Garden { season: may_to_october(), space: 100, growing: plants })
+  basket.add(annual("Early"))
+
+  expect text(basket) == """
+    SEEDS THAT STAY TRUE: your sowing plan
+    Last frost May 1, 2027. First frost Oct 15, 2027.
+    Bed space: 30 sq ft of 100 sq ft.
+
+    Early (Corn), Zea mays
+      Sow      May 28-Jun 10, 2027
+      Grow     at least 5 plants, in 10 sq ft
+      Flowers  Jul 17-Aug 18, 2027
+      Seed     ripe by Sep 18, 2027
+      Careful  keep to these dates, or it may cross with Early (Corn) growing next door
+
+    Already growing
+
+    Bantam (Corn), Zea mays
+      Whose    mine
+      Sown     Sep 1, 2027
+      Flowers  Oct 21-Nov 9, 2027
+      Seed     won't ripen before frost
+      Warning  don't bring back its seed: it will cross with Bantam (Corn) growing next door
+      Warning  don't bring back its seed: it will cross with Butcher (Corn) growing next door
+
+    Chioggia (Beet), Beta vulgaris
+      Whose    mine
+      Sown     wintered
+      Flowers  Jun 20-Jul 9, 2027
+      Seed     ripe by Aug 9, 2027
+
+    Bantam (Corn), Zea mays
+      Whose    next door
+      Sown     Aug 20, 2027
+      Flowers  Oct 9-28, 2027
+
+    Butcher (Corn), Zea mays
+      Whose    next door
+      Sown     date unknown
+      Flowers  Sep 28-Oct 15, 2027
+
+    Giant (Corn), Zea mays
+      Whose    next door
+      Sown     date unknown
+      Flowers  not before frost
+
+    Early (Corn), Zea mays
+      Whose    next door
+      Sown     May 1, 2027
+      Flowers  Jun 20-Jul 9, 2027
+
+    """
 }
 
 // What follows reads the page as the gardener would, and checks it against the file's figures and
