@@ -1,11 +1,12 @@
 // The state of the interface, and what the gardener can do to it. It knows nothing about the
 // screen.
-import ./basket { Basket, Move }
+import ./basket { Basket, Garden, Move }
 import ./browser { Browser }
 import ./calendar { Day, Season }
 import ./form { Field, Form }
+import ./growing { Mistake, Owner, Plant }
 import ./planting { workable_days }
-import ./variety { Variety }
+import ./variety { Area, Variety }
 
 // The state is copied for every key, so what may be large is Frozen.
 pub data App {
@@ -17,9 +18,21 @@ pub data App {
   browser: Browser? = none,
   // While the garden is being changed, the answers to go back to.
   earlier_form: Form? = none,
-  // A change of garden that would cost her some choices, and that she hasn't agreed to yet.
+  // The growing plant that she's being asked about.
+  newcomer: Newcomer? = none,
+  // A new garden or plant that would cost her some choices, and that she hasn't agreed to yet.
   pending_move: Move? = none,
 }
+
+pub data Newcomer {
+  variety: Variety,
+  owner: Owner? = none,
+  answer: Text = "",
+  // Why the answer was refused, when it was last submitted.
+  objection: Objection? = none,
+}
+
+pub type Objection = unreadable(Mistake) | too_large(needed: Area)
 
 pub fn App.new(take catalog: List<Variety>) -> App { App { catalog: Frozen.of(catalog) } }
 
@@ -31,9 +44,24 @@ spec fn App.chosen(self) -> [Variety] {
   if @browser is some(browser) { browser.basket.chosen() } else { [] }
 }
 
+pub fn App.growing(self) -> List<Plant> {
+  if @browser is some(browser) { browser.basket.garden.growing } else { [] }
+}
+
+// The garden that's in the form, with all that's growing. Fails as `Form.garden` does.
+pub fn App.typed_garden(self, today: Day) -> Garden {
+  Garden { ..@form.garden(today), growing: @growing() }
+}
+
 pub fn App.submit_form(edit self, today: Day) {
   // A change that would cost her a choice waits for her to agree.
   claim @chosen() == (old self).chosen()
+
+  // Growing plants all stay, whether or not she does.
+  claim @growing() == (old self).growing()
+  claim if old @pending_move is none and @pending_move is some(move) {
+    move.basket.garden.growing == @growing()
+  }
 
   // The garden that she typed is either taken, or offered along with exactly what it would cost.
   claim if @wrong_field is none {
@@ -45,10 +73,15 @@ pub fn App.submit_form(edit self, today: Day) {
           and move.is_made_from(browser.basket)))
   }
 
-  claim (@wrong_field is none) == (@form.garden(today) returns _)
+  claim (@wrong_field is none) == (@typed_garden(today) returns typed and typed.has_room_for([]))
 
-  garden = @form.garden(today) catch field {
+  garden = @typed_garden(today) catch field {
     @wrong_field = field
+    return
+  }
+
+  if garden.space_taken() > garden.space {
+    @wrong_field = :space
     return
   }
 
@@ -75,6 +108,48 @@ pub fn App.cancel_change(edit self) {
 
   if @earlier_form.take() is some(earlier) { @form = earlier }
   @wrong_field = none
+}
+
+// Enters the plant that she's being asked about, unless it's refused or would cost her a choice.
+pub fn App.submit_plant(edit self) {
+  claim @chosen() == (old self).chosen()
+
+  // If it isn't refused, it's either entered, or offered along with exactly what it would cost.
+  claim if old @newcomer is some(asked)
+      and asked.owner is some(owner)
+      and old @browser is some(before)
+      and Plant.read(asked.variety, owner, asked.answer) returns plant {
+    garden = before.basket.garden.with_plant(plant)
+    if not garden.has_room_for([]) {
+      @newcomer is not none and @browser == old @browser
+    } else if garden.suits(before.basket.chosen()) {
+      @browser is some(browser) and browser.basket.garden == garden
+    } else {
+      @browser == old @browser
+        and @pending_move is some(move)
+        and move.basket.garden == garden
+        and move.basket.chosen() == garden.kept_from(before.basket.chosen())
+        and move.is_made_from(before.basket)
+    }
+  }
+
+  browser = @browser else return
+  edit newcomer = @newcomer else return
+  owner = newcomer.owner else return
+  plant = Plant.read(newcomer.variety, owner, newcomer.answer) catch mistake {
+    newcomer.objection = :unreadable(mistake)
+    return
+  }
+
+  garden = browser.basket.garden.with_plant(plant)
+  if garden.space_taken() > garden.space {
+    newcomer.objection = :too_large(garden.space_taken())
+    return
+  }
+
+  @newcomer = none
+  move = browser.basket.moved_to(garden)
+  if move.dropped.is_empty() { @settle_in(move.basket) } else { @pending_move = move }
 }
 
 pub fn App.confirm_move(edit self) {

@@ -14,6 +14,10 @@ pub type BedSpace = Area where it > 0
 // What's growing, here or next door, is in the order that it was entered.
 pub data Garden { season: Season, space: BedSpace, growing: List<Plant> = [] }
 
+pub fn Garden.with_plant(self, plant: Plant) -> Garden {
+  Garden { ..self, growing: @growing + [plant] }
+}
+
 // What her own growing plants take, which may be more than she has.
 pub fn Garden.space_taken(self) -> Area {
   claim result.units == space_of_mine(@growing)

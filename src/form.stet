@@ -18,7 +18,6 @@ fn Form.answer(self, field: Field) -> Str { @answers[Int(field)].trim() }
 // Fails with the first Field that can't be read.
 pub fn Form.garden(self, today: Day) -> Garden {
   claim if succeeds { @describes(result, today) and result.season.start >= today }
-  claim if succeeds { result.growing.is_empty() }
 
   // Answers that can be read are never refused.
   claim succeeds == Field.all.all(field => @is_readable(field))

@@ -5,6 +5,7 @@ import ./app { App }
 import ./basket { Garden }
 import ./calendar { Day, Span }
 import ./form { Field }
+import ./variety { square_feet }
 
 pub fn show(edit app: App, today: Day) {
   ui.panel("Seeds That Stay True", height: :fill, gap: 1, padding: (2, 1), () => {
@@ -27,7 +28,7 @@ pub fn show(edit app: App, today: Day) {
   confirm_losses(edit app)
 }
 
-fn confirm_losses(edit app: App) {
+pub fn confirm_losses(edit app: App) {
   move = app.pending_move else return
   titles = move.dropped.map(variety => variety.title())
   ui.dialog("losses", "Take these out of your basket?", () => {
@@ -37,6 +38,7 @@ fn confirm_losses(edit app: App) {
 
     // A long list runs off the screen, so the keys and the count come before it.
     ui.key_help()
+    if not app.is_changing_garden() { ui.text("If you keep them, the plant isn't entered.") }
     ui.text("{titles.size} of your choices would no longer ripen, stay true or fit:")
     for title in titles { ui.label("  {title}") }
   })
@@ -74,11 +76,19 @@ fn move_focus(step: Int) {
 }
 
 fn feedback(app: App, today: Day) {
-  if app.wrong_field is some(wrong) { return ui.text(wrong.advice, style: Style { color: :red }) }
+  if app.wrong_field is some(wrong) {
+    return ui.text(advice(app, wrong, today), style: Style { color: :red })
+  }
 
   // An answer that's still being typed isn't a mistake yet.
   garden = app.form.garden(today) catch _ { return }
   preview(app, garden)
+}
+
+// If every answer can be read, it's the space that's too small.
+fn advice(app: App, wrong: Field, today: Day) -> Text {
+  garden = app.typed_garden(today) catch _ { return wrong.advice }
+  "Your growing plants need {square_feet(garden.space_taken())}, so give at least that much."
 }
 
 // Shows the season as it was understood, so that she'll notice if her dates are the wrong way

@@ -41,6 +41,13 @@ test "q prints the basket, with sowing days that haven't passed" {
   expect Stdout.out.contains("Astro (Arugula), Eruca sativa\n  Sow      Mar 1-14, 2027\n")
 }
 
+test "q prints a growing plant, even if nothing is chosen" {
+  run_as_written()
+  Stdin.after(1s, garden + "amMay 1\r")
+  Stdin.after(2s, "q")
+  expect main() == 0 and Stdout.out.contains("Already growing\n\nAstro (Arugula), Eruca sativa\n")
+}
+
 test "a form that's left open overnight doesn't tell her to sow yesterday" {
   run_as_written()
   Stdin.after(24h, "Mar 15\rOct 5\r200\r\r" + choose_arugula + "q")

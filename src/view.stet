@@ -1,15 +1,16 @@
 // What the screen shows, and what each key does.
 import extra/term_ui as ui
 import extra/tui { Style }
-import ./app { App }
+import ./app { App, Newcomer }
 import ./basket { Basket }
 import ./basket_view
 import ./browser { Browser }
 import ./calendar { Day, Span }
 import ./details_view
 import ./form_view
+import ./newcomer_view
 import ./shelf_view
-import ./variety { square_feet }
+import ./variety { Variety, square_feet }
 
 // This runs again after every key, so it changes the state only inside a handler.
 pub fn show(edit app: App, today: Day) {
@@ -21,11 +22,18 @@ pub fn show(edit app: App, today: Day) {
   basket_view.show(edit browser)
   key_help()
 
-  switch_on_tab()
+  if app.newcomer is none and app.pending_move is none { switch_on_tab() }
   if ui.is_pressed(:char('f')) { browser.next_filter() }
   if ui.is_pressed(:char('s')) { browser.regroup() }
+  if ui.is_pressed(:char('a')) and described(browser) is some(variety) {
+    app.newcomer = Newcomer { variety }
+  }
+
   if ui.is_pressed(:char('g')) { app.change_garden() }
   if ui.is_pressed(:char('q')) { ui.quit() }
+
+  newcomer_view.show(edit app)
+  form_view.confirm_losses(edit app)
 }
 
 fn header(basket: Basket) {
@@ -48,14 +56,23 @@ fn details(browser: Browser) {
   }
 }
 
-fn key_help() {
-  keys = if ui.has_focus(basket_view.list_name) {
-    "x remove  tab catalog"
-  } else {
-    "←→ move  enter pick  tab basket"
+fn described(browser: Browser) -> Variety? {
+  if ui.has_focus(basket_view.list_name)
+      and browser.basket.plantings.get(browser.basket_row) is some(planting) {
+    return planting.variety
   }
 
-  ui.label("{keys}  f filter  s regroup  g garden  q print & quit", style: Style { dim: true })
+  browser.selected()?.variety
+}
+
+fn key_help() {
+  keys = if ui.has_focus(basket_view.list_name) {
+    "x remove  a growing  tab catalog"
+  } else {
+    "←→ enter pick  a growing  tab basket"
+  }
+
+  ui.label("{keys}  f filter  s group  g garden  q print/quit", style: Style { dim: true })
 }
 
 // Tab goes straight between the catalog and the basket, since the arrows move among the columns.

@@ -129,6 +129,9 @@ test "a screen of any size can be drawn" {
 test "every key is in the help at 80 columns" {
   var visitor = Visitor.browsing()
   expect visitor.sees(
-    "←→ move  enter pick  tab basket  f filter  s regroup  g garden  q print & quit"
+    "←→ enter pick  a growing  tab basket  f filter  s group  g garden  q print/quit"
   )
+
+  visitor.press("\r\r\r\t")
+  expect visitor.sees("x remove  a growing  tab catalog  f filter  s group  g garden  q print/quit")
 }

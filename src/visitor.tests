@@ -15,6 +15,8 @@ pub const down = "\x1b[B"
 pub const right = "\x1b[C"
 pub const left = "\x1b[D"
 pub const escape = "\x1b"
+pub const mine = "m"
+pub const next_door = "n"
 
 pub data Visitor { app: App, session: ui.Session }
 
@@ -47,6 +49,13 @@ pub fn Visitor.browsing(space: Str = "200") -> Visitor {
   visitor
 }
 
+// Starts in the catalog, with frosts on May 1 and October 15.
+pub fn Visitor.in_long_season(space: Str = "300") -> Visitor {
+  var visitor = Visitor.new()
+  visitor.press("May 1\rOct 15\r{space}\r\r")
+  visitor
+}
+
 // Moves down the first column to this crop, and then across to its first variety.
 pub fn Visitor.go_to(edit self, crop: Str) {
   @press(left + left + "\x1b[H")
@@ -57,6 +66,30 @@ pub fn Visitor.go_to(edit self, crop: Str) {
 
   panic("{crop} isn't listed")
 }
+
+// Moves to the variety with this name, which has to be under its crop's first species.
+pub fn Visitor.select(edit self, crop: Str, name: Str) {
+  @go_to(crop)
+  for _ in 0..10 {
+    if @highlighted().contains(name.first_bytes(12)) { return }
+    @press(down)
+  }
+
+  panic("{name} isn't listed")
+}
+
+pub fn Visitor.choose(edit self, crop: Str, name: Str) {
+  @select(crop, name)
+  @press("\r")
+}
+
+// Enters a growing plant. `whose` is the key for it.
+pub fn Visitor.enter(edit self, crop: Str, name: Str, whose: Str, sown: Str) {
+  @select(crop, name)
+  @press("a{whose}{sown}\r")
+}
+
+pub fn Visitor.growing(self) -> List<Text> { @app.growing().map(plant => plant.variety.name) }
 
 // The selected row of the list that has the focus, with single spaces.
 pub fn Visitor.highlighted(edit self) -> Text {
