@@ -25,6 +25,16 @@ pub fn Garden.space_taken(self) -> Area {
   @growing.sum(plant => plant.area())
 }
 
+// Whether this growing plant is hers, and will cross or won't ripen.
+pub fn Garden.loses_seed_of(self, index: Size) -> Bool {
+  require index < @growing.size
+
+  plant = @growing[index]
+  plant.owner is :mine
+    and (plant.ripe_by(@season) is none
+      or not growing.crossing(@growing, index, @season).is_empty())
+}
+
 // How many days late a sowing may be. A species gets the most that its varieties can spare.
 const leeways = [13, 6, 2, 0]
 

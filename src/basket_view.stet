@@ -1,9 +1,12 @@
-// The basket, with each variety's sowing days and a chart of when it flowers.
+// The basket, with each variety's sowing days and a chart of when it flowers. The growing plants
+// follow the choices.
 import extra/term_ui as ui
 import extra/tui { Style }
+import ./basket { Basket, Garden }
 import ./browser { Browser }
+import ./calendar { Season }
 import ./chart { Chart, next_year_mark, this_year_mark }
-import ./planting { Planting }
+import ./growing { Plant }
 
 pub const list_name = "basket"
 
@@ -14,33 +17,49 @@ const min_sowing_columns = 19
 data Widths { sowing: Size, shared: Size }
 
 pub fn show(edit browser: Browser) {
-  count = browser.basket.plantings.size
-  if count == 0 {
+  if browser.row_count() == 0 {
     return ui.panel("Basket", height: :percent(36), padding: (1, 0), () => {
-      ui.text("Empty. Move right to a variety, and press Enter to choose it.", style: Style {
-        dim: true,
-      })
+      ui.text(
+        "Empty. Move right to a variety, and press Enter to choose it.\nPress a if it's already growing, in your garden or next door.",
+        style: Style { dim: true },
+      )
     })
   }
 
-  title =
-    "Basket of {count}: {this_year_mark} flowers this season, {next_year_mark} flowers the next"
   ui.panel(
-    title,
+    title(browser.basket),
     height: :percent(36),
     padding: (1, 0),
     () => ui.with_size((columns, _) => plantings(edit browser, columns)),
   )
 }
 
+// It counts her plants whose seed is lost, since their rows may be scrolled out of sight.
+fn title(basket: Basket) -> Text {
+  count = basket.plantings.size
+  garden = basket.garden
+  if garden.growing.is_empty() {
+    return "Basket of {count}: {this_year_mark} flowers this season, {next_year_mark} flowers the next"
+  }
+
+  var lost = 0
+  for index in 0..garden.growing.size {
+    if garden.loses_seed_of(index) { lost += 1 }
+  }
+
+  warning = if lost > 0 { " ({lost} at risk)" } else { Text() }
+  "Basket of {count} + {garden.growing.size} growing{warning}: {this_year_mark} flowers this season, {next_year_mark} the next"
+}
+
 fn plantings(edit browser: Browser, columns: Size) {
   basket = browser.basket
-  widths = widths_for(basket.plantings, columns)
-  chart = Chart.new(basket.plantings, basket.garden.season, widths.shared)
+  widths = widths_for(basket, columns)
+  chart = Chart.new(basket.plantings, basket.garden.season, widths.shared, basket.garden.growing)
   ui.row(gap: 1, style: Style { dim: true }, () => cells("Variety", "Sow", chart.months(), widths))
 
-  row = ui.list(list_name, basket.plantings.size, browser.basket_row, i => {
-    planting = basket.plantings[i]
+  row = ui.list(list_name, browser.row_count(), browser.basket_row, i => {
+    planting = basket.plantings.get(i)
+      else return growing_row(basket.garden, i - basket.plantings.size, chart, widths)
     ui.row(
       gap: 1,
       () => cells(planting.variety.title(), planting.sowing.dates(), chart.bar(planting), widths),
@@ -54,9 +73,47 @@ fn plantings(edit browser: Browser, columns: Size) {
   }
 }
 
-fn widths_for(chosen: [Planting], columns: Size) -> Widths {
+// One of hers has a second line, for its verdicts.
+fn growing_row(garden: Garden, index: Size, chart: Chart, widths: Widths) {
+  plant = garden.growing[index]
+  season = garden.season
+  ui.column(() => {
+    ui.row(
+      gap: 1,
+      () => cells(
+        plant.variety.title(),
+        whose_and_when(plant, season),
+        chart.growing_bar(plant),
+        widths,
+      ),
+    )
+    if plant.owner is not :mine { return }
+
+    crossing = growing.crossing(garden.growing, index, season)
+    warning = match crossing {
+      [] => Text()
+      [only] => "; will cross with {only.variety.title()}"
+      else => "; will cross with {crossing.size} growing plants"
+    }
+
+    is_lost = garden.loses_seed_of(index)
+    ui.label(
+      "{if is_lost { "✗" } else { " " }} {plant.seed_text(season)}{warning}",
+      style: if is_lost { Style { color: :red } } else { Style {} },
+    )
+  })
+}
+
+fn whose_and_when(plant: Plant, season: Season) -> Text {
+  "{plant.owner.title}, {plant.sowing_text(season)}"
+}
+
+fn widths_for(basket: Basket, columns: Size) -> Widths {
   var sowing = min_sowing_columns
-  for planting in chosen { sowing = max(sowing, planting.sowing.dates().size) }
+  for planting in basket.plantings { sowing = max(sowing, planting.sowing.dates().size) }
+  for plant in basket.garden.growing {
+    sowing = max(sowing, whose_and_when(plant, basket.garden.season).size)
+  }
 
   // The gaps and a scrollbar take three columns.
   Widths { sowing, shared: max(columns - sowing - 3, 0) / 2 }

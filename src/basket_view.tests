@@ -1,6 +1,6 @@
 import ./samples { annual }
 import ./variety { Variety }
-import ./visitor { Visitor, up }
+import ./visitor { Visitor, mine, next_door, up }
 
 fn with_beet_and_zucchini() -> Visitor {
   var visitor = Visitor.browsing()
@@ -46,4 +46,40 @@ test "removing the last row selects the one above it" {
   var visitor = with_beet_and_zucchini()
   visitor.press("\tx")
   expect visitor.chosen() == ["Chioggia"] and visitor.highlighted().starts_with("Chioggia")
+}
+
+test "growing plants are listed after the choices, with whose they are and their flowers" {
+  var visitor = Visitor.in_long_season()
+  visitor.enter("Turnip", "Purple Top White Globe", mine, "wintered")
+  visitor.enter("Corn", "Bloody Butcher", next_door, "")
+  visitor.choose("Rapini", "Sorrento")
+  rows = visitor.frame().text().lines().map(row => row.replace("│", "").words().list().join(" "))
+  expect rows[15].contains("Basket of 1 + 2 growing: █ flowers this season, ▒ the next")
+  expect rows[17..21].join("\n") == """
+    Sorrento (Rapini) Apr 28-May 11, 2027 ······██████·············
+    Purple Top White Globe (… Mine, wintered ██████···················
+    ripe by Jul 20, 2027
+    Bloody Butcher (Corn) Next door, date unknown ············█████████████
+    """
+}
+
+test "x removes a growing plant, and her choices get its days and its space" {
+  var visitor = Visitor.in_long_season()
+  visitor.choose("Rapini", "Sorrento")
+  visitor.enter("Turnip", "Purple Top White Globe", mine, "wintered")
+  expect visitor.sees("Apr 28-May 11, 2027") and visitor.sees("260 sq ft left")
+  visitor.press("\tx")
+  expect visitor.growing().is_empty() and visitor.sees("280 sq ft left")
+  expect visitor.highlighted().starts_with("Sorrento (Rapini) Apr 10-23, 2027")
+}
+
+test "a plant of hers whose seed is lost is counted, even when it's out of sight" {
+  var visitor = Visitor.in_long_season()
+  visitor.enter("Corn", "Golden Bantam", mine, "May 8")
+  for _ in 0..6 { visitor.enter("Dill", "Bouquet", next_door, "") }
+  expect visitor.sees("7 growing: ")
+  visitor.enter("Corn", "Painted Mountain", next_door, "May 15")
+  expect visitor.sees("8 growing (1 at risk)") and not visitor.sees("will cross")
+  visitor.press("\t\x1b[H")
+  expect visitor.sees("✗ ripe by Aug 26, 2027; will cross with Painted Mountain (Corn)")
 }

@@ -4,7 +4,7 @@ import ./shelf { Entry, Filter, Grouping, Shelf }
 import ./variety { Variety }
 
 // The shelf is made again after each change to the basket, the filter or the grouping. `cursor` is
-// a position on it, unless it's empty.
+// a position on it, unless it's empty. The basket's rows are the choices, then the growing plants.
 pub type Browser {
   catalog: Frozen<List<Variety>>,
   pub readonly basket: Basket,
@@ -48,12 +48,20 @@ pub fn Browser.toggle_selected(edit self) {
 
   entry = @selected() else return
   if @basket.position_of(entry.variety) is some(index) {
-    @remove(index)
+    @basket.remove(index)
+    @close_gap()
   } else {
     @basket.add(entry.variety) catch _ { return }
     @basket_row = @basket.plantings.size - 1
     @reshelve(@shelf.grouping)
   }
+}
+
+pub fn Browser.row_count(self) -> Int { @basket.plantings.size + @basket.garden.growing.size }
+
+// Returns the index of the growing plant on the basket's selected row, if there's one there.
+pub fn Browser.selected_plant(self) -> Size? {
+  if @basket_row < @row_count() { Size.of(@basket_row - @basket.plantings.size) } else { none }
 }
 
 pub fn Browser.move_in_basket(edit self, row: Size) {
@@ -63,24 +71,36 @@ pub fn Browser.move_in_basket(edit self, row: Size) {
 }
 
 pub fn Browser.remove_basket_row(edit self) {
-  require @basket_row < @basket.plantings.size
-  claim @basket.garden == old @basket.garden
-  claim @basket.chosen() == (old @basket).chosen().without(old @basket_row)
+  require @basket_row < @row_count()
+  claim if (old self).selected_plant() is some(index) {
+    @basket.garden.growing == (old @basket).garden.growing.without(index)
+      and @basket.chosen() == (old @basket).chosen()
+  } else {
+    @basket.garden == old @basket.garden
+      and @basket.chosen() == (old @basket).chosen().without(old @basket_row)
+  }
 
-  @remove(@basket_row)
+  if @selected_plant() is some(index) {
+    @basket.remove_plant(index)
+  } else {
+    @basket.remove(@basket_row)
+  }
+
+  @close_gap()
 }
 
-fn Browser.remove(edit self, index: Size) {
-  @basket.remove(index)
-  if @basket_row > 0 and @basket_row == @basket.plantings.size { @basket_row -= 1 }
+fn Browser.close_gap(edit self) {
+  if @basket_row > 0 and @basket_row == @row_count() { @basket_row -= 1 }
   @reshelve(@shelf.grouping)
 }
 
 pub fn Browser.replace_basket(edit self, take basket: Basket) {
   claim @basket == basket
 
+  // A new plant is selected, so that its verdicts are in view.
+  has_new_plant = basket.garden.growing.size > @basket.garden.growing.size
   @basket = basket
-  @basket_row = 0
+  @basket_row = if has_new_plant { @row_count() - 1 } else { 0 }
   @reshelve(@shelf.grouping)
 }
 

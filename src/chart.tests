@@ -1,4 +1,4 @@
-import ./samples { annual, biennial, season_of }
+import ./samples { annual, biennial, plant, season_of }
 import ./variety { Variety }
 
 // Day 0 is January 1, 1970, and each column is ten days.
@@ -22,4 +22,18 @@ test "the chart opens early for flowers before the last frost, and ends at the f
   expect chart.bar(hardy) == "██··················"
   expect chart.bar(sown_on(40, Variety { ..annual("Long"), flowering_days: 99 }))
     == "··············██████"
+}
+
+test "a wintered plant flowers this season, and any other biennial the next" {
+  chart = Chart.new([], season, 15)
+  beet = biennial("Beet", "Chioggia")
+  expect chart.growing_bar(plant(beet, "wintered")) == "·····██········"
+  expect chart.growing_bar(plant(beet, "Feb 1")) == "·····▒▒········"
+}
+
+test "the chart holds a growing plant's flowers, on either side of the frosts" {
+  plants = [plant(annual("Early"), "Sep 23"), plant(annual("Late"), "May 11")]
+  chart = Chart.new([], season, 25, plants)
+  expect chart.growing_bar(plants[0]) == "██·······················"
+  expect chart.growing_bar(plants[1]) == "·······················██"
 }

@@ -57,9 +57,10 @@ fn details(browser: Browser) {
 }
 
 fn described(browser: Browser) -> Variety? {
-  if ui.has_focus(basket_view.list_name)
-      and browser.basket.plantings.get(browser.basket_row) is some(planting) {
-    return planting.variety
+  basket = browser.basket
+  if ui.has_focus(basket_view.list_name) {
+    if basket.plantings.get(browser.basket_row) is some(planting) { return planting.variety }
+    if browser.selected_plant() is some(index) { return basket.garden.growing[index].variety }
   }
 
   browser.selected()?.variety
