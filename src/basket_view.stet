@@ -4,9 +4,8 @@ import extra/term_ui as ui
 import extra/tui { Style }
 import ./basket { Basket, Garden }
 import ./browser { Browser }
-import ./calendar { Season }
 import ./chart { Chart, next_year_mark, this_year_mark }
-import ./growing { Plant }
+import ./growing
 
 pub const list_name = "basket"
 
@@ -82,7 +81,7 @@ fn growing_row(garden: Garden, index: Size, chart: Chart, widths: Widths) {
       gap: 1,
       () => cells(
         plant.variety.title(),
-        whose_and_when(plant, season),
+        plant.whose_and_when(season),
         chart.growing_bar(plant),
         widths,
       ),
@@ -104,15 +103,11 @@ fn growing_row(garden: Garden, index: Size, chart: Chart, widths: Widths) {
   })
 }
 
-fn whose_and_when(plant: Plant, season: Season) -> Text {
-  "{plant.owner.title}, {plant.sowing_text(season)}"
-}
-
 fn widths_for(basket: Basket, columns: Size) -> Widths {
   var sowing = min_sowing_columns
   for planting in basket.plantings { sowing = max(sowing, planting.sowing.dates().size) }
   for plant in basket.garden.growing {
-    sowing = max(sowing, whose_and_when(plant, basket.garden.season).size)
+    sowing = max(sowing, plant.whose_and_when(basket.garden.season).size)
   }
 
   // The gaps and a scrollbar take three columns.

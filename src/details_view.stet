@@ -1,6 +1,9 @@
-// What's known about the selected variety, and why it can or can't be added.
+// What's known about the selected variety, and why it can or can't be added. For a growing
+// plant, it's what will come of its seed.
 import extra/term_ui as ui
-import ./basket { Basket, Refusal }
+import extra/tui { Style }
+import ./basket { Basket, Garden, Refusal }
+import ./growing
 import ./planting { Planting, workable_days }
 import ./shelf_view
 import ./variety { Variety, square_feet }
@@ -10,13 +13,29 @@ const min_rows = 4
 const max_rows = 9
 
 pub fn show(variety: Variety, refusal: Refusal?, basket: Basket) {
+  style = shelf_view.look_of(refusal).style
+  layout(facts(variety), dates(variety, basket), verdict(variety, refusal, basket), style)
+}
+
+pub fn show_plant(garden: Garden, index: Size) {
+  plant = garden.growing[index]
+  season = garden.season
+  layout(
+    facts(plant.variety),
+    "{plant.whose_and_when(season)}. Flowers {plant.flowering_text(season)}.",
+    plant_verdict(garden, index),
+    if garden.loses_seed_of(index) { Style { color: :red } } else { Style {} },
+  )
+}
+
+fn layout(description: Str, days: Str, outcome: Str, outcome_style: Style) {
   ui.row(height: :at_most(max_rows), () => {
     // This holds the rows open, so that the catalog doesn't jump as the selection moves.
     ui.column(width: :fixed(0), height: :fixed(min_rows), () => {})
     ui.column(width: :fill, padding: (1, 0), () => {
-      ui.text(facts(variety))
-      ui.text(dates(variety, basket))
-      ui.text(verdict(variety, refusal, basket), style: shelf_view.look_of(refusal).style)
+      ui.text(description)
+      ui.text(days)
+      ui.text(outcome, style: outcome_style)
     })
   })
 }
@@ -47,14 +66,25 @@ fn time_needed(variety: Variety) -> Text {
   }
 }
 
-// A long list of rivals runs out of rows, so the verdict counts them, and their names come last.
-fn verdict(variety: Variety, refusal: Refusal?, basket: Basket) -> Text {
-  titles = basket.rivals(variety).map(rival => rival.title())
-  (rivals, names) = if titles is [only] {
-    (only, Text())
-  } else {
-    ("{titles.size} of your choices", " They are {titles.join(", ")}.")
+// A long list runs out of rows, so a verdict counts the plants, and their names come last. This
+// returns those two parts, for a list that begins with this many choices.
+fn counted(titles: [Text], choice_count: Size) -> (Text, Text) {
+  if titles is [only] { return (only, Text()) }
+
+  plant_count = titles.size - choice_count
+  var counts = List<Text>()
+  if choice_count > 0 { counts.push("{choice_count} of your choices") }
+  if plant_count > 0 {
+    counts.push(plant_count.with_noun("growing plant", "growing plants"))
   }
+
+  (counts.join(" and "), " They are {titles.join(", ")}.")
+}
+
+fn verdict(variety: Variety, refusal: Refusal?, basket: Basket) -> Text {
+  choices = basket.rivals(variety).map(rival => rival.title())
+  titles = choices + basket.growing_rivals(variety).map(rival => rival.title())
+  (rivals, names) = counted(titles, choices.size)
 
   match refusal {
     none if titles.is_empty() => "You can add this. Nothing in your basket would cross with it."
@@ -65,4 +95,16 @@ fn verdict(variety: Variety, refusal: Refusal?, basket: Basket) -> Text {
     some(:no_room) => "It needs {square_feet(variety.area())}, and you have {square_feet(basket.space_left())} left."
     some(:too_slow) => "Its seed can't ripen before your first frost."
   }
+}
+
+fn plant_verdict(garden: Garden, index: Size) -> Text {
+  plant = garden.growing[index]
+  if plant.owner is not :mine { return "It takes none of your space." }
+
+  seed = "Seed {plant.seed_text(garden.season)}."
+  titles = growing.crossing(garden.growing, index, garden.season).map(other => other.title())
+  if titles.is_empty() { return seed }
+
+  (others, names) = counted(titles, 0)
+  "{seed} Don't bring back its seed: it will cross with {others}.{names}"
 }

@@ -1,7 +1,7 @@
 import random
 import ./samples { annual, biennial }
 import ./variety { Pollination }
-import ./visitor { Visitor, down, right }
+import ./visitor { Visitor, down, mine, next_door, right }
 
 test "a variety is described, with the days that the frosts allow" {
   var visitor = Visitor.browsing()
@@ -136,4 +136,39 @@ test "the screen and the plan name the same varieties as able to cross" (seed: u
 
     visitor.press(down)
   }
+}
+
+test "growing plants are named among the rivals, and told apart from choices" {
+  var visitor = Visitor.in_long_season()
+  visitor.enter("Corn", "Bloody Butcher", next_door, "")
+  visitor.select("Corn", "Stowell's Evergreen")
+  expect visitor.details()
+    .contains("Would cross with Bloody Butcher (Corn) growing next door, also Zea mays.")
+
+  visitor.choose("Corn", "Golden Bantam")
+  visitor.enter("Corn", "Golden Bantam", mine, "Jun 20")
+  expect visitor.details().ends_with(
+    "apart from 2 growing plants. They are Bloody Butcher (Corn) growing next door, Golden Bantam (Corn) growing in your bed."
+  )
+
+  visitor.select("Corn", "Painted Mountain")
+  expect visitor.details()
+    .contains("1 of your choices and 2 growing plants. They are Golden Bantam (Corn), Bloody")
+}
+
+test "a growing plant is described, and one of hers has both verdicts" {
+  var visitor = Visitor.in_long_season()
+  visitor.enter("Corn", "Golden Bantam", mine, "Jul 1")
+  visitor.press("\t")
+  expect visitor.details()
+    .ends_with("Mine, Jul 1, 2027. Flowers Aug 25-Sep 5, 2027. Seed won't ripen before frost.")
+
+  visitor.press("an\r")
+  expect visitor.details()
+    .ends_with("Next door, date unknown. Flowers Jul 2-Oct 15, 2027. It takes none of your space.")
+
+  visitor.press("\x1b[H")
+  expect visitor.details().ends_with(
+    "won't ripen before frost. Don't bring back its seed: it will cross with Golden Bantam (Corn) growing next door."
+  )
 }

@@ -183,6 +183,11 @@ pub fn Plant.sowing_text(self, season: Season) -> Text {
   }
 }
 
+// As in "Next door, May 15, 2027".
+pub fn Plant.whose_and_when(self, season: Season) -> Text {
+  "{@owner.title}, {@sowing_text(season)}"
+}
+
 pub fn Plant.flowering_text(self, season: Season) -> Text {
   if @flowering(season) is some(days) { days.dates() } else { "not before frost" }
 }

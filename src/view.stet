@@ -51,6 +51,8 @@ fn details(browser: Browser) {
   if ui.has_focus(basket_view.list_name)
       and basket.plantings.get(browser.basket_row) is some(planting) {
     details_view.show(planting.variety, :already_chosen, basket)
+  } else if ui.has_focus(basket_view.list_name) and browser.selected_plant() is some(index) {
+    details_view.show_plant(basket.garden, index)
   } else if browser.selected() is some(entry) {
     details_view.show(entry.variety, entry.refusal, basket)
   }
