@@ -1,0 +1,175 @@
+// Whole visits with plants that are already growing, on the sample catalog. Those in which a plant
+// costs a choice or overfills the bed are in newcomer_view.tests.
+import random
+import ./calendar { short_date }
+import ./samples { january_7_2027 }
+import ./visitor { Visitor, down, escape, left, mine, next_door, up }
+
+const turnip = "Purple Top White Globe"
+
+// The plan's last entry for this variety.
+fn entry(visitor: Visitor, name: Str) -> Text {
+  visitor.plan().split_text("\n\n").filter(each => each.starts_with(name)).last()
+    else panic("{name} isn't in the plan")
+}
+
+fn is_clash(edit visitor: Visitor, crop: Str, name: Str) -> Bool {
+  visitor.select(crop, name)
+  visitor.highlighted().ends_with("clashes")
+}
+
+fn with_turnip_and_rapini() -> Visitor {
+  var visitor = Visitor.in_long_season()
+  visitor.enter("Turnip", turnip, mine, "wintered")
+  visitor.choose("Rapini", "Sorrento")
+  visitor
+}
+
+test "rapini waits for the wintered turnips, whichever comes first" {
+  var visitor = with_turnip_and_rapini()
+  expect visitor.plan() == """
+    SEEDS THAT STAY TRUE: your sowing plan
+    Last frost May 1, 2027. First frost Oct 15, 2027.
+    Bed space: 40 sq ft of 300 sq ft.
+
+    Sorrento (Rapini), Brassica rapa
+      Sow      Apr 28-May 11, 2027
+      Grow     at least 20 plants, in 20 sq ft
+      Frost    until May 1, so start it indoors unless it's hardy
+      Flowers  Jun 12-Jul 19, 2027
+      Seed     ripe by Aug 14, 2027
+      Careful  keep to these dates, or it may cross with {turnip} (Turnip) growing in your bed
+
+    Already growing
+
+    {turnip} (Turnip), Brassica rapa
+      Whose    mine
+      Sown     wintered
+      Flowers  May 6-Jun 4, 2027
+      Seed     ripe by Jul 20, 2027
+
+    """
+
+  var other_way = Visitor.in_long_season()
+  other_way.choose("Rapini", "Sorrento")
+  other_way.enter("Turnip", turnip, mine, "wintered")
+  expect not other_way.sees("Take these out") and other_way.plan() == visitor.plan()
+
+  visitor.press("\t" + down + "x")
+  expect entry(visitor, "Sorrento").contains("Sow      Apr 10-23, 2027")
+}
+
+test "a wintered beet leaves room for chard, but one that's sown this year doesn't" {
+  var visitor = Visitor.in_long_season()
+  visitor.enter("Beet", "Detroit Dark Red", mine, "wintered")
+  visitor.choose("Chard", "Fordhook Giant")
+  expect entry(visitor, "Detroit").contains("Flowers  Jun 5-Jul 9, 2027")
+  expect entry(visitor, "Fordhook").contains("Sow      May 31-Jun 13, 2027")
+  expect not visitor.plan().contains("Careful")
+
+  visitor = Visitor.in_long_season()
+  visitor.enter("Beet", "Detroit Dark Red", mine, "Jun 20")
+  expect entry(visitor, "Detroit").contains("Flowers  Jun 5-Jul 9, 2028")
+  expect is_clash(edit visitor, "Chard", "Fordhook Giant")
+  expect is_clash(edit visitor, "Beet", "Chioggia")
+  expect is_clash(edit visitor, "Beet", "Detroit Dark Red")
+}
+
+test "a neighbor's plant with no date takes the rest of the season, and no space" {
+  var visitor = Visitor.in_long_season()
+  visitor.enter("Corn", "Bloody Butcher", next_door, "")
+  expect visitor.sees("300 sq ft left")
+  expect entry(visitor, "Bloody").contains("Flowers  Jul 27-Oct 15, 2027")
+  expect is_clash(edit visitor, "Corn", "Stowell's Evergreen")
+  visitor.choose("Corn", "Golden Bantam")
+  expect entry(visitor, "Golden").contains("Sow      May 8-14, 2027")
+
+  visitor.enter("Tomato", "Amish Paste", next_door, "")
+  expect is_clash(edit visitor, "Tomato", "Brandywine")
+  expect not is_clash(edit visitor, "Tomato", "Cherokee Purple")
+}
+
+test "she's warned that her corn will cross, unless a clear week separates the flowers" {
+  (sown, flowers, will_cross) = each(
+    ("May 15", "Jun 29-Jul 10", true),
+    ("Apr 30", "Jun 14-25", true),
+    ("Apr 29", "Jun 13-24", false),
+  )
+  var visitor = Visitor.in_long_season()
+  visitor.enter("Corn", "Golden Bantam", mine, "May 8")
+  visitor.enter("Corn", "Painted Mountain", next_door, sown)
+  expect entry(visitor, "Golden").contains("Flowers  Jul 2-13, 2027")
+  expect entry(visitor, "Painted").contains("Flowers  {flowers}, 2027")
+  expect visitor.sees("will cross with Painted Mountain") == will_cross
+  expect entry(visitor, "Golden").contains("will cross with Painted Mountain") == will_cross
+  expect not entry(visitor, "Painted").contains("cross")
+
+  visitor.choose("Corn", "Stowell's Evergreen")
+  expect entry(visitor, "Stowell's").contains("Sow      May 10-23, 2027")
+}
+
+test "a plant is accepted however early or late, and she's told whether it will ripen" {
+  (crop, keys, sown, printed, verdict) = each(
+    ("Squash", left + down + "\r", "Jun 6", "Jun 6, 2027", "ripe by Oct 14, 2027"),
+    ("Squash", left + down + "\r", "Jun 7", "Jun 7, 2027", "won't ripen before frost"),
+    ("Beet", Text(down), "Sep 1", "Sep 1, 2027", "won't ripen before frost"),
+    ("Gourd", Text(), "Apr 1", "Apr 1, 2027", "ripe by Sep 8, 2027"),
+    ("Gourd", Text(), "Nov 20", "Nov 20, 2026", "ripe by Apr 29, 2027"),
+  )
+  var visitor = Visitor.in_long_season()
+  visitor.press("ff")
+  visitor.go_to(crop)
+  visitor.press(keys)
+  expect visitor.highlighted().ends_with("can't ripen") == (crop == "Gourd")
+  visitor.press("a{mine}{sown}\r")
+  expect visitor.sees(verdict) and visitor.sees("Mine, {printed}")
+  expect visitor.plan().contains("Sown     {printed}\n") and visitor.plan().ends_with("{verdict}\n")
+}
+
+test "in a new season, her answers are read again" {
+  var visitor = with_turnip_and_rapini()
+  visitor.enter("Corn", "Golden Bantam", next_door, "May 8")
+  visitor.press("g\x15May 11\r\r\r\r")
+  expect visitor.sees("May 11-Oct 15, 2027") and not visitor.sees("Take these out")
+  expect entry(visitor, turnip).contains("Flowers  May 16-Jun 14, 2027")
+  expect entry(visitor, "Sorrento").contains("Sow      May 8-21, 2027")
+  expect entry(visitor, "Golden").contains("Sown     May 8, 2027\n  Flowers  Jul 2-13, 2027")
+
+  // May 8 is now after the frost, so it's last year's.
+  visitor.press("g\x15Jan 20\r\x15May 8\r\r\r")
+  expect entry(visitor, "Golden").contains("Sown     May 8, 2026")
+}
+
+test "whatever she enters and removes, the screen and the plan give the same verdicts" (seed: u64) {
+  set_time_limit(120s)
+  var rng = random.new(seed), visitor = Visitor.in_long_season(space: "400")
+  visitor.go_to("Corn")
+  for _ in 0..8 {
+    visitor.press([up, down][rng.below(2)])
+    before = visitor.chosen()
+    if rng.below(3) == 0 {
+      visitor.press("\r")
+      continue
+    }
+
+    sown = if rng.below(5) == 0 { Text() } else { short_date(january_7_2027 + 60 + rng.below(140)) }
+    visitor.press("a{[mine, next_door][rng.below(2)]}{sown}\r")
+    expect visitor.chosen() == before
+    visitor.press(if visitor.sees("Take these out") and rng.below(2) == 0 { "x" } else { escape })
+  }
+
+  if visitor.growing().is_empty() { return }
+  visitor.press(
+    "\t\x1b[F" + if rng.below(2) == 0 and visitor.growing().size > 1 { "x" } else { "" }
+  )
+  entries = visitor.plan().split_text("\n\n").map(each => Text(each))
+  for printed in reverse entries.last_items(visitor.growing().size) {
+    shown = visitor.details()
+    expect shown.count("(Corn)") == printed.count("Warning")
+    for phrase in ["ripe by", "won't ripen", "will cross"] {
+      expect shown.contains(phrase) == printed.contains(phrase)
+    }
+
+    visitor.press(up)
+  }
+}
