@@ -31,8 +31,7 @@ pub fn Garden.loses_seed_of(self, index: Size) -> Bool {
 
   plant = @growing[index]
   plant.owner is :mine
-    and (plant.ripe_by(@season) is none
-      or not growing.crossing(@growing, index, @season).is_empty())
+    and (plant.ripe_by(@season) is none or growing.is_crossed(@growing, index, @season))
 }
 
 // How many days late a sowing may be. A species gets the most that its varieties can spare.

@@ -175,6 +175,20 @@ pub fn crossing(plants: [Plant], index: Size, season: Season) -> List<Plant> {
   others.filter(other => plant.crosses(other, season))
 }
 
+// Whether any will. This stops at the first, since the screen asks it of every plant at each key.
+pub fn is_crossed(plants: [Plant], index: Size, season: Season) -> Bool {
+  require index < plants.size
+  claim result == any at in 0..plants.size {
+    at != index and will_cross(plants[index], plants[at], season)
+  }
+
+  for at, other in plants {
+    if at != index and plants[index].crosses(other, season) { return true }
+  }
+
+  false
+}
+
 pub fn Plant.sowing_text(self, season: Season) -> Text {
   match @sown {
     :on(date) => full_date(sowing_day(date, season))

@@ -9,7 +9,7 @@ import struct
 import termios
 import time
 
-CROPS, VARIETIES_PER_CROP, PICKS = 500, 40, 60
+CROPS, VARIETIES_PER_CROP, PICKS, GROWING = 500, 40, 60, 40
 HEADER = ("crop,species,variety,pollination,first_year_days,sow_from,days_to_flower,"
           "flowering_days,days_to_seed,min_plants,sq_ft_per_plant")
 DOWN, LEFT, RIGHT = "\x1b[B", "\x1b[D", "\x1b[C"
@@ -45,15 +45,19 @@ def read(terminal):
         return b""
 
 
-def fill_basket(terminal):
+def fill_basket(terminal, plant_count):
     drawn = b""
     while b"Last spring frost" not in drawn:
         more = read(terminal)
         assert more, f"it ended early: {drawn}"
         drawn += more
 
+    # The growing plants are of the first crop, and break its season into three.
+    keys = "Feb 1\rDec 20\r9000\rJan 1\r" + RIGHT * 2
+    keys += "".join(f"a{'mn'[n % 2]}{('Apr', 'Aug')[n // 2 % 2]} {1 + n % 9}\r" for n in range(plant_count))
+
     # Try every variety of the first crop, until its season is full. Then take one of each other crop.
-    keys = "Feb 1\rDec 20\r9000\rJan 1\r" + RIGHT * 2 + ("\r" + DOWN) * VARIETIES_PER_CROP
+    keys += ("\r" + DOWN) * VARIETIES_PER_CROP
     keys += (LEFT * 2 + DOWN + RIGHT * 2 + "\r") * PICKS + "q"
     os.write(terminal, keys.encode())
     while read(terminal):
@@ -61,23 +65,27 @@ def fill_basket(terminal):
 
 
 write_catalog()
-began = time.monotonic()
-pid, terminal = start()
-try:
-    fill_basket(terminal)
-except BaseException:
-    os.kill(pid, signal.SIGKILL)
-    raise
+for plant_count in (0, GROWING):
+    began = time.monotonic()
+    pid, terminal = start()
+    try:
+        fill_basket(terminal, plant_count)
+    except BaseException:
+        os.kill(pid, signal.SIGKILL)
+        raise
 
-_, status, usage = os.wait4(pid, 0)
-print(f"{time.monotonic() - began:.1f} s, {usage.ru_maxrss // 1024} MB")
-assert status == 0, status
+    _, status, usage = os.wait4(pid, 0)
+    print(f"{time.monotonic() - began:.1f} s, {usage.ru_maxrss // 1024} MB")
+    assert status == 0, status
 
-with open("plan.txt") as file:
-    plan = file.read()
-assert plan.startswith("SEEDS THAT STAY TRUE") and "\x1b" not in plan, plan[:200]
+    with open("plan.txt") as file:
+        plan = file.read()
+    assert plan.startswith("SEEDS THAT STAY TRUE") and "\x1b" not in plan, plan[:200]
 
-titles = [line for line in plan.splitlines() if line.startswith("Kind ")]
-crowded = [title for title in titles if "(Crop 000)" in title]
-assert len(titles) - len(crowded) == PICKS, len(titles)
-assert 10 < len(crowded) < VARIETIES_PER_CROP, len(crowded)
+    choices, _, growing = plan.partition("Already growing")
+    assert growing.count("  Whose ") == plant_count, growing
+
+    titles = [line for line in choices.splitlines() if line.startswith("Kind ")]
+    crowded = [title for title in titles if "(Crop 000)" in title]
+    assert len(titles) - len(crowded) == PICKS, len(titles)
+    assert 10 < len(crowded) < VARIETIES_PER_CROP, len(crowded)
