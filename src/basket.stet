@@ -236,6 +236,8 @@ pub fn Basket.space_used(self) -> Area {
 
   prove @plantings.sum(each => each.variety.area()).units == space_needed(@chosen())
 
+  prove @garden.growing.sum(plant => plant.area()).units == space_of_mine(@garden.growing)
+
   @plantings.sum(each => each.variety.area()) + @garden.space_taken()
 }
 
@@ -337,7 +339,15 @@ fn can_meet(variety: Variety, plant: Plant, season: Season) -> Bool {
   }
 
   obstacle = obstacle_for(plant, season) else return false
-  slot_for(variety, season, 0).can_meet(obstacle.slot())
+  slot = slot_for(variety, season, 0)
+
+  // This day brings its flowers closest to the plant's.
+  spec start = max(slot.earliest, min(obstacle.start, slot.latest))
+  spec sown = first_day(variety, season) + start - slot.earliest
+  prove is_workable(variety, season, sown)
+  prove slot.can_meet(obstacle.slot()) == not avoids(variety, sown, sown, plant, season)
+
+  slot.can_meet(obstacle.slot())
 }
 
 // Adds a variety. The sowing days of others of its species may move to make way for it.
@@ -407,7 +417,7 @@ pub fn Basket.moved_to(self, garden: Garden) -> Move {
   claim result.is_made_from(self)
 
   // She loses nothing if it would all still grow, and nothing that could be put back.
-  claim if garden.suits(@chosen()) { result.dropped.is_empty() }
+  claim result.dropped.is_empty() == garden.suits(@chosen())
   claim every lost in result.dropped { not garden.suits(result.basket.chosen() + [lost]) }
 
   var move = Move { basket: Basket.new(garden), dropped: [] }
@@ -436,6 +446,11 @@ pub fn Basket.moved_to(self, garden: Garden) -> Move {
     }
   }
 
+  proof shows_all_can_be_saved(
+    move.basket.chosen(),
+    garden,
+    move.basket.plantings.map(each => each.sowing.first),
+  )
   move
 }
 

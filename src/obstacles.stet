@@ -2,8 +2,10 @@
 //
 // The search takes a window that can't move as a slot with only one start. But it keeps every slot
 // clear of the others, and obstacles may overlap, so they're first recut into pieces that don't.
+part proofs/pieces
+
 import ./calendar { Day }
-import ./stagger { Schedule, Slot, is_staggered }
+import ./stagger { Schedule, Slot, can_stagger, is_staggered }
 
 // This is far beyond the calendar, and keeps any piece within a slot's bounds.
 const horizon = 5_000_000
@@ -40,9 +42,12 @@ pub fn starts_around(slots: [Slot], wanted: [Bool], obstacles: [Obstacle]) -> Li
   pieces = untangled(obstacles)
   all_slots = slots + pieces.map(piece => piece.slot())
   all_wanted = wanted + List.filled(pieces.size, true)
+  proof clear_slots_stagger(all_slots, all_wanted, slots, wanted, obstacles, pieces)
   found = try stagger.find_starts(all_slots, all_wanted)
   var starts = stagger.moved_up(all_slots, all_wanted, found)
+  proof staggered_slots_are_clear(all_slots, all_wanted, slots, wanted, pieces, starts)
   starts.truncate(slots.size)
+  proof same_days_clear_the_same(slots, wanted, pieces, obstacles, starts)
   starts
 }
 
@@ -53,8 +58,18 @@ pub fn Obstacle.slot(self) -> Slot {
 // Returns pieces that take the same days as the obstacles, in order and with no overlaps. A day is
 // shared only if all that take it are.
 fn untangled(obstacles: [Obstacle]) -> List<Obstacle> {
+  claim are_in_order(result) and close_same_days(obstacles, result)
+
   var pieces = List<Obstacle>(), day: ObstacleDay = -horizon
   while next_edge(obstacles, day) is some(end) {
+    invariant are_in_order(pieces) and every piece in pieces { piece.end <= day }
+    invariant every earlier: Int {
+      every is_shared: Bool {
+        is_closed(pieces, earlier, is_shared)
+          == (earlier < day and is_closed(obstacles, earlier, is_shared))
+      }
+    }
+
     taking = obstacles.filter(obstacle => obstacle.start <= day < obstacle.end)
     if not taking.is_empty() {
       is_shared = taking.all(obstacle => obstacle.is_shared)
@@ -69,12 +84,30 @@ fn untangled(obstacles: [Obstacle]) -> List<Obstacle> {
 
 // Returns the first day after this one on which an obstacle starts or ends.
 fn next_edge(obstacles: [Obstacle], day: Day) -> ObstacleDay? {
+  claim if result is some(edge) {
+    day < edge and every each in obstacles {
+      not (day < each.start < edge) and not (day < each.end < edge)
+    }
+  } else {
+    every each in obstacles { each.end <= day }
+  }
+
   ahead = obstacles.filter(obstacle => obstacle.end > day)
   ahead.map(obstacle => if obstacle.start > day { obstacle.start } else { obstacle.end }).min()
 }
 
 // Joins it to the last piece if it can, since each piece slows the search.
 fn add_piece(edit pieces: List<Obstacle>, piece: Obstacle) {
+  proved require are_in_order(pieces), every each in pieces { each.end <= piece.start }
+  claim are_in_order(pieces) and every each in pieces { each.end <= piece.end }
+  claim every day: Int {
+    every is_shared: Bool {
+      is_closed(pieces, day, is_shared)
+        == (is_closed(old pieces, day, is_shared)
+          or (piece.start <= day < piece.end and not (piece.is_shared and is_shared)))
+    }
+  }
+
   if pieces.last() is some(last) and last.end == piece.start and last.is_shared == piece.is_shared {
     pieces[pieces.size - 1] = Obstacle { ..piece, start: last.start }
   } else {
