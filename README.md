@@ -17,11 +17,27 @@ input, so that has to be a terminal, and the catalog can't be piped in.
 |-|-|
 | Arrows | Move among crops, species and varieties. The number beside a name is how many of its varieties you can still add. |
 | Enter, Space | On a variety, adds it to the basket or puts it back. |
-| Tab | Goes between the catalog and the basket, where x removes a choice. |
+| a | Enters the variety as already growing, in your garden or next door. |
+| Tab | Goes between the catalog and the basket, where x removes a choice or a growing plant. |
 | f | Shows what can ripen, then only what you can add, then the whole file. |
 | s | Groups by species first, to show which crops are related, or by crop again. |
 | g | Changes the frost dates or the space. |
 | q | Prints the plan and quits. Ctrl-C quits without it. |
+
+## What's already growing
+Press `a` on any variety, then `m` if it's yours or `n` if it's next door, and say when it's sown:
+
+| Answer | What it means |
+|-|-|
+| A date, such as `May 8` | The last such day before the season's first frost. The plant flowers as a choice sown that day would, so a biennial flowers next year. |
+| `wintered` | A biennial that flowers this season. Its days count from the last frost. |
+| Blank | An annual next door whose date you don't know. It counts as in flower from its earliest possible day through the first frost. |
+
+Your choices are then dated around it, and you're asked first if it would cost you any. It counts as
+another variety even beside one of the same name. Each of yours takes the space of its minimum plant
+count. The basket and the plan say when its seed is ripe, or that it won't ripen, and which other
+growing plants will cross with it. The basket's title counts those that won't ripen or will cross as
+"at risk".
 
 ## The library's file
 It's CSV in UTF-8, with a row for each variety and these columns in any order. Other columns are
@@ -61,34 +77,49 @@ All of this goes by the file's figures and species, and holds for any garden and
 
 **The basket,** whichever of its sowing days you use:
 - Two varieties of one species have a clear week between their flowers, unless both pollinate
-  themselves.
+  themselves. So do a choice and a growing plant.
 - Every variety's seed is ripe before the first frost, and none is sown before its earliest day or
   before you can start.
-- The minimum plant counts fit the bed, and no variety is in it twice.
+- The minimum plant counts fit the bed, with those of your growing plants, and no variety is chosen
+  twice.
 - A variety's flowering days run from its first possible flower to its last. Its "ripe by" day is the
   first on which its seed is sure to be ripe. Writing those days out is only tested.
 
 **Choosing:**
 - A variety is refused only if it's already chosen, or there are no sowing days or no room to save it
-  along with the rest. So if you could save a whole list, you can choose it in any order.
+  along with the rest and beside what's growing. So if you could save a whole list, you can choose it
+  in any order.
 - A variety is called too slow exactly when no sowing day would ripen it, and a clash only when no
   sowing days would avoid one. It's marked as chosen exactly when it is, and as having no room only
   when more space would be enough.
 - Adding or removing a variety leaves the others in the basket, though their dates may move. The
   basket always finds those dates, and can't crash doing so unless memory or the stack runs out. How
   long it takes isn't proved: the search is exhaustive, so it can take many seconds if a basket has
-  dozens of varieties of one species that each flower for only a few days.
-- A variety's rivals are exactly the choices that it could cross with on some workable sowing days.
-  That the screen and the plan both name them is only tested.
+  dozens of varieties of one species that each flower for only a few days. Growing plants that break
+  up that species' season make it slower.
+- A variety's rivals are exactly the choices and growing plants that it could cross with on some
+  workable sowing days. That the screen and the plan both name them is only tested.
 - When the catalog is listed for a basket, each variety is marked as the basket would answer. Your
   choices and all that you can add are always there, and so are the clashes unless you hide them. One
   that can't ripen is there only with the whole file. That each is under the right headings, and
   that it's listed again after each change, are only tested.
 
+**Growing plants:**
+- A plant's flowering days are just those that your answer and the season give. Adding or removing a
+  choice changes neither. Which answers are refused is only tested.
+- One of yours has a "ripe by" day exactly when its seed ripens before frost, and that's the first day
+  on which it's ripe. The plants found to cross with it are exactly the other growing ones that can,
+  and that flower without a clear week between. That the screen and the plan say so is only tested.
+- If your answer can be read, the plant is refused when yours alone wouldn't fit, and entered when all
+  your choices would still grow. Otherwise what it would cost is listed exactly, keeping earlier
+  choices first, and waits to be confirmed.
+- Removing one keeps the others and all your choices. That those then get its days is only tested.
+- Submitting the garden form keeps them all.
+
 **The garden:**
 - It has the space, the frost dates and the start that you typed, and the form refuses no garden whose
-  answers can all be read. A date that's read has the day and month that you wrote. That every date
-  can be read is tested for all 365.
+  answers can all be read, unless your growing plants wouldn't fit. A date that's read has the day and
+  month that you wrote. That every date can be read is tested for all 365.
 - Its space is the number that you typed, less any commas, as Stet's library reads it. That commas
   are accepted just where the screen puts them, as in 1,200, is only tested.
 - The season ends at the next first frost after the start, a biennial's second year at the one after
