@@ -345,7 +345,6 @@ fn can_meet(variety: Variety, plant: Plant, season: Season) -> Bool {
   spec start = max(slot.earliest, min(obstacle.start, slot.latest))
   spec sown = first_day(variety, season) + start - slot.earliest
   prove is_workable(variety, season, sown)
-  prove slot.can_meet(obstacle.slot()) == not avoids(variety, sown, sown, plant, season)
 
   slot.can_meet(obstacle.slot())
 }

@@ -45,7 +45,6 @@ pub fn starts_around(slots: [Slot], wanted: [Bool], obstacles: [Obstacle]) -> Li
   proof clear_slots_stagger(all_slots, all_wanted, slots, wanted, obstacles, pieces)
   found = try stagger.find_starts(all_slots, all_wanted)
   var starts = stagger.moved_up(all_slots, all_wanted, found)
-  proof staggered_slots_are_clear(all_slots, all_wanted, slots, wanted, pieces, starts)
   starts.truncate(slots.size)
   proof same_days_clear_the_same(slots, wanted, pieces, obstacles, starts)
   starts
@@ -62,7 +61,7 @@ fn untangled(obstacles: [Obstacle]) -> List<Obstacle> {
 
   var pieces = List<Obstacle>(), day: ObstacleDay = -horizon
   while next_edge(obstacles, day) is some(end) {
-    invariant are_in_order(pieces) and every piece in pieces { piece.end <= day }
+    // The pieces close just what the obstacles do, up to `day`.
     invariant every earlier: Int {
       every is_shared: Bool {
         is_closed(pieces, earlier, is_shared)

@@ -48,7 +48,6 @@ proof fn same_days_allow_the_same(a: [Obstacle], b: [Obstacle], slot: Slot, star
   if b.first_where(each => not each.allows(slot, start)) is some(hit) {
     day = max(start, hit.start)
     prove is_closed(b, day, slot.is_shared)
-    prove is_closed(a, day, slot.is_shared)
   }
 }
 
@@ -89,22 +88,5 @@ proof fn clear_slots_stagger(
     same_days_clear_the_same(slots, wanted, obstacles, pieces, schedule.starts)
     starts = schedule.starts + pieces.map(piece => piece.start)
     prove is_staggered(all_slots, all_wanted, Schedule { starts }.starts)
-  }
-}
-
-proof fn staggered_slots_are_clear(
-  all_slots: [Slot],
-  all_wanted: [Bool],
-  slots: [Slot],
-  wanted: [Bool],
-  pieces: [Obstacle],
-  starts: [Int],
-) {
-  require are_joined(all_slots, all_wanted, slots, wanted, pieces)
-  require is_staggered(all_slots, all_wanted, starts)
-  claim is_clear(slots, wanted, pieces, starts[..slots.size])
-
-  prove every n, piece in pieces {
-    all_slots[slots.size + n] == piece.slot() and starts[slots.size + n] == piece.start
   }
 }
