@@ -24,6 +24,8 @@ const keys: List<Text> = [
   "x",
   escape,
   "y",
+  "a",
+  "n",
 ]
 
 // From the catalog, each of these types a whole new garden into the form.
@@ -38,7 +40,11 @@ fn press_checked(edit visitor: Visitor, key: Str) {
   before = visitor.chosen()
   was_on_form = visitor.app.is_changing_garden()
   question = visitor.app.pending_move.map(move => move.dropped.map(variety => variety.name))
+  plants = visitor.growing()
   visitor.press(key)
+
+  // A growing plant goes only by x, and one at a time.
+  expect visitor.growing().size >= plants.size - if key == "x" and question is none { 1 } else { 0 }
 
   // Only what she was asked about goes, and otherwise no key takes more than one.
   if question is some(named) and key == "x" {
@@ -52,10 +58,11 @@ fn press_checked(edit visitor: Visitor, key: Str) {
 }
 
 // If the form is already open on a later field, it's submitted early, and the other keys go on to
-// the catalog.
+// the catalog. A question about a growing plant takes the first date, with the same result.
 fn type_garden(edit visitor: Visitor, garden: Str) {
   before = visitor.chosen()
-  may_overrun = visitor.app.is_changing_garden() and visitor.app.pending_move is none
+  is_asking = visitor.app.is_changing_garden() or visitor.app.newcomer is not none
+  may_overrun = is_asking and visitor.app.pending_move is none
   for char in garden.chars { press_checked(edit visitor, "{char}") }
   if not may_overrun { expect visitor.chosen() == before }
 }
@@ -88,6 +95,7 @@ test "whatever is pressed, the catalog and the plan agree with the basket" (seed
   expect browser.shelf.entries.all(entry => entry.refusal == browser.basket.refusal(entry.variety))
   page = plan.text(browser.basket)
   expect page.count("  Sow ") == browser.basket.plantings.size
+  expect page.count("  Whose ") == visitor.growing().size
   expect browser.basket.varieties().all(variety => page.contains("\n{variety.title()}"))
 }
 
@@ -124,6 +132,8 @@ test "a screen of any size can be drawn" {
   var visitor = Visitor.new(each(0, 1, 23, 200), each(0, 1, 7, 60))
   visitor.press("May 10\rOct 5\r200\r\r\r\r\r\t")
   expect visitor.chosen() == ["Astro"]
+  visitor.press("amSep 1\r")
+  expect visitor.growing() == ["Astro"]
 }
 
 test "every key is in the help at 80 columns" {
