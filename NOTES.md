@@ -1,12 +1,9 @@
 # Notes
 
 ## Open questions
-- **Should frost end a growing plant's flowers?** One that's given a date flowers as a choice sown
-  that day would, so its days aren't cut short. A corn sown on Oct 1 is shown in flower in December,
-  and a beet that's sown too late to ripen still clashes with next year's chard.
-- **Should a biennial that was sown last fall count as wintered?** `Nov 20` is read as last November,
-  but the plant flowers as a choice would, which is next year. She has to type `wintered` for this
-  year's flowers.
+- **Should `u` offer to give up choices for what it brings back?** Later changes all stay done, so
+  for now it brings nothing back, and says what's in the way. Removing that would be the new last
+  removal, so she then has to choose or enter the first thing again.
 
 ## Rules that must always hold
 1. Nothing in my basket flowers together with something it can cross with, whatever their crops are
@@ -24,6 +21,9 @@
 9. Nothing that I choose can cross with a growing plant, whichever printed day I sow on, and that
    plant's dates never move to make way.
 10. If a growing plant of mine will cross or won't ripen, I'm told, and never otherwise.
+11. If I remove something and press `u` straight away, my basket and my plan are exactly as they were.
+12. `u` takes back nothing but my last removal, and until I press it, that removal counts for nothing
+    in my marks or my plan.
 
 ## Other rules
 - Sowing apart is enough to keep two varieties true, with a clear week between their flowers.
@@ -66,6 +66,15 @@
   the new plant or the smaller space is refused, and she's told what they need.
 - When the garden changes, growing plants all stay, and their answers are read for the new season.
 - The chart widens to hold a growing plant's flowers, even those outside the frosts.
+- A removal is a choice or a growing plant that goes by `x`, Delete, Backspace, Enter or Space. Giving
+  up choices at the question isn't one. Only the last is remembered, until it's been undone.
+- What `u` brings back goes behind those that were ahead of it and have stayed, and ahead of the
+  rest. Its row in the basket is selected, and the focus stays in the list that had it.
+- `u` brings nothing back if it would no longer ripen, stay true or fit, or would cost a choice. The
+  removal is still remembered, so she can change the garden and try again.
+- A choice that she has chosen again keeps its new place. The key isn't shown, and `u` says that it's
+  there already. A plant that she has entered again does come back, as a second one.
+- What `u` did is shown until the next key. In the form and the questions, it undoes nothing.
 - A variety that both clashes and doesn't fit is marked as a clash.
 - If standard input isn't a terminal, it says so and exits with 1, without reading the catalog.
 - One bad row refuses the whole file, with its line number and exit code 1. That includes a variety

@@ -39,6 +39,13 @@ count. The basket and the plan say when its seed is ripe, or that it won't ripen
 growing plants will cross with it. The basket's title counts those that won't ripen or will cross as
 "at risk".
 
+A date has two limits:
+- Frost doesn't cut short the flowers of a plant that has one, since frost dates are only averages.
+  So a corn sown on Oct 1 is shown in flower in December, and a beet that's sown too late to ripen
+  still clashes with next year's chard.
+- A biennial with a date flowers next year, even if that date is last fall, as `Nov 20` is. For this
+  year's flowers, type `wintered`.
+
 ## The library's file
 It's CSV in UTF-8, with a row for each variety and these columns in any order. Other columns are
 ignored. catalog.csv is a sample with rough figures, so replace them with your library's own.
