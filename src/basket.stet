@@ -357,10 +357,28 @@ pub fn Basket.add(edit self, variety: Variety) {
   claim if fails { @plantings == old @plantings }
   claim if succeeds { @chosen() == (old self).chosen() + [variety] }
 
+  @insert(@plantings.size, variety)
+}
+
+// Adds a variety as if it had been chosen just before the one at `index`.
+pub fn Basket.insert(edit self, index: Size, variety: Variety) {
+  require index <= @plantings.size
+  claim never panics except ["deep recursion"]
+  claim succeeds == ((old self).refusal(variety) is none)
+  claim @garden == old @garden
+  claim if fails { @plantings == old @plantings }
+  claim if succeeds { @chosen() == inserted((old self).chosen(), index, variety) }
+
   if @refusal(variety) is some(reason) { fail reason }
-  chosen = @plantings + [earliest_planting(variety, @garden.season, 0)]
-  prove chosen.map(each => each.variety) == @chosen() + [variety]
+  var chosen = copy @plantings
+  chosen.insert(index, earliest_planting(variety, @garden.season, 0))
   @plantings = replanned(chosen, variety.species, @garden)
+}
+
+pub spec fn inserted<T: Exact>(items: [T], index: Int, item: T) -> [T] {
+  require 0 <= index <= items.size
+
+  items[..index] + [item] + items[index..]
 }
 
 // Removes a variety, and lets others of its species use the days that it has freed.

@@ -77,6 +77,14 @@ test "removing a variety frees its days and its space" {
   expect basket.space_left() == 90
 }
 
+test "a variety that's inserted is dated as if it had been chosen in that order" {
+  var basket = basket_of([evergreen, beet], 200)
+  basket.insert(0, bantam)
+  expect basket == basket_of([bantam, evergreen, beet], 200)
+  expect sowings(basket)[..2] == [(0, 13), (40, 53)]
+  expect basket.insert(1, chard) fails Refusal.clash
+}
+
 test "in another garden, the earlier choices stay and the rest are named" {
   basket = basket_of([bantam, evergreen, beet], 200)
   longer = basket.moved_to(Garden { season: season_of(300), space: 30 })
