@@ -1,0 +1,46 @@
+// Something that the gardener took out of her basket, and how it's brought back.
+import ./basket { Basket, Refusal }
+import ./growing { Plant }
+import ./variety { Area, Variety }
+
+pub type Item = choice(Variety) | plant(Plant)
+
+pub fn Item.title(self) -> Text {
+  match self {
+    :choice(variety) => variety.title()
+    :plant(plant) => plant.title()
+  }
+}
+
+// `place` is how many choices are ahead of a choice, or how many growing plants ahead of a plant.
+pub data Removal { item: Item, place: Size }
+
+// Why something can't come back. The first is a choice's, and the other two a plant's.
+pub type Hindrance = refused(Refusal) | too_large(needed: Area) | would_cost(List<Variety>)
+
+// Returns the basket with the item in its old place, or fails with a Hindrance.
+pub fn Removal.undone_in(self, basket: Basket) -> Basket {
+  match @item {
+    :choice(variety) => {
+      var restored = copy basket
+      restored.insert(@place, variety) catch refusal { fail Hindrance.refused(refusal) }
+      restored
+    }
+    :plant(plant) => {
+      var garden = copy basket.garden
+      garden.growing.insert(@place, plant)
+      if garden.space_taken() > garden.space { fail Hindrance.too_large(garden.space_taken()) }
+      move = basket.moved_to(garden)
+      if not move.dropped.is_empty() { fail Hindrance.would_cost(move.dropped) }
+      move.basket
+    }
+  }
+}
+
+// Keeps its place when the basket moves to another garden, which may leave out choices that were
+// ahead of it. Growing plants all come along.
+pub fn Removal.follow_move(edit self, from: Basket, to: Basket) {
+  if @item is :choice(_) {
+    @place = from.plantings[..@place].count(each => to.position_of(each.variety) is not none)
+  }
+}
