@@ -1,7 +1,7 @@
 // The state of the interface, and what the gardener can do to it. It knows nothing about the
 // screen.
 import ./basket { Basket, Garden, Move }
-import ./browser { Browser }
+import ./browser { Browser, Undo }
 import ./calendar { Day, Season }
 import ./form { Field, Form }
 import ./growing { Mistake, Owner, Plant }
@@ -22,6 +22,8 @@ pub data App {
   newcomer: Newcomer? = none,
   // A new garden or plant that would cost her some choices, and that she hasn't agreed to yet.
   pending_move: Move? = none,
+  // What came of the last key, if that was for undoing.
+  last_undo: Undo? = none,
 }
 
 pub data Newcomer {

@@ -1,5 +1,6 @@
 // Where the gardener is in the catalog, and what she has chosen from it.
 import ./basket { Basket }
+import ./removal { Hindrance, Item, Removal }
 import ./shelf { Entry, Filter, Grouping, Shelf }
 import ./variety { Variety }
 
@@ -12,7 +13,11 @@ pub type Browser {
   pub readonly shelf: Frozen<Shelf>,
   pub readonly cursor: Size = 0,
   pub readonly basket_row: Size = 0,
+  // The last one, until it's been undone.
+  pub readonly removal: Removal? = none,
 }
+
+pub type Undo = nothing_removed | brought_back(Item) | hindered(Item, Hindrance)
 
 pub fn Browser.new(take catalog: Frozen<List<Variety>>, take basket: Basket) -> Browser {
   claim result.basket == basket
@@ -48,8 +53,7 @@ pub fn Browser.toggle_selected(edit self) {
 
   entry = @selected() else return
   if @basket.position_of(entry.variety) is some(index) {
-    @basket.remove(index)
-    @close_gap()
+    @remove_choice(index)
   } else {
     @basket.add(entry.variety) catch _ { return }
     @basket_row = @basket.plantings.size - 1
@@ -80,12 +84,18 @@ pub fn Browser.remove_basket_row(edit self) {
       and @basket.chosen() == (old @basket).chosen().without(old @basket_row)
   }
 
-  if @selected_plant() is some(index) {
-    @basket.remove_plant(index)
-  } else {
-    @basket.remove(@basket_row)
-  }
+  if @selected_plant() is some(index) { @remove_plant(index) } else { @remove_choice(@basket_row) }
+}
 
+fn Browser.remove_choice(edit self, index: Size) {
+  @removal = Removal { item: :choice(@basket.plantings[index].variety), place: index }
+  @basket.remove(index)
+  @close_gap()
+}
+
+fn Browser.remove_plant(edit self, index: Size) {
+  @removal = Removal { item: :plant(@basket.garden.growing[index]), place: index }
+  @basket.remove_plant(index)
   @close_gap()
 }
 
@@ -94,11 +104,23 @@ fn Browser.close_gap(edit self) {
   @reshelve(@shelf.grouping)
 }
 
+// Brings back the last thing that was removed, and selects its row. If it can't come back, it's
+// still remembered, since another garden may suit it.
+pub fn Browser.undo(edit self) -> Undo {
+  removal = @removal else return :nothing_removed
+  @basket = removal.undone_in(@basket) catch hindrance { return :hindered(removal.item, hindrance) }
+  @removal = none
+  @basket_row = removal.place + if removal.item is :plant(_) { @basket.plantings.size } else { 0 }
+  @reshelve(@shelf.grouping)
+  :brought_back(removal.item)
+}
+
 pub fn Browser.replace_basket(edit self, take basket: Basket) {
   claim @basket == basket
 
   // A new plant is selected, so that its verdicts are in view.
   has_new_plant = basket.garden.growing.size > @basket.garden.growing.size
+  if edit @removal is some(removal) { removal.follow_move(@basket, basket) }
   @basket = basket
   @basket_row = if has_new_plant { @row_count() - 1 } else { 0 }
   @reshelve(@shelf.grouping)

@@ -68,7 +68,7 @@ fn time_needed(variety: Variety) -> Text {
 
 // A long list runs out of rows, so a verdict counts the plants, and their names come last. This
 // returns those two parts, for a list that begins with this many choices.
-fn counted(titles: [Text], choice_count: Size) -> (Text, Text) {
+pub fn counted(titles: [Text], choice_count: Size) -> (Text, Text) {
   if titles is [only] { return (only, Text()) }
 
   plant_count = titles.size - choice_count
@@ -81,15 +81,18 @@ fn counted(titles: [Text], choice_count: Size) -> (Text, Text) {
   (counts.join(" and "), " They are {titles.join(", ")}.")
 }
 
-fn verdict(variety: Variety, refusal: Refusal?, basket: Basket) -> Text {
+// Returns the two parts for a variety's rivals. The first is empty if it has none.
+pub fn counted_rivals(variety: Variety, basket: Basket) -> (Text, Text) {
   choices = basket.rivals(variety).map(rival => rival.title())
-  titles = choices + basket.growing_rivals(variety).map(rival => rival.title())
-  (rivals, names) = counted(titles, choices.size)
+  counted(choices + basket.growing_rivals(variety).map(rival => rival.title()), choices.size)
+}
 
+fn verdict(variety: Variety, refusal: Refusal?, basket: Basket) -> Text {
+  (rivals, names) = counted_rivals(variety, basket)
   match refusal {
-    none if titles.is_empty() => "You can add this. Nothing in your basket would cross with it."
+    none if rivals.is_empty() => "You can add this. Nothing in your basket would cross with it."
     none => "You can add this. It will be timed to flower apart from {rivals}.{names}"
-    some(:already_chosen) if titles.is_empty() => "In your basket."
+    some(:already_chosen) if rivals.is_empty() => "In your basket."
     some(:already_chosen) => "In your basket, and timed to flower apart from {rivals}.{names}"
     some(:clash) => "Would cross with {rivals}, also {variety.species.name}. No sowing dates keep their flowers apart.{names}"
     some(:no_room) => "It needs {square_feet(variety.area())}, and you have {square_feet(basket.space_left())} left."

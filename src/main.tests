@@ -48,6 +48,14 @@ test "q prints a growing plant, even if nothing is chosen" {
   expect main() == 0 and Stdout.out.contains("Already growing\n\nAstro (Arugula), Eruca sativa\n")
 }
 
+test "a plant that was removed is printed only after u" {
+  run_as_written()
+  undo = each("", "u")
+  Stdin.after(1s, garden + "an\r\tx" + undo)
+  Stdin.after(2s, "q")
+  expect main() == 0 and Stdout.out.contains("sowing plan") == (undo == "u")
+}
+
 test "a form that's left open overnight doesn't tell her to sow yesterday" {
   run_as_written()
   Stdin.after(24h, "Mar 15\rOct 5\r200\r\r" + choose_arugula + "q")

@@ -16,14 +16,14 @@ pub fn Item.title(self) -> Text {
 pub data Removal { item: Item, place: Size }
 
 // Why something can't come back. The first is a choice's, and the other two a plant's.
-pub type Hindrance = refused(Refusal) | too_large(needed: Area) | would_cost(List<Variety>)
+pub type Hindrance = refused(Variety, Refusal) | too_large(needed: Area) | would_cost(List<Variety>)
 
 // Returns the basket with the item in its old place, or fails with a Hindrance.
 pub fn Removal.undone_in(self, basket: Basket) -> Basket {
   match @item {
     :choice(variety) => {
       var restored = copy basket
-      restored.insert(@place, variety) catch refusal { fail Hindrance.refused(refusal) }
+      restored.insert(@place, variety) catch refusal { fail Hindrance.refused(variety, refusal) }
       restored
     }
     :plant(plant) => {

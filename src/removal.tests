@@ -14,10 +14,14 @@ test "a choice comes back in its place, with the dates that it would have had" {
 
 test "a choice is refused as it would be from the catalog" {
   removal = Removal { item: :choice(bantam), place: 0 }
-  expect removal.undone_in(basket_of([bantam], 200)) fails Hindrance.refused(:already_chosen)
-  expect removal.undone_in(basket_of([], 100)) fails Hindrance.refused(:too_slow)
-  expect removal.undone_in(basket_of([evergreen], 127)) fails Hindrance.refused(:clash)
-  expect removal.undone_in(basket_of([beet], 200, space: 19.99)) fails Hindrance.refused(:no_room)
+  expect removal.undone_in(basket_of([bantam], 200)) fails Hindrance.refused(
+    bantam, :already_chosen,
+  )
+  expect removal.undone_in(basket_of([], 100)) fails Hindrance.refused(bantam, :too_slow)
+  expect removal.undone_in(basket_of([evergreen], 127)) fails Hindrance.refused(bantam, :clash)
+  expect removal.undone_in(basket_of([beet], 200, space: 19.99)) fails Hindrance.refused(
+    bantam, :no_room,
+  )
 }
 
 test "a plant comes back in its place, and the choices are dated around it" {

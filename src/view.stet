@@ -10,6 +10,7 @@ import ./details_view
 import ./form_view
 import ./newcomer_view
 import ./shelf_view
+import ./undo_view
 import ./variety { Variety, square_feet }
 
 // This runs again after every key, so it changes the state only inside a handler.
@@ -20,11 +21,13 @@ pub fn show(edit app: App, today: Day) {
   shelf_view.show(edit browser)
   details(browser)
   basket_view.show(edit browser)
+  undo_view.show(browser, edit app.last_undo)
   key_help()
 
   if app.newcomer is none and app.pending_move is none { switch_on_tab() }
   if ui.is_pressed(:char('f')) { browser.next_filter() }
   if ui.is_pressed(:char('s')) { browser.regroup() }
+  if ui.is_pressed(:char('u')) { app.last_undo = browser.undo() }
   if ui.is_pressed(:char('a')) and described(browser) is some(variety) {
     app.newcomer = Newcomer { variety }
   }

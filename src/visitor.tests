@@ -107,6 +107,13 @@ pub fn Visitor.details(edit self) -> Text {
   rows.join(" ").words().list().join(" ")
 }
 
+// The rows between the basket and the help, as one line.
+pub fn Visitor.undo_line(edit self) -> Text {
+  rows = @frame().text().lines().map(row => Text(row))
+  border = rows.find_last_where(row => row.starts_with("╰")) else panic("the basket is drawn")
+  rows[border + 1..rows.size - 1].join(" ").words().list().join(" ")
+}
+
 // What quitting now would print.
 pub fn Visitor.plan(self) -> Text {
   browser = @app.browser else panic("the garden was given")

@@ -1,0 +1,70 @@
+// The line that offers to undo a removal, and then says what came of it.
+import extra/term_ui as ui
+import extra/tui { Style }
+import ./basket { Basket }
+import ./browser { Browser, Undo }
+import ./details_view
+import ./removal { Hindrance, Item }
+import ./variety { square_feet }
+
+// A long list of names ends a reason, and is cut short here.
+const max_rows = 3
+
+pub fn show(browser: Browser, edit last_undo: Undo?) {
+  // A report lasts until the next key, which could make it untrue.
+  ui.intercept_keys(_ => {
+    last_undo = none
+    false
+  })
+
+  offer = offered(browser)
+  if offer is none and last_undo is none { return }
+
+  ui.row(height: :at_most(max_rows), gap: 2, () => {
+    if offer is not none { ui.label("u undo", style: Style { bold: true }) }
+    if last_undo is some(undo) {
+      color = if undo is :brought_back(_) {
+        Style { color: :green }
+      } else {
+        Style { color: :yellow }
+      }
+
+      ui.text(report(undo, browser.basket), style: color, width: :fill)
+    } else if offer is some(item) {
+      ui.label("You removed {item.title()}.", width: :fill)
+    }
+  })
+}
+
+// There's nothing to offer while a removed choice has been chosen again.
+fn offered(browser: Browser) -> Item? {
+  item = try browser.removal?.item
+  if item is :choice(variety) and browser.basket.position_of(variety) is not none { return none }
+  item
+}
+
+fn report(undo: Undo, basket: Basket) -> Text {
+  match undo {
+    :nothing_removed => "There's nothing to undo."
+    :brought_back(item) => "{item.title()} is back."
+    :hindered(item, hindrance) => "{item.title()} can't come back. {reason(hindrance, basket)}"
+  }
+}
+
+fn reason(hindrance: Hindrance, basket: Basket) -> Text {
+  match hindrance {
+    :refused(_, :already_chosen) => "It's already in your basket."
+    :refused(_, :too_slow) => "Its seed can't ripen before your first frost."
+    :refused(variety, :no_room) => "It needs {square_feet(variety.area())}, and you have {square_feet(basket.space_left())} left."
+    :refused(variety, :clash) => {
+      (rivals, names) = details_view.counted_rivals(variety, basket)
+      "It would cross with {rivals}.{names}"
+    }
+    :too_large(needed) =>
+      "Your growing plants would need {square_feet(needed)}, which is more than your bed has."
+    :would_cost(lost) => {
+      (choices, names) = details_view.counted(lost.map(variety => variety.title()), lost.size)
+      "With it, {choices} would no longer stay true or fit.{names}"
+    }
+  }
+}
