@@ -1,5 +1,7 @@
 // Whole visits in which a removal is undone, on the sample catalog.
-import ./visitor { Visitor, down, mine, next_door }
+import ./samples { annual }
+import ./variety { Variety }
+import ./visitor { Visitor, down, escape, mine, next_door, right }
 
 const turnip = "Purple Top White Globe"
 
@@ -120,4 +122,125 @@ test "u works when the removal has left the basket empty" {
   visitor.press("u")
   expect visitor.plan()
     .ends_with("  Whose    next door\n  Sown     date unknown\n  Flowers  Jul 27-Oct 15, 2027\n")
+}
+
+// Presses u, expects it to change nothing, and returns what she's told.
+fn Visitor.undo_in_vain(edit self) -> Text {
+  before = @app.browser
+  @press("u")
+  expect @app.browser == before
+  @undo_line()
+}
+
+test "a choice that no longer suits stays out, and comes back in a garden that it does suit" {
+  (garden, why) = each(
+    ("\r\r\x1555", "It needs 50 sq ft, and you have 5 sq ft left."),
+    ("\r\x15Aug 20\r", "Its seed can't ripen before your first frost."),
+    ("\x15May 10\r\x15Sep 5\r", "It would cross with Painted Mountain (Corn)."),
+  )
+  var visitor = Visitor.in_long_season()
+  visitor.choose("Corn", "Golden Bantam")
+  visitor.press("\r")
+  visitor.choose("Corn", "Painted Mountain")
+  visitor.press("g{garden}\r\r")
+  expect visitor.undo_in_vain() == "u undo Golden Bantam (Corn) can't come back. {why}"
+
+  visitor.press("g\x15May 1\r\x15Oct 15\r\x15300\r\r")
+  expect visitor.undo_line() == "u undo You removed Golden Bantam (Corn)."
+  visitor.press("u")
+  expect visitor.chosen() == ["Golden Bantam", "Painted Mountain"]
+}
+
+test "a choice isn't brought back to cross with a plant that she has entered since" {
+  var visitor = Visitor.in_long_season()
+  visitor.choose("Chard", "Fordhook Giant")
+  visitor.press("\r")
+  visitor.enter("Beet", "Chioggia", next_door, "Jun 20")
+  expect visitor.undo_in_vain().ends_with("It would cross with Chioggia (Beet) growing next door.")
+}
+
+test "a plant stays out if it would cost a later choice, or overfill the bed" {
+  var visitor = Visitor.in_long_season()
+  visitor.enter("Beet", "Chioggia", mine, "Jun 20")
+  visitor.remove_row(0)
+  visitor.choose("Chard", "Fordhook Giant")
+  expect visitor.undo_in_vain()
+    == "u undo Chioggia (Beet) growing in your bed can't come back. With it, Fordhook Giant (Chard) would no longer stay true or fit."
+
+  visitor.press("g\r\r\x1529\r\rx")
+  expect visitor.undo_in_vain().ends_with("would need 30 sq ft, which is more than your bed has.")
+  visitor.press("g\r\r\x1530\r\ru")
+  expect visitor.growing() == ["Chioggia"] and visitor.chosen().is_empty()
+}
+
+test "a choice that she has chosen again isn't doubled, but a plant that she has entered again is" {
+  var visitor = Visitor.in_long_season()
+  visitor.choose("Arugula", "Astro")
+  visitor.press("\r\r")
+  expect visitor.undo_line().is_empty()
+  expect visitor.undo_in_vain() == "Astro (Arugula) can't come back. It's already in your basket."
+
+  visitor.press("anMay 1\r\tx\tanMay 1\ru")
+  expect visitor.growing() == ["Astro", "Astro"]
+}
+
+test "a choice keeps its place when one ahead of it is given up, and even chosen again" {
+  var visitor = Visitor.in_long_season()
+  visitor.choose("Corn", "Golden Bantam")
+  visitor.choose("Arugula", "Astro")
+  visitor.choose("Cilantro", "Santo")
+  visitor.choose("Dill", "Bouquet")
+  visitor.select("Cilantro", "Santo")
+  visitor.press("\rg\r\r\x1540\r\rx" + "g\r\r\x15300\r\r")
+  visitor.choose("Corn", "Golden Bantam")
+  visitor.press("u\t")
+  expect visitor.chosen() == ["Astro", "Santo", "Bouquet", "Golden Bantam"]
+  expect visitor.highlighted().starts_with("Santo")
+}
+
+test "u undoes nothing in the form or the questions, and is a letter where she types" {
+  (keys, shown, way_back) = each(
+    ("g\x15Jun 1", "Jun 1u", 1),
+    ("a", "Is it yours, or next door?", 1),
+    ("amAug 1", "Aug 1u", 1),
+    ("g\r\r\x1520\r\r", "Take these out", 2),
+    ("amMay 8\r", "Take these out", 1),
+  )
+  var visitor = Visitor.in_long_season(space: "60")
+  visitor.choose("Arugula", "Astro")
+  visitor.press("\r")
+  visitor.choose("Corn", "Golden Bantam")
+  visitor.press(keys + "u")
+  expect visitor.sees(shown) and visitor.chosen() == ["Golden Bantam"]
+
+  for _ in 0..way_back { visitor.press(escape) }
+  visitor.press("u")
+  expect visitor.chosen() == ["Astro", "Golden Bantam"]
+}
+
+test "at 80 by 24, a full basket scrolls to what came back, and long details leave room for it all" {
+  selfers = List.filled_by(30, n => annual("Heirloom {n + 100}", pollination: :selfing))
+  var visitor = Visitor.of(selfers + [annual("Open")])
+  visitor.press("Mar 1\rNov 15\r900\r\r" + right + right + ("\r" + down).repeat(31))
+  visitor.remove_row(2)
+  visitor.press("\x1b[F\t")
+  expect visitor.undo_line() == "u undo You removed Heirloom 102 (Corn)."
+  expect visitor.highlighted() == "✓ Open chosen" and visitor.sees("q print/quit")
+
+  visitor.press("u")
+  expect visitor.undo_line() == "Heirloom 102 (Corn) is back."
+    and visitor.sees("│ Heirloom 102 (Corn)")
+  expect visitor.highlighted() == "✓ Open chosen" and visitor.sees("q print/quit")
+}
+
+test "a reason with too many names still gives their number, and leaves the catalog in view" {
+  selfers = List.filled_by(30, n => annual("Heirloom {n + 100}", pollination: :selfing))
+  var visitor =
+    Visitor.of([Variety { ..annual("Blooming"), flowering_days: 90, days_to_seed: 147 }] + selfers)
+  visitor.press(
+    "May 10\rOct 5\r900\r\r" + right + right + "\r\r" + (down + "\r").repeat(30) + "\x1b[H"
+  )
+  expect visitor.undo_in_vain()
+    .contains("It would cross with 30 of your choices. They are Heirloom 100")
+  expect visitor.highlighted() == "✗ Blooming clashes" and visitor.sees("q print/quit")
 }
