@@ -26,6 +26,7 @@ const keys: List<Text> = [
   "y",
   "a",
   "n",
+  "u",
 ]
 
 // From the catalog, each of these types a whole new garden into the form.
@@ -41,6 +42,7 @@ fn press_checked(edit visitor: Visitor, key: Str) {
   was_on_form = visitor.app.is_changing_garden()
   question = visitor.app.pending_move.map(move => move.dropped.map(variety => variety.name))
   plants = visitor.growing()
+  is_browsing = not was_on_form and question is none and visitor.app.newcomer is none
   visitor.press(key)
 
   // A growing plant goes only by x, and one at a time.
@@ -52,6 +54,9 @@ fn press_checked(edit visitor: Visitor, key: Str) {
     expect visitor.chosen().size == before.size - named.size
   } else if not was_on_form and key is "\r" | " " | "x" {
     expect before.count(name => not visitor.chosen().has(name)) <= 1
+  } else if is_browsing and key == "u" {
+    expect visitor.chosen().filter(name => before.has(name)) == before
+    expect visitor.chosen().size + visitor.growing().size <= before.size + plants.size + 1
   } else {
     expect visitor.chosen() == before
   }
@@ -133,6 +138,10 @@ test "a screen of any size can be drawn" {
   visitor.press("May 10\rOct 5\r200\r\r\r\r\r\t")
   expect visitor.chosen() == ["Astro"]
   visitor.press("amSep 1\r")
+  expect visitor.growing() == ["Astro"]
+  visitor.press("x")
+  expect visitor.growing().is_empty()
+  visitor.press("u")
   expect visitor.growing() == ["Astro"]
 }
 
