@@ -51,6 +51,13 @@ pub fn Browser.toggle_selected(edit self) {
     }
   }
 
+  // Only putting one back is a removal.
+  claim if @basket.plantings.size < before.size {
+    @removal is some(removal) and removal.separates(old @basket, @basket)
+  } else {
+    @removal == old @removal
+  }
+
   entry = @selected() else return
   if @basket.position_of(entry.variety) is some(index) {
     @remove_choice(index)
@@ -84,6 +91,8 @@ pub fn Browser.remove_basket_row(edit self) {
       and @basket.chosen() == (old @basket).chosen().without(old @basket_row)
   }
 
+  claim @removal is some(removal) and removal.separates(old @basket, @basket)
+
   if @selected_plant() is some(index) { @remove_plant(index) } else { @remove_choice(@basket_row) }
 }
 
@@ -107,6 +116,25 @@ fn Browser.close_gap(edit self) {
 // Brings back the last thing that was removed, and selects its row. If it can't come back, it's
 // still remembered, since another garden may suit it.
 pub fn Browser.undo(edit self) -> Undo {
+  claim (result is :nothing_removed) == (old @removal is none)
+  claim if result is :brought_back(item) {
+    @removal is none
+      and old @removal is some(removal)
+      and removal.item == item
+      and removal.separates(@basket, old @basket)
+  } else {
+    @basket == old @basket and @removal == old @removal
+  }
+
+  // It comes back if any basket could hold it with the rest, as the one that it has just left did.
+  claim every whole: Basket {
+    if old @removal is some(removal) and removal.separates(whole, old @basket) {
+      result is :brought_back(_)
+        and @basket.garden == whole.garden
+        and @basket.chosen() == whole.chosen()
+    }
+  }
+
   removal = @removal else return :nothing_removed
   @basket = removal.undone_in(@basket) catch hindrance { return :hindered(removal.item, hindrance) }
   @removal = none
@@ -117,6 +145,9 @@ pub fn Browser.undo(edit self) -> Undo {
 
 pub fn Browser.replace_basket(edit self, take basket: Basket) {
   claim @basket == basket
+
+  // Choices that are given up this way aren't a removal.
+  claim @removal?.item == (old self).removal?.item
 
   // A new plant is selected, so that its verdicts are in view.
   has_new_plant = basket.garden.growing.size > @basket.garden.growing.size

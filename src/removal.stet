@@ -1,5 +1,5 @@
 // Something that the gardener took out of her basket, and how it's brought back.
-import ./basket { Basket, Refusal }
+import ./basket { Basket, Refusal, basket_suits_its_garden, inserted, no_wish_is_refused }
 import ./growing { Plant }
 import ./variety { Area, Variety }
 
@@ -18,10 +18,43 @@ pub data Removal { item: Item, place: Size }
 // Why something can't come back. The first is a choice's, and the other two a plant's.
 pub type Hindrance = refused(Variety, Refusal) | too_large(needed: Area) | would_cost(List<Variety>)
 
+// Whether `whole` is `rest` with the item in its place, and differs in nothing else but sowing
+// days.
+pub spec fn Removal.separates(self, whole: Basket, rest: Basket) -> Bool {
+  (garden, plants) = (rest.garden, rest.garden.growing)
+  whole.garden.season == garden.season and whole.garden.space == garden.space and match @item {
+    :choice(variety) => @place <= rest.plantings.size
+      and whole.chosen() == inserted(rest.chosen(), @place, variety)
+      and whole.garden.growing == plants
+    :plant(plant) => @place <= plants.size
+      and whole.garden.growing == inserted(plants, @place, plant)
+      and whole.chosen() == rest.chosen()
+  }
+}
+
 // Returns the basket with the item in its old place, or fails with a Hindrance.
 pub fn Removal.undone_in(self, basket: Basket) -> Basket {
+  claim if succeeds { @separates(result, basket) }
+
+  // It's refused only if no basket could hold it along with all the rest, on any sowing days.
+  claim if fails {
+    every whole: Basket { not @separates(whole, basket) }
+  }
+
   match @item {
     :choice(variety) => {
+      prove every whole: Basket {
+        if @separates(whole, basket) { basket.refusal(variety) is none }
+      } by {
+        if @separates(whole, basket) {
+          basket_suits_its_garden(whole)
+          prove whole.garden == basket.garden
+          prove whole.chosen()[@place] == variety
+          prove every each in basket.chosen() { whole.chosen().has(each) and each != variety }
+          no_wish_is_refused(basket, whole.chosen(), variety)
+        }
+      }
+
       var restored = copy basket
       restored.insert(@place, variety) catch refusal { fail Hindrance.refused(variety, refusal) }
       restored
@@ -29,6 +62,13 @@ pub fn Removal.undone_in(self, basket: Basket) -> Basket {
     :plant(plant) => {
       var garden = copy basket.garden
       garden.growing.insert(@place, plant)
+      prove every whole: Basket {
+        if @separates(whole, basket) { garden.suits(basket.chosen()) }
+      } by {
+        basket_suits_its_garden(whole)
+        prove if @separates(whole, basket) { whole.garden == garden }
+      }
+
       if garden.space_taken() > garden.space { fail Hindrance.too_large(garden.space_taken()) }
       move = basket.moved_to(garden)
       if not move.dropped.is_empty() { fail Hindrance.would_cost(move.dropped) }

@@ -24,3 +24,11 @@ proof fn fewer_suit_too(garden: Garden, fewer: [Variety], all: [Variety]) {
     shows_all_can_be_saved(fewer, garden, places.map(place => sowings.days.get(place) else 0))
   }
 }
+
+// Any basket shows that its garden suits its choices.
+pub proof fn basket_suits_its_garden(basket: Basket) {
+  claim basket.garden.suits(basket.chosen())
+
+  days = basket.plantings.map(each => each.sowing.first)
+  shows_all_can_be_saved(basket.chosen(), basket.garden, days)
+}
