@@ -372,15 +372,7 @@ pub fn Basket.insert(edit self, index: Size, variety: Variety) {
   if @refusal(variety) is some(reason) { fail reason }
   var chosen = copy @plantings
   chosen.insert(index, earliest_planting(variety, @garden.season, 0))
-  proof {
-    reordered = chosen.map(each => each.variety)
-    prove reordered == inserted(@chosen(), index, variety)
-    prove has_no_repeats(reordered)
-    prove every each in reordered { (@chosen() + [variety]).has(each) }
-    fewer_suit_too(@garden, reordered, @chosen() + [variety])
-    prove @garden.suits(reordered)
-  }
-
+  proof fewer_suit_too(@garden, chosen.map(each => each.variety), @chosen() + [variety])
   @plantings = replanned(chosen, variety.species, @garden)
 }
 

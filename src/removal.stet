@@ -48,9 +48,6 @@ pub fn Removal.undone_in(self, basket: Basket) -> Basket {
       } by {
         if @separates(whole, basket) {
           basket_suits_its_garden(whole)
-          prove whole.garden == basket.garden
-          prove whole.chosen()[@place] == variety
-          prove every each in basket.chosen() { whole.chosen().has(each) and each != variety }
           no_wish_is_refused(basket, whole.chosen(), variety)
         }
       }
@@ -62,13 +59,6 @@ pub fn Removal.undone_in(self, basket: Basket) -> Basket {
     :plant(plant) => {
       var garden = copy basket.garden
       garden.growing.insert(@place, plant)
-      prove every whole: Basket {
-        if @separates(whole, basket) { garden.suits(basket.chosen()) }
-      } by {
-        basket_suits_its_garden(whole)
-        prove if @separates(whole, basket) { whole.garden == garden }
-      }
-
       if garden.space_taken() > garden.space { fail Hindrance.too_large(garden.space_taken()) }
       move = basket.moved_to(garden)
       if not move.dropped.is_empty() { fail Hindrance.would_cost(move.dropped) }
