@@ -1,6 +1,7 @@
 #!/usr/bin/env python3
 """Fills a basket from a catalog far larger than any library's, with the plan sent to a file."""
 import fcntl
+import itertools
 import os
 import pty
 import select
@@ -12,7 +13,10 @@ import time
 CROPS, VARIETIES_PER_CROP, PICKS, GROWING = 500, 40, 60, 40
 HEADER = ("crop,species,variety,pollination,first_year_days,sow_from,days_to_flower,"
           "flowering_days,days_to_seed,min_plants,sq_ft_per_plant")
-DOWN, LEFT, RIGHT = "\x1b[B", "\x1b[D", "\x1b[C"
+DOWN, LEFT, RIGHT, HOME, END = "\x1b[B", "\x1b[D", "\x1b[C", "\x1b[H", "\x1b[F"
+
+# Removes the basket's first row and brings it back, and then the same for its last.
+REMOVE_AND_UNDO = "\t" + HOME + "xu" + END + "xu"
 
 
 def write_catalog():
@@ -45,7 +49,7 @@ def read(terminal):
         return b""
 
 
-def fill_basket(terminal, plant_count):
+def fill_basket(terminal, plant_count, last_keys):
     drawn = b""
     while b"Last spring frost" not in drawn:
         more = read(terminal)
@@ -58,18 +62,19 @@ def fill_basket(terminal, plant_count):
 
     # Try every variety of the first crop, until its season is full. Then take one of each other crop.
     keys += ("\r" + DOWN) * VARIETIES_PER_CROP
-    keys += (LEFT * 2 + DOWN + RIGHT * 2 + "\r") * PICKS + "q"
+    keys += (LEFT * 2 + DOWN + RIGHT * 2 + "\r") * PICKS + last_keys + "q"
     os.write(terminal, keys.encode())
     while read(terminal):
         pass
 
 
 write_catalog()
-for plant_count in (0, GROWING):
+plans = {}
+for plant_count, last_keys in itertools.product((0, GROWING), ("", REMOVE_AND_UNDO)):
     began = time.monotonic()
     pid, terminal = start()
     try:
-        fill_basket(terminal, plant_count)
+        fill_basket(terminal, plant_count, last_keys)
     except BaseException:
         os.kill(pid, signal.SIGKILL)
         raise
@@ -81,6 +86,7 @@ for plant_count in (0, GROWING):
     with open("plan.txt") as file:
         plan = file.read()
     assert plan.startswith("SEEDS THAT STAY TRUE") and "\x1b" not in plan, plan[:200]
+    assert plans.setdefault(plant_count, plan) == plan, "undoing a removal changed the plan"
 
     choices, _, growing = plan.partition("Already growing")
     assert growing.count("  Whose ") == plant_count, growing
