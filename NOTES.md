@@ -22,8 +22,7 @@
    plant's dates never move to make way.
 10. If a growing plant of mine will cross or won't ripen, I'm told, and never otherwise.
 11. If I remove something and press `u` straight away, my basket and my plan are exactly as they were.
-12. `u` takes back nothing but my last removal, and until I press it, that removal counts for nothing
-    in my marks or my plan.
+12. Unless I press `u`, what I've removed counts for nothing in my marks or my plan.
 
 ## Other rules
 - Sowing apart is enough to keep two varieties true, with a clear week between their flowers.

@@ -19,10 +19,20 @@ input, so that has to be a terminal, and the catalog can't be piped in.
 | Enter, Space | On a variety, adds it to the basket or puts it back. |
 | a | Enters the variety as already growing, in your garden or next door. |
 | Tab | Goes between the catalog and the basket, where x removes a choice or a growing plant. |
+| u | Brings back the last choice or growing plant that you removed. |
 | f | Shows what can ripen, then only what you can add, then the whole file. |
 | s | Groups by species first, to show which crops are related, or by crop again. |
 | g | Changes the frost dates or the space. |
 | q | Prints the plan and quits. Ctrl-C quits without it. |
+
+## Undoing a removal
+After you remove something, a line above the keys offers `u`. That brings it back to its old place in
+the order, with your answers if it's a growing plant, and selects its row in the basket. Whatever
+you've chosen, entered or changed since then stays done. So if it would no longer ripen, stay true or
+fit, or would cost you a choice, nothing comes back and you're told why. You can change the garden and
+try again.
+
+Only the last removal is remembered. Giving up choices at "Take these out of your basket?" isn't one.
 
 ## What's already growing
 Press `a` on any variety, then `m` if it's yours or `n` if it's next door, and say when it's sown:
@@ -122,6 +132,17 @@ All of this goes by the file's figures and species, and holds for any garden and
   choices first, and waits to be confirmed.
 - Removing one keeps the others and all your choices. That those then get its days is only tested.
 - Submitting the garden form keeps them all.
+
+**Undoing:**
+- Removing a choice or a plant remembers it and its place. Adding a choice leaves that as it is, and
+  giving up choices for a new garden or plant doesn't change which thing is remembered. That its
+  place moves up when one ahead of it is given up is only tested.
+- Undoing puts that one thing in the remembered place, and then forgets it. The other choices and
+  plants, their order, the frost dates and the space all stay. It's refused only if no basket could
+  hold it with all the rest, and then the basket is unchanged.
+- So straight after a removal it's never refused, and gives back the same choices and plants in the
+  same order. That they get the same sowing days, and so the same plan, is only tested, as are the
+  row that's selected and the reason that's given.
 
 **The garden:**
 - It has the space, the frost dates and the start that you typed, and the form refuses no garden whose
