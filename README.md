@@ -88,74 +88,74 @@ and the line on which each first appears. There's no list of good names, so this
 - Every pair of species is compared, which takes about a second for 20,000 different ones.
 
 ## What's proved
-All of this goes by the file's figures and species, and holds for any garden and any basket.
+These rules hold for any garden and any basket, going by the figures and species that were read from
+the file. They're proved of what the program works out. Taking your keys, and showing the answers on
+the screen and in the plan, are only tested.
 
-**The file:** if it loads, no two of the species that were read from it are one slip apart.
+**The file:** if it loads, no two of its species are one slip apart.
 
-**The basket,** whichever of its sowing days you use:
-- Two varieties of one species have a clear week between their flowers, unless both pollinate
+**Your choices,** whichever of their sowing days you use:
+- Two choices of one species have a clear week between their flowers, unless both pollinate
   themselves. So do a choice and a growing plant.
-- Every variety's seed is ripe before the first frost, and none is sown before its earliest day or
-  before you can start.
-- The minimum plant counts fit the bed, with those of your growing plants, and no variety is chosen
-  twice.
-- A variety's flowering days run from its first possible flower to its last. Its "ripe by" day is the
-  first on which its seed is sure to be ripe. Writing those days out is only tested.
+- Each one's seed is ripe before the first frost, which for a biennial is next year's. None is sown
+  before its earliest day, or before you can start.
+- Their minimum plant counts fit the bed, with those of your growing plants. None is chosen twice.
+- A choice's flowering days run from its first possible flower to its last. Its "ripe by" day is the
+  first on which its seed is sure to be ripe.
 
 **Choosing:**
-- A variety is refused only if it's already chosen, or there are no sowing days or no room to save it
-  along with the rest and beside what's growing. So if you could save a whole list, you can choose it
-  in any order.
-- A variety is called too slow exactly when no sowing day would ripen it, and a clash only when no
-  sowing days would avoid one. It's marked as chosen exactly when it is, and as having no room only
-  when more space would be enough.
-- Adding or removing a variety leaves the others in the basket, though their dates may move. The
-  basket always finds those dates, and can't crash doing so unless memory or the stack runs out. How
-  long it takes isn't proved: the search is exhaustive, so it can take many seconds if a basket has
-  dozens of varieties of one species that each flower for only a few days. Growing plants that break
-  up that species' season make it slower.
-- A variety's rivals are exactly the choices and growing plants that it could cross with on some
-  workable sowing days. That the screen and the plan both name them is only tested.
-- When the catalog is listed for a basket, each variety is marked as the basket would answer. Your
-  choices and all that you can add are always there, and so are the clashes unless you hide them. One
-  that can't ripen is there only with the whole file. That each is under the right headings, and
-  that it's listed again after each change, are only tested.
+- A variety is refused only if it's already chosen, or if you have no room or no sowing days to save it
+  along with your choices and what's growing. So if you could save a whole list, you can choose it in
+  any order.
+- It's marked "chosen" exactly when it is, and "can't ripen" exactly when no sowing day would ripen it.
+  It's marked "clashes" only when no sowing days would avoid a cross, and "no room" only when more
+  space would be enough.
+- The catalog always lists your choices and all that you can add. It lists clashes unless you hide
+  them, and what can't ripen only with the whole file. That each is under the right headings, and that
+  the marks are renewed after each change, are only tested.
+- A variety's warnings name exactly the choices and growing plants that it could cross with, on any
+  sowing days that your season allows.
+- Adding or removing a choice keeps the others, though their dates may move. The search always finds
+  those dates, and can't crash unless memory or the stack runs out.
+- How long the search takes isn't proved. It can take many seconds if you choose dozens of varieties of
+  one species that each flower for only a few days, and longer among growing plants of that species.
 
 **Growing plants:**
-- A plant's flowering days are just those that your answer and the season give. Adding or removing a
-  choice changes neither. Which answers are refused is only tested.
-- One of yours has a "ripe by" day exactly when its seed ripens before frost, and that's the first day
-  on which it's ripe. The plants found to cross with it are exactly the other growing ones that can,
-  and that flower without a clear week between. That the screen and the plan say so is only tested.
-- If your answer can be read, the plant is refused when yours alone wouldn't fit, and entered when all
-  your choices would still grow. Otherwise what it would cost is listed exactly, keeping earlier
-  choices first, and waits to be confirmed.
-- Removing one keeps the others and all your choices. That those then get its days is only tested.
+- A plant's flowering days come from your answer and the season, and your choices never move them.
+  Which answers are refused is only tested.
+- One of yours has a "ripe by" day exactly when it has enough days to ripen before the first frost, and
+  that's the first day on which it's ripe. **Frost before the season isn't counted,** so a corn that's
+  sown on Nov 20 is called ripe in March.
+- One of yours is said to cross with exactly those other growing plants that can cross with it, and
+  that flower without a clear week between.
+- A new plant is refused if your growing plants alone wouldn't fit the bed. Otherwise it's entered if
+  all your choices would still grow. If they wouldn't, you're asked first, as for a change of garden.
+- Removing one keeps the others and all your choices. That your choices then get the days that it
+  frees is only tested.
 - Submitting the garden form keeps them all.
 
 **Undoing:**
-- Removing a choice or a plant remembers it and its place. Adding a choice leaves that as it is, and
-  giving up choices for a new garden or plant doesn't change which thing is remembered. That its
-  place moves up when one ahead of it is given up is only tested.
+- Removing a choice or a plant remembers it and its place, and adding a choice leaves that as it is.
+  That it's still remembered, in the right place, after you browse, enter a plant, change the garden or
+  give up choices is only tested.
 - Undoing puts that one thing in the remembered place, and then forgets it. The other choices and
-  plants, their order, the frost dates and the space all stay. It's refused only if no basket could
-  hold it with all the rest, and then the basket is unchanged.
+  plants, their order, the frost dates and the space all stay.
+- It's refused only if no basket could hold it with all the rest, and then nothing changes. That you're
+  given the right reason is only tested.
 - So straight after a removal it's never refused, and gives back the same choices and plants in the
-  same order. That they get the same sowing days, and so the same plan, is only tested, as are the
-  row that's selected and the reason that's given.
+  same order. That they get the same sowing days, and so the same plan, is only tested.
 
 **The garden:**
-- It has the space, the frost dates and the start that you typed, and the form refuses no garden whose
-  answers can all be read, unless your growing plants wouldn't fit. A date that's read has the day and
-  month that you wrote. That every date can be read is tested for all 365.
-- Its space is the number that you typed, less any commas, as Stet's library reads it. That commas
-  are accepted just where the screen puts them, as in 1,200, is only tested.
-- The season ends at the next first frost after the start, a biennial's second year at the one after
-  that, and the four frosts are in order.
-- When it changes, each choice is kept exactly if it can be grown with the earlier ones that were
+- It has the space, the frost dates and the start that you typed. If your answers can all be read, and
+  the two frosts differ, it's refused only when your growing plants wouldn't fit.
+- A date has the day and month that you wrote, and the space is your number without its commas. Which
+  answers can be read is only tested, for all 365 dates and for commas such as the one in 1,200.
+- The season ends at the next first frost after the start, and a biennial's second year at the one
+  after that. In each year, the last frost comes before the first.
+- When the garden changes, a choice is kept exactly if it can be grown with the earlier ones that were
   kept. Nothing goes if all of it would still grow, and nothing goes that could be put back.
-- Submitting the form takes nothing from the basket. What it would cost is listed exactly, and waits
-  to be confirmed. Which key confirms it, and the question on the screen, are only tested.
+- Submitting the form takes nothing from the basket. The choices that it would cost are listed exactly,
+  and wait for you to agree.
 
 ## What's only tested
 - That each variety is sown as early as the others allow, and how many days it gets to be sown in.
