@@ -1,5 +1,6 @@
 import random
 import ./samples { annual, biennial }
+import ./variety { can_cross }
 
 const sample: [u8] = embed "../catalog.csv"
 
@@ -251,4 +252,40 @@ test "anything else after an epithet is ignored" {
   for more in joints() + [""] {
     expect parse(header + rows_for(["{first} {rest}{more}"]))[0].species.name == name
   }
+}
+
+// Whether the sample's chard, filed under this species, is known to cross with Chioggia.
+fn chard_crosses_beet(species: Str) -> Bool {
+  varieties = parse(refiled("Fordhook Giant", species))
+  (beet, chard) = (varieties[7], varieties[14])
+  beet.name == "Chioggia" and chard.name == "Fordhook Giant" and can_cross(beet, chard)
+}
+
+test "chard with a group or a stand-in for its epithet refuses the file" {
+  species = each(
+    "Beta Cicla Group 'Fordhook Giant'",
+    "Beta Cicla Group (chard)",
+    "Beta Leaf Beet Group",
+    "Beta (Cicla Group)",
+    "Beta Leaf (Beet group)",
+    "Beta subvar cicla",
+    "Beta interspecific hybrid",
+    "Beta varieties",
+    "Beta Cultivars",
+    "Beta mixture",
+  )
+  expect complaint(refiled("Fordhook Giant", species)).starts_with("line 16: ")
+}
+
+test "an epithet can have capitals, unless a group follows it" {
+  said = complaint(refiled("Fordhook Giant", "Beta Vulgaris Cicla Group"))
+  expect said.starts_with("line 16: ") and said.contains("an epithet is written in small letters")
+  expect chard_crosses_beet(
+    each(
+      "Beta Vulgaris",
+      "BETA VULGARIS SUBSP. CICLA",
+      "Beta vulgaris Leaf Beet Group",
+      "Beta vulgaris group Cicla",
+    )
+  )
 }

@@ -136,6 +136,13 @@ test "a misspelled species stops the program before it shows anything" {
   expect Log.lines.any(line => line.contains(`"Capsicum annum" on line 39`))
 }
 
+test "so does a group in place of an epithet" {
+  run_as_written()  // If the mistake were mended, the program would rightly keep running.
+  Fs.files["catalog.csv"] = sample.replace("vulgaris subsp. cicla,Ford", "Leaf Beet Group,Ford")
+  Stdin.after(1s, "\x03")
+  expect main() == 1 and Stdout.out.is_empty() and Log.lines.any(line => line.contains("line 16: "))
+}
+
 test "it says so if the catalog is missing" {
   Fs.files.clear()
   expect main() == 1 and Log.lines.any(line => line.contains("no such file"))
