@@ -21,19 +21,20 @@ test "a name that could hide a clash is refused" {
   expect Species.parse(written) is none
 }
 
+const stand_ins = "sp spp species varieties cultivars hybrid hybrids interspecific "
+  + "mix mixed mixture unknown -- ?"
+
 // Ways to write a plant's name that leave out its genus or its epithet, or cut them short.
 fn shortened(genus: Str, epithet: Str, kind: Str) -> List<Text> {
   var names: List<Text> = ["{genus} {kind} Group", "{genus} ({kind} Group)", "{genus} '{kind}'"]
   for dot in ["", "."] {
     for letters in 1..=2 { names.push("{genus[..letters]}{dot} {epithet}") }
-    for rank in "subsp ssp subspecies var variety convar f forma cv cultivar group".words() {
+    for rank in "subsp ssp subspecies var subvar variety convar f forma cv cultivar group".words() {
       names.push("{genus} {rank}{dot} {kind}")
     }
 
     for doubt in ["cf", "aff"] { names.push("{genus} {doubt}{dot} {epithet}") }
-    for stand_in in "sp spp species hybrid hybrids mix mixed unknown -- ?".words() {
-      names.push("{genus} {stand_in}{dot}")
-    }
+    for stand_in in stand_ins.words() { names.push("{genus} {stand_in}{dot}") }
   }
 
   names
@@ -55,6 +56,38 @@ test "however a name is shortened, it's never taken for another species" {
       expect Species.parse(written) is none
     }
   }
+}
+
+// Ways to write a group, with or without brackets, and with or without more after it.
+fn groups() -> List<Text> {
+  var groups = List<Text>()
+  for name in ["Cicla", "CICLA", "Leaf Beet", "Red-Stemmed leaf beet"] {
+    for word in ["Group", "group", "GROUP"] {
+      for more in ["", ".", ", red", " (chard)", "(chard)", " 'Fordhook Giant'"] {
+        groups.extend([
+          "{name} {word}{more}",
+          "({name} {word}){more}",
+          "{name} [{word} B]{more}",
+          "{name} Chard-{word}{more}",
+        ])
+      }
+    }
+  }
+
+  groups
+}
+
+test "however a group is written, it's never taken for an epithet, and never hides one" {
+  genus = each("Beta", "BETA", "Beta x", "× Beta")
+  for group in groups() {
+    expect Species.parse("{genus} {group}") is none
+    expect Species.parse("{genus} vulgaris var. {group}")?.name == "Beta vulgaris"
+  }
+}
+
+test "a longer word isn't the word Group" {
+  written = "Beta Vulgaris Cicla {each("Groups", "Subgroup", "Groupé")}"
+  expect Species.parse(written)?.name == "Beta vulgaris"
 }
 
 test "crossing goes by species, and not by crop" {
