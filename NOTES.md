@@ -82,8 +82,8 @@
   later of its two spellings, and is shown beside the earliest species that's one slip from it. A
   file that isn't UTF-8 is refused for that, before any row is read.
 - The space between a genus and its epithet isn't a letter, so moving it isn't a slip.
-- A species is refused if its genus or epithet has a dot or under three letters, or if a rank, a
-  group or a word such as `hybrid` stands where its epithet should, as in `Beta ssp cicla`.
+- After an epithet with a capital, `Group` counts as a word if no letter is next to it. So it does in
+  `(Beet group)` and `Beet-Group`, but not in `Subgroup`.
 - After an epithet, `x`, `or` and `and` count as words only if a space of any kind, one of the three
   signs or the cell's end is on each side. So an author's initial, as in `X. Li`, is ignored. A word
   or a sign refuses the row even if no second name follows it. One that comes before any epithet, as

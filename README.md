@@ -71,6 +71,19 @@ ignored. catalog.csv is a sample with rough figures, so replace them with your l
 | flowering_days | How long it stays in flower. |
 | min_plants, sq_ft_per_plant | The fewest plants to save seed from, and the space for each, to two decimal places. |
 
+**Give each species its epithet.** A row without one would clash with nothing, so the file is refused
+if:
+- The epithet begins with a capital and the word `Group`, in any capitals, comes anywhere after it, as
+  in `Beta Leaf Beet Group`. Write `Beta vulgaris Leaf Beet Group`, with the epithet in small letters.
+- `Group` is all that follows it, as in `Beta cicla group`.
+- The genus or the epithet has under three letters, or anything but the letters a to z and hyphens.
+- The epithet is one of these words, in any capitals: `aff`, `convar`, `cultivar`, `cultivars`,
+  `forma`, `group`, `hybrid`, `hybrids`, `interspecific`, `mix`, `mixed`, `mixture`, `species`, `spp`,
+  `ssp`, `subsp`, `subspecies`, `subvar`, `unknown`, `var`, `varieties` or `variety`.
+
+Any other word is taken for an epithet, as in `Swiss chard` or `Cucurbita maxima-moschata`. Each of
+those loads as a species of its own, and its clashes are missed.
+
 **Give each row one species.** The file is refused if the first thing after an epithet is the word
 `x`, `or` or `and`, or the sign `×`, `/` or `&`. A hybrid's own name, such as `Fragaria x ananassa`,
 is fine. Anything else after the epithet is ignored, so `Cucurbita maxima (x moschata)` and

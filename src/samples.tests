@@ -4,7 +4,9 @@ import ./calendar { Frosts, MonthDay, Season }
 import ./growing { Owner, Plant }
 import ./variety { Pollination, Species, Variety }
 
-pub fn species(name: Str) -> Species { Species.parse(name) else panic("that's a species") }
+pub fn species(name: Str) -> Species {
+  Species.parse(name) catch _ { panic("that's a species") }
+}
 
 // It takes up 10 square feet, flowers for 20 days from day 50, and is ripe on day 100.
 pub fn annual(

@@ -28,17 +28,34 @@ pub type Life =
 // typed.
 pub type Species { pub readonly name: Text }
 
+// Why a name can't be read as a species.
+pub type Flaw = not_in_full | capital_before_group
+
+pub table Flaw.message(self) -> LogLine {
+  :not_in_full          => "the species needs its genus and epithet in full, as in Beta vulgaris"
+  :capital_before_group => "the group needs an epithet before it, and an epithet is written in small letters, as in Beta vulgaris Cicla Group"
+}
+
 // Drops whatever follows the first two names, since a subspecies or a group crosses with the rest
-// of its species. A name that's short of either, such as "B. vulgaris" or "Beta ssp cicla", is
-// refused, because it would match nothing, and its clashes would be missed.
-pub fn Species.parse(text: Str) -> Species? {
-  plain = text.replace("×", " ").lower_ascii()
-  words = plain.words().filter(word => word != "x")
-  [genus, epithet, ..] = words else return none
-  if not is_latin_name(genus) or not is_latin_name(epithet) { return none }
-  if not_epithets.words().has(epithet) { return none }
-  if words is [_, _, "group"] { return none }  // As in "Beta Cicla Group", which names no species.
+// of its species. A name that's short of either, such as "B. vulgaris" or "Beta Leaf Beet Group",
+// fails with a Flaw, because it would match nothing, and its clashes would be missed.
+pub fn Species.parse(text: Str) -> Species {
+  plain = text.replace("×", " ")
+  words = plain.words().filter(word => word is not "x" | "X")
+  if words.size < 2 { fail Flaw.not_in_full }
+
+  (genus, epithet) = (words[0].lower_ascii(), words[1].lower_ascii())
+  if not is_latin_name(genus) or not is_epithet(epithet) { fail Flaw.not_in_full }
+
+  rest = words[2..].join(" ").lower_ascii()
+  if words[1][0] is 'A'..='Z' and has_word(rest, "group") { fail Flaw.capital_before_group }
+  if rest == "group" { fail Flaw.not_in_full }  // As in "Beta cicla group", which names no species.
   Species { name: "{genus[..1].upper_ascii()}{genus[1..]} {epithet}" }
+}
+
+// Anything but a letter ends a word here, as the bracket does in "(cicla group)".
+fn has_word(text: Str, word: Str) -> Bool {
+  unicode.split_where(text, char => not unicode.is_letter(char)).has(word)
 }
 
 // Whether the first thing after the epithet joins another species to it, as in "Cucurbita maxima x
@@ -54,9 +71,11 @@ pub fn names_several_species(text: Str) -> Bool {
   false
 }
 
-// Ranks, and the words that stand in for an epithet that isn't known.
-const not_epithets = "subsp ssp subspecies var variety convar forma cultivar group "
-  + "aff spp species hybrid hybrids mix mixed unknown"
+// Ranks, and the words that stand in for an epithet that isn't known. README.md lists them too.
+const not_epithets = "subsp ssp subspecies var subvar variety varieties convar forma cultivar "
+  + "cultivars group aff spp species hybrid hybrids interspecific mix mixed mixture unknown"
+
+fn is_epithet(word: Str) -> Bool { is_latin_name(word) and not not_epithets.words().has(word) }
 
 // Zea and max have three letters. Anything shorter is an abbreviation, such as sp or cv.
 fn is_latin_name(word: Str) -> Bool {

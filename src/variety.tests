@@ -8,17 +8,17 @@ test "a species is the same however it's written" {
     "Beta vulgaris subsp. cicla",
     "Beta vulgaris (Cicla Group)",
   )
-  expect Species.parse(written)?.name == "Beta vulgaris"
+  expect Species.parse(written).name == "Beta vulgaris"
 }
 
 test "a hybrid's mark isn't taken for its epithet" {
   written = each("Petunia x hybrida", "Petunia × hybrida", "Petunia ×hybrida")
-  expect Species.parse(written)?.name == "Petunia hybrida"
+  expect Species.parse(written).name == "Petunia hybrida"
 }
 
 test "a name that could hide a clash is refused" {
   written = each("", "Beta", "B. vulgaris", "B vulgaris", "Beta sp.", "Beta spp", "Beta vulgarís")
-  expect Species.parse(written) is none
+  expect Species.parse(written) fails Flaw(_)
 }
 
 const stand_ins = "sp spp species varieties cultivars hybrid hybrids interspecific "
@@ -48,12 +48,12 @@ test "however a name is shortened, it's never taken for another species" {
     ("Capsella", "bursa-pastoris", "integrifolia"),
   )
   full = "{genus} {epithet}"
-  expect Species.parse("{full} {each("", "var {kind}", "{kind} Group", "Group {kind}")}")?.name
+  expect Species.parse("{full} {each("", "var {kind}", "{kind} Group", "Group {kind}")}").name
     == full
 
   for name in shortened(genus, epithet, kind) {
     for written in [name, name.upper_ascii(), name.replace(" ", " x ")] {
-      expect Species.parse(written) is none
+      expect Species.parse(written) fails Flaw(_)
     }
   }
 }
@@ -80,14 +80,14 @@ fn groups() -> List<Text> {
 test "however a group is written, it's never taken for an epithet, and never hides one" {
   genus = each("Beta", "BETA", "Beta x", "× Beta")
   for group in groups() {
-    expect Species.parse("{genus} {group}") is none
-    expect Species.parse("{genus} vulgaris var. {group}")?.name == "Beta vulgaris"
+    expect Species.parse("{genus} {group}") fails Flaw(_)
+    expect Species.parse("{genus} vulgaris var. {group}").name == "Beta vulgaris"
   }
 }
 
 test "a longer word isn't the word Group" {
   written = "Beta Vulgaris Cicla {each("Groups", "Subgroup", "Groupé")}"
-  expect Species.parse(written)?.name == "Beta vulgaris"
+  expect Species.parse(written).name == "Beta vulgaris"
 }
 
 test "crossing goes by species, and not by crop" {
