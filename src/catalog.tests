@@ -289,3 +289,28 @@ test "an epithet can have capitals, unless a group follows it" {
     )
   )
 }
+
+test "a no-break space in a species is a space" {
+  expect chard_crosses_beet(
+    each(
+      "Beta\u{a0}vulgaris subsp. cicla",
+      "Beta vulgaris\u{a0}subsp. cicla",
+      "\u{a0}Beta vulgaris subsp. cicla",
+      "Beta vulgaris subsp. cicla\u{a0}",
+    )
+  )
+  expect complaint(refiled("Fordhook Giant", "Beta\u{a0}vulgaris\u{a0}x\u{a0}maritima"))
+    .starts_with("line 16: {two_species}")
+  expect parse(refiled("Fordhook Giant", "Beta\u{a0}vulgarus")) fails :misspelled(_)
+}
+
+test "a sign that's stuck to an epithet is named as the trouble" {
+  (species, sign) = each(
+    (`"Beta vulgaris, Cicla Group"`, "comma"),
+    ("Beta vulgaris; cicla", "semicolon"),
+    ("Beta vulgaris(Cicla Group)", "bracket"),
+  )
+  said = complaint(refiled("Fordhook Giant", species))
+  expect said.starts_with("line 16: ") and said.contains(sign) and not said.contains("in full")
+  expect chard_crosses_beet("Beta vulgaris (Cicla Group)")
+}
