@@ -314,3 +314,49 @@ test "a sign that's stuck to an epithet is named as the trouble" {
   expect said.starts_with("line 16: ") and said.contains(sign) and not said.contains("in full")
   expect chard_crosses_beet("Beta vulgaris (Cicla Group)")
 }
+
+// What comes of a file whose one row has this species.
+fn reading_of(species: Str) -> Text {
+  varieties = parse(header + rows_for(["\"{species}\""])) catch e { return "{e}" }
+  varieties[0].species.name
+}
+
+// All of Unicode's, apart from the plain one.
+const other_spaces = "\t\n\u{b}\u{c}\r\u{85}\u{a0}\u{1680}\u{2000}\u{2001}\u{2002}\u{2003}\u{2004}"
+  + "\u{2005}\u{2006}\u{2007}\u{2008}\u{2009}\u{200a}\u{2028}\u{2029}\u{202f}\u{205f}\u{3000}"
+
+test "whatever kind of space a species has, it's read as it is with plain ones" {
+  plain = each(
+    " Beta vulgaris ",
+    "Beta  vulgaris subsp. cicla",
+    "Fragaria x ananassa",
+    "Beta vulgaris or maritima",
+    "Beta vulgaris, Cicla Group",
+    "Beta Leaf Beet Group",
+    "Beta cicla group ",
+    "Beta ssp cicla",
+  )
+  for space in other_spaces.chars {
+    expect reading_of(plain.replace(" ", "{space}")) == reading_of(plain)
+    for at in 0..plain.size {
+      if plain[at] != ' ' { continue }
+      expect reading_of("{plain[..at]}{space}{plain[at + 1..]}") == reading_of(plain)
+    }
+  }
+}
+
+test "a full name with a sign stuck to it is refused for that sign, and loads as it's advised" {
+  (first, name) = each(first_species)
+  sign = each(",", ";", "(", "[", "\{")
+  for rest in ["", "moschata", " C. moschata", "Cicla Group)", " Group", "a, b; (c)"] {
+    said = reading_of(first + sign + rest)
+    expect said.contains("\"{sign}\"") and said.contains("put a space after the epithet")
+    expect not said.contains("in full")
+    if not rest.contains("Group") { expect reading_of("{first} {sign}{rest}") == name }
+  }
+}
+
+test "a name that isn't in full is still told so, whatever is stuck to it" {
+  short = each("Beta", "B. vulgaris", "Beta sp", "Beta subsp", "Beta ", "Beta hybrid")
+  expect reading_of("{short}{each(",", ";", "(")} cicla").contains("in full")
+}
