@@ -82,6 +82,10 @@
   later of its two spellings, and is shown beside the earliest species that's one slip from it. A
   file that isn't UTF-8 is refused for that, before any row is read.
 - The space between a genus and its epithet isn't a letter, so moving it isn't a slip.
+- A space in a species is whatever Unicode calls white space. A character of no width isn't one, since
+  it may be inside a word, so it refuses a genus or an epithet.
+- The opening brackets are `(`, `[` and `{`. A sign that's stuck to an epithet is named only if both
+  names are in full, and the row isn't refused for naming a second species.
 - After an epithet with a capital, `Group` counts as a word if no letter is next to it. So it does in
   `(Beet group)` and `Beet-Group`, but not in `Subgroup`.
 - After an epithet, `x`, `or` and `and` count as words only if a space of any kind, one of the three

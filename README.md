@@ -63,7 +63,7 @@ ignored. catalog.csv is a sample with rough figures, so replace them with your l
 | Column | What it holds |
 |-|-|
 | crop, variety | The everyday names, such as Chard and Fordhook Giant. |
-| species | The genus and epithet in full, such as Beta vulgaris. A subspecies or a group after them is ignored, since those cross. |
+| species | The genus and epithet in full, such as Beta vulgaris. A subspecies or a group after them is ignored, since those cross. Any kind of space counts as a space, even a no-break one. |
 | pollination | `self`, `insect` or `wind`. |
 | first_year_days | Blank for an annual. For a biennial, how long it has to grow before the first frost. |
 | sow_from | The earliest sowing, in days after the last frost. It's negative for a hardy crop, or one that's started indoors. |
@@ -86,7 +86,11 @@ those loads as a species of its own, and its clashes are missed.
 
 **Give each row one species.** The file is refused if the first thing after an epithet is the word
 `x`, `or` or `and`, or the sign `×`, `/` or `&`. A hybrid's own name, such as `Fragaria x ananassa`,
-is fine. Anything else after the epithet is ignored, so `Cucurbita maxima (x moschata)` and
+is fine. A comma, a semicolon or an opening bracket that's stuck to the epithet is refused too, since
+a second species may follow, and the message names the sign. So write `Beta vulgaris (Cicla Group)`,
+and not `Beta vulgaris(Cicla Group)` or `Beta vulgaris, Cicla Group`.
+
+Anything else after the epithet and a space is ignored, so `Cucurbita maxima (x moschata)` and
 `Cucurbita maxima Duchesne x moschata` are read as plain Cucurbita maxima, and their clashes with a
 moschata are missed. Two genera with no epithet, such as `Cucurbita and Cucumis` or
 `Cucurbita x Cucumis`, load as a species of their own, which clashes with neither.

@@ -29,11 +29,23 @@ pub type Life =
 pub type Species { pub readonly name: Text }
 
 // Why a name can't be read as a species.
-pub type Flaw = not_in_full | capital_before_group
+pub type Flaw = not_in_full | capital_before_group | stuck_sign(Sign)
 
-pub table Flaw.message(self) -> LogLine {
-  :not_in_full          => "the species needs its genus and epithet in full, as in Beta vulgaris"
-  :capital_before_group => "the group needs an epithet before it, and an epithet is written in small letters, as in Beta vulgaris Cicla Group"
+// A second species may follow one of these, so a name isn't cut short at it.
+pub table Sign   | char: Char | phrase: LogLine {
+  comma          | ','        | `a comma ","`
+  semicolon      | ';'        | `a semicolon ";"`
+  round_bracket  | '('        | `an opening bracket "("`
+  square_bracket | '['        | `an opening bracket "["`
+  curly_bracket  | '{'        | `an opening bracket "{"`
+}
+
+pub fn Flaw.message(self) -> LogLine {
+  match self {
+    :not_in_full => "the species needs its genus and epithet in full, as in Beta vulgaris"
+    :capital_before_group => "the group needs an epithet before it, and an epithet is written in small letters, as in Beta vulgaris Cicla Group"
+    :stuck_sign(sign) => "{sign.phrase} is stuck to the epithet, so a second species may follow. If none does, put a space after the epithet"
+  }
 }
 
 // Drops whatever follows the first two names, since a subspecies or a group crosses with the rest
@@ -41,17 +53,23 @@ pub table Flaw.message(self) -> LogLine {
 // fails with a Flaw, because it would match nothing, and its clashes would be missed.
 pub fn Species.parse(text: Str) -> Species {
   plain = text.replace("×", " ")
-  words = plain.words().filter(word => word is not "x" | "X")
+  words = unicode.words(plain).filter(word => word is not "x" | "X")
   if words.size < 2 { fail Flaw.not_in_full }
 
-  (genus, epithet) = (words[0].lower_ascii(), words[1].lower_ascii())
+  (written, stuck) = unicode.split_prefix_where(words[1], char => Sign.of_char(char) is none)
+  (genus, epithet) = (words[0].lower_ascii(), written.lower_ascii())
   if not is_latin_name(genus) or not is_epithet(epithet) { fail Flaw.not_in_full }
+  if stuck.chars.first() is some(char) and Sign.of_char(char) is some(sign) {
+    fail Flaw.stuck_sign(sign)
+  }
 
   rest = words[2..].join(" ").lower_ascii()
-  if words[1][0] is 'A'..='Z' and has_word(rest, "group") { fail Flaw.capital_before_group }
+  if written[0] is 'A'..='Z' and has_word(rest, "group") { fail Flaw.capital_before_group }
   if rest == "group" { fail Flaw.not_in_full }  // As in "Beta cicla group", which names no species.
   Species { name: "{genus[..1].upper_ascii()}{genus[1..]} {epithet}" }
 }
+
+fn Sign.of_char(char: Char) -> Sign? { Sign.all.first_where(sign => sign.char == char) }
 
 // Anything but a letter ends a word here, as the bracket does in "(cicla group)".
 fn has_word(text: Str, word: Str) -> Bool {
