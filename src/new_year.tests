@@ -1,0 +1,88 @@
+// Whole visits in which a change of garden would move a growing plant to another year, on the
+// sample catalog.
+import ./visitor { Visitor, down, escape, mine, next_door }
+
+const turnip = "Purple Top White Globe"
+const question = "Move these to another year?"
+const start_after_frost = "g\r\r\rOct 16\r"
+
+fn with_turnip(sown: Str = "Jul 1") -> Visitor {
+  var visitor = Visitor.in_long_season()
+  visitor.enter("Turnip", turnip, mine, sown)
+  visitor
+}
+
+test "a new start doesn't move her turnip unless she agrees" {
+  var visitor = with_turnip()
+  before = visitor.plan()
+  visitor.press(start_after_frost)
+  expect visitor.plan() == before
+  expect visitor.sees(question) and visitor.sees("1 growing plant would")
+  expect visitor.sees("{turnip} (Turnip) growing in your bed") and visitor.sees("wintered")
+  expect visitor.sees("from Jul 1, 2027 to Jul 1, 2028")
+
+  visitor.press(escape)
+  expect not visitor.sees(question) and visitor.plan() == before
+  visitor.press(escape)
+  expect visitor.sees("May 1-Oct 15, 2027") and visitor.plan() == before
+}
+
+test "if she agrees it moves, and she can enter the real one as wintered" {
+  var visitor = with_turnip()
+  visitor.press(start_after_frost)
+  expect visitor.sees(question)
+  visitor.press("x")
+  expect visitor.plan().contains("Sown     Jul 1, 2028\n  Flowers  May 6-Jun 4, 2029\n")
+
+  visitor.press("\tx\t")
+  visitor.enter("Turnip", turnip, mine, "wintered")
+  visitor.choose("Rapini", "Sorrento")
+  expect visitor.growing() == [turnip] and visitor.plan().contains("Sow      Apr 28-May 11, 2028")
+}
+
+test "if it would also cost a choice, nothing changes until she has agreed to both" {
+  var visitor = with_turnip()
+  visitor.choose("Corn", "Golden Bantam")
+  visitor.choose("Arugula", "Astro")
+  before = visitor.plan()
+  visitor.press("g\r\r\x1575\rOct 16\r")
+
+  // If she declines either, she's asked both again the next time.
+  declined_at = each(0, 1)
+  for _ in 0..declined_at { visitor.press("x") }
+  visitor.press(escape)
+  expect visitor.plan() == before and not visitor.sees(question) and not visitor.sees("Take these")
+  visitor.press("\r")
+
+  expect visitor.sees(question) and visitor.sees(turnip) and visitor.plan() == before
+  visitor.press("x")
+  expect visitor.sees("Take these out") and visitor.sees("Astro") and visitor.plan() == before
+  visitor.press("x")
+  expect visitor.chosen() == ["Golden Bantam"] and visitor.plan().contains("Sown     Jul 1, 2028")
+}
+
+test "a new first frost can move a neighbor's plant back a year, and a new last frost can't" {
+  var visitor = Visitor.in_long_season()
+  visitor.enter("Corn", "Golden Bantam", next_door, "Oct 14")
+  visitor.press("g\x15May 11\r\r\r\r")
+  expect visitor.sees("May 11-Oct 15, 2027") and not visitor.app.is_changing_garden()
+  visitor.press("g\r\x15Oct 10\r\r\r")
+  expect visitor.sees("growing next door") and visitor.sees("from Oct 14, 2027 to Oct 14, 2026")
+}
+
+test "she isn't asked about a plant with no date, or one that she has removed" {
+  var visitor = with_turnip("wintered")
+  visitor.enter("Corn", "Bloody Butcher", next_door, "")
+  visitor.enter("Beet", "Chioggia", mine, "Jun 20")
+  visitor.press("\t\x1b[H" + down + down + "x" + start_after_frost)
+  expect visitor.sees("May 1-Oct 15, 2028") and not visitor.app.is_changing_garden()
+  visitor.press("u")
+  expect visitor.growing().size == 3 and visitor.plan().contains("Sown     Jun 20, 2028")
+}
+
+test "a date that's typed over the question doesn't answer it" {
+  var visitor = with_turnip()
+  before = visitor.plan()
+  visitor.press(start_after_frost + "g\x15may 1\r\x15July 30\r\x15900\r\ru")
+  expect visitor.sees(question) and visitor.plan() == before
+}
