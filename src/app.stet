@@ -50,6 +50,14 @@ pub fn App.growing(self) -> List<Plant> {
   if @browser is some(browser) { browser.basket.garden.growing } else { [] }
 }
 
+// Whether every plant that was growing in the earlier state is still sown in the same year.
+spec fn App.keeps_years_of(self, earlier: App) -> Bool {
+  before = earlier.browser else return true
+  @browser is some(after) and every plant in before.basket.garden.growing {
+    not plant.changes_year(before.basket.garden.season, after.basket.garden.season)
+  }
+}
+
 // The garden that's in the form, with all that's growing. Fails as `Form.garden` does.
 pub fn App.typed_garden(self, today: Day) -> Garden {
   Garden { ..@form.garden(today), growing: @growing() }
@@ -58,6 +66,9 @@ pub fn App.typed_garden(self, today: Day) -> Garden {
 pub fn App.submit_form(edit self, today: Day) {
   // A change that would cost her a choice waits for her to agree.
   claim @chosen() == (old self).chosen()
+
+  // So does one that would move a growing plant to another year.
+  claim @keeps_years_of(old self)
 
   // Growing plants all stay, whether or not she does.
   claim @growing() == (old self).growing()
@@ -98,7 +109,7 @@ pub fn App.submit_form(edit self, today: Day) {
 }
 
 pub fn App.change_garden(edit self) {
-  claim @chosen() == (old self).chosen()
+  claim @chosen() == (old self).chosen() and @keeps_years_of(old self)
 
   @earlier_form = @form
 }
@@ -106,7 +117,7 @@ pub fn App.change_garden(edit self) {
 pub fn App.is_changing_garden(self) -> Bool { @earlier_form is not none }
 
 pub fn App.cancel_change(edit self) {
-  claim @chosen() == (old self).chosen()
+  claim @chosen() == (old self).chosen() and @keeps_years_of(old self)
 
   if @earlier_form.take() is some(earlier) { @form = earlier }
   @wrong_field = none
@@ -114,7 +125,7 @@ pub fn App.cancel_change(edit self) {
 
 // Enters the plant that she's being asked about, unless it's refused or would cost her a choice.
 pub fn App.submit_plant(edit self) {
-  claim @chosen() == (old self).chosen()
+  claim @chosen() == (old self).chosen() and @keeps_years_of(old self)
 
   // If it isn't refused, it's either entered, or offered along with exactly what it would cost.
   claim if old @newcomer is some(asked)

@@ -66,6 +66,11 @@ pub fn sowing_day(date: MonthDay, season: Season) -> Day {
   date.before(season.this_year.first)
 }
 
+// Whether its date means one day in the first season, and another year's in the second.
+pub spec fn Plant.changes_year(self, from: Season, to: Season) -> Bool {
+  @sown is :on(date) and sowing_day(date, from) != sowing_day(date, to)
+}
+
 fn Plant.as_choice(self, day: Day) -> Planting {
   Planting { variety: @variety, sowing: Span { first: day, last: day } }
 }

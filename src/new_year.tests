@@ -1,5 +1,8 @@
 // Whole visits in which a change of garden would move a growing plant to another year, on the
 // sample catalog.
+import random
+import ./calendar { short_date }
+import ./samples { january_7_2027 }
 import ./visitor { Visitor, down, escape, mine, next_door }
 
 const turnip = "Purple Top White Globe"
@@ -85,4 +88,47 @@ test "a date that's typed over the question doesn't answer it" {
   before = visitor.plan()
   visitor.press(start_after_frost + "g\x15may 1\r\x15July 30\r\x15900\r\ru")
   expect visitor.sees(question) and visitor.plan() == before
+}
+
+// When each growing plant is sown, as the plan has it.
+fn Visitor.sown(self) -> List<Text> {
+  @plan().lines().filter_map(line => line.strip_prefix("  Sown     ").map(date => Text(date)))
+}
+
+fn any_date(edit rng: random.Rng) -> Text { short_date(january_7_2027 + rng.below(365)) }
+
+test "in any garden, the plants that move are exactly those that she agreed to" (seed: u64) {
+  set_time_limit(120s)
+  var rng = random.new(seed), visitor = with_turnip("wintered")
+  visitor.choose("Corn", "Golden Bantam")
+  visitor.go_to("Dill")
+  for _ in 0..3 {
+    visitor.press("a{[mine, next_door][rng.below(2)]}{any_date(edit rng)}\r")
+  }
+
+  for _ in 0..4 {
+    (plan, sown) = (visitor.plan(), visitor.sown())
+    start = if rng.below(2) == 0 { Text() } else { any_date(edit rng) }
+    visitor.press("g\x15{any_date(edit rng)}\r\x15{any_date(edit rng)}\r\r\x15{start}\r")
+    shown = if visitor.sees(question) { visitor.frame().text() } else { Text() }
+    while visitor.app.pending_move is not none and rng.below(4) > 0 {
+      expect visitor.plan() == plan
+      visitor.press("x")
+    }
+
+    if visitor.app.is_changing_garden() {
+      while visitor.app.is_changing_garden() { visitor.press(escape) }
+      expect visitor.plan() == plan
+      continue
+    }
+
+    var moves = List<Text>()
+    for at, date in visitor.sown() {
+      if date != sown[at] { moves.push("from {sown[at]} to {date}") }
+    }
+
+    expect moves.all(move => shown.contains(move))
+    expect shown.count("(Dill)") == moves.size and shown.is_empty() == moves.is_empty()
+    expect moves.is_empty() or shown.contains("{moves.size} growing plant")
+  }
 }
