@@ -23,6 +23,7 @@
 10. If a growing plant of mine will cross or won't ripen, I'm told, and never otherwise.
 11. If I remove something and press `u` straight away, my basket and my plan are exactly as they were.
 12. Unless I press `u`, what I've removed counts for nothing in my marks or my plan.
+13. No change of garden moves a growing plant to another year unless I agree.
 
 ## Other rules
 - Sowing apart is enough to keep two varieties true, with a clear week between their flowers.
@@ -64,6 +65,9 @@
 - Each growing plant of hers takes the space of its minimum plant count. If those alone wouldn't fit,
   the new plant or the smaller space is refused, and she's told what they need.
 - When the garden changes, growing plants all stay, and their answers are read for the new season.
+- She's asked about plants that would move to another year before she's asked about any choices. `x`
+  agrees to one question at a time. Esc at either takes her back to the form, and forgets what she
+  had agreed to.
 - The chart widens to hold a growing plant's flowers, even those outside the frosts.
 - A removal is a choice or a growing plant that goes by `x`, Delete, Backspace, Enter or Space. Giving
   up choices at the question isn't one. Only the last is remembered, until it's been undone.

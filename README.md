@@ -49,6 +49,12 @@ count. The basket and the plan say when its seed is ripe, or that it won't ripen
 growing plants will cross with it. The basket's title counts those that won't ripen or will cross as
 "at risk".
 
+A change of garden can make a date mean another year, as a start of `Oct 16` does for a turnip that's
+sown `Jul 1`. You're asked first, and shown each such plant's old and new dates. If you agree they all
+move, so remove a biennial from the season before and enter it again as `wintered`. If the change
+would also cost you choices, nothing changes until you've agreed to both. You aren't asked about a
+plant that you've removed, whose answers `u` reads for the new season.
+
 A date has two limits:
 - Frost doesn't cut short the flowers of a plant that has one, since frost dates are only averages.
   So a corn sown on Oct 1 is shown in flower in December, and a beet that's sown too late to ripen
@@ -149,7 +155,9 @@ the screen and in the plan, are only tested.
   all your choices would still grow. If they wouldn't, you're asked first, as for a change of garden.
 - Removing one keeps the others and all your choices. That your choices then get the days that it
   frees is only tested.
-- Submitting the garden form keeps them all.
+- Submitting the garden form keeps them all, each in its year, and entering another plant moves none.
+  Those that the new garden would move to another year are listed exactly, and wait for you to agree.
+  If it would also cost choices, agreeing once changes nothing.
 
 **Undoing:**
 - Removing a choice or a plant remembers it and its place, and adding a choice leaves that as it is.

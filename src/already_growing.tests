@@ -135,8 +135,10 @@ test "in a new season, her answers are read again" {
   expect entry(visitor, "Sorrento").contains("Sow      May 8-21, 2027")
   expect entry(visitor, "Golden").contains("Sown     May 8, 2027\n  Flowers  Jul 2-13, 2027")
 
-  // May 8 is now after the frost, so it's last year's.
+  // May 8 is now after the frost, so it's last year's, once she agrees.
   visitor.press("g\x15Jan 20\r\x15May 8\r\r\r")
+  expect entry(visitor, "Golden").contains("Sown     May 8, 2027")
+  visitor.press("x")
   expect entry(visitor, "Golden").contains("Sown     May 8, 2026")
 }
 

@@ -20,7 +20,8 @@ pub data App {
   earlier_form: Form? = none,
   // The growing plant that she's being asked about.
   newcomer: Newcomer? = none,
-  // A new garden or plant that would cost her some choices, and that she hasn't agreed to yet.
+  // A new garden or plant that waits for her to agree. She's asked about any plants that it shifts
+  // to another year, and then about any choices that it drops.
   pending_move: Move? = none,
   // What came of the last key, if that was for undoing.
   last_undo: Undo? = none,
@@ -83,7 +84,13 @@ pub fn App.submit_form(edit self, today: Day) {
         or (@pending_move is some(move)
           and @form.describes(move.basket.garden, today)
           and move.basket.chosen() == move.basket.garden.kept_from(browser.basket.chosen())
-          and move.is_made_from(browser.basket)))
+          and move.is_made_from(browser.basket)
+          and move.shifted == browser.basket.garden.shifted_by(move.basket.garden.season)))
+  }
+
+  // She isn't asked if it would cost no choice and move no plant.
+  claim if old @pending_move is none and @pending_move is some(move) {
+    not move.dropped.is_empty() or not move.shifted.is_empty()
   }
 
   claim (@wrong_field is none) == (@typed_garden(today) returns typed and typed.has_room_for([]))
@@ -105,7 +112,11 @@ pub fn App.submit_form(edit self, today: Day) {
   }
 
   move = browser.basket.moved_to(garden)
-  if move.dropped.is_empty() { @settle_in(move.basket) } else { @pending_move = move }
+  if move.dropped.is_empty() and move.shifted.is_empty() {
+    @settle_in(move.basket)
+  } else {
+    @pending_move = move
+  }
 }
 
 pub fn App.change_garden(edit self) {
@@ -143,6 +154,7 @@ pub fn App.submit_plant(edit self) {
         and move.basket.garden == garden
         and move.basket.chosen() == garden.kept_from(before.basket.chosen())
         and move.is_made_from(before.basket)
+        and move.shifted.is_empty()
     }
   }
 
@@ -165,14 +177,24 @@ pub fn App.submit_plant(edit self) {
   if move.dropped.is_empty() { @settle_in(move.basket) } else { @pending_move = move }
 }
 
+// Agrees to the question that she's being asked. Nothing changes while another is still to come.
 pub fn App.confirm_move(edit self) {
   claim if old @pending_move is some(move) and old @browser is not none {
-    @browser is some(browser) and browser.basket == move.basket
+    if move.shifted.is_empty() or move.dropped.is_empty() {
+      @browser is some(browser) and browser.basket == move.basket and @pending_move is none
+    } else {
+      @browser == old @browser and @pending_move == Move { ..move, shifted: [] }
+    }
   } else {
-    @chosen() == (old self).chosen()
+    @browser == old @browser
   }
 
-  if @pending_move.take() is some(move) { @settle_in(move.basket) }
+  move = @pending_move.take() else return
+  if move.shifted.is_empty() or move.dropped.is_empty() {
+    @settle_in(move.basket)
+  } else {
+    @pending_move = Move { ..move, shifted: [] }
+  }
 }
 
 fn App.settle_in(edit self, take basket: Basket) {

@@ -25,6 +25,11 @@ pub fn Garden.space_taken(self) -> Area {
   @growing.sum(plant => plant.area())
 }
 
+// Returns the growing plants that this season would move to another year.
+pub fn Garden.shifted_by(self, season: Season) -> List<Plant> {
+  @growing.filter(plant => plant.changes_year(@season, season))
+}
+
 // Whether this growing plant is hers, and will cross or won't ripen.
 pub fn Garden.loses_seed_of(self, index: Size) -> Bool {
   require index < @growing.size
@@ -417,8 +422,9 @@ pub fn Basket.remove_plant(edit self, index: Size) {
   @plantings = replanned(@plantings, removed.variety.species, @garden)
 }
 
-// A basket in another garden, and the varieties that couldn't come along.
-pub data Move { basket: Basket, dropped: List<Variety> }
+// A basket in another garden, the varieties that couldn't come along, and the growing plants that
+// are sown in another year there.
+pub data Move { basket: Basket, dropped: List<Variety>, shifted: List<Plant> }
 
 // Whether `dropped` names exactly what's missing from the earlier basket, and the rest is in order.
 pub spec fn Move.is_made_from(self, earlier: Basket) -> Bool {
@@ -433,12 +439,18 @@ pub fn Basket.moved_to(self, garden: Garden) -> Move {
   claim result.basket.plantings.size + result.dropped.size == @plantings.size
   claim result.basket.chosen() == garden.kept_from(@chosen())
   claim result.is_made_from(self)
+  claim result.shifted == @garden.shifted_by(garden.season)
 
   // She loses nothing if it would all still grow, and nothing that could be put back.
   claim result.dropped.is_empty() == garden.suits(@chosen())
   claim every lost in result.dropped { not garden.suits(result.basket.chosen() + [lost]) }
 
-  var move = Move { basket: Basket.new(garden), dropped: [] }
+  var move = Move {
+    basket: Basket.new(garden),
+    dropped: [],
+    shifted: @garden.shifted_by(garden.season),
+  }
+
   for at, each in @plantings {
     spec done = @chosen()[..at]
 

@@ -1,6 +1,6 @@
 // A plant that's already growing, in her garden or next door. It keeps her answers and not its
 // dates, so that they're read again for whatever season she gives.
-import ./calendar { Day, MonthDay, Season, Span, full_date }
+import ./calendar { Day, MonthDay, Season, Span, date_of, full_date }
 import ./planting { Planting, clear_days, is_in_flower, is_ripe }
 import ./variety { Area, Variety, can_cross }
 
@@ -67,7 +67,11 @@ pub fn sowing_day(date: MonthDay, season: Season) -> Day {
 }
 
 // Whether its date means one day in the first season, and another year's in the second.
-pub spec fn Plant.changes_year(self, from: Season, to: Season) -> Bool {
+pub fn Plant.changes_year(self, from: Season, to: Season) -> Bool {
+  claim result
+    == (@sown is :on(date)
+      and date_of(sowing_day(date, from)).year != date_of(sowing_day(date, to)).year)
+
   @sown is :on(date) and sowing_day(date, from) != sowing_day(date, to)
 }
 

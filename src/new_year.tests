@@ -132,3 +132,20 @@ test "in any garden, the plants that move are exactly those that she agreed to" 
     expect moves.is_empty() or shown.contains("{moves.size} growing plant")
   }
 }
+
+test "a list that's too long for the screen is counted, and all of it can be read" {
+  var visitor = Visitor.in_long_season()
+  visitor.go_to("Dill")
+  for day in 1..=15 { visitor.press("anMay {day}\r") }
+  visitor.press(start_after_frost)
+  expect visitor.sees("15 growing plants")
+    and visitor.sees("x move them")
+    and visitor.sees("wintered")
+
+  first_page = visitor.frame().text()
+  visitor.press("\x1b[6~")
+  for day in 1..=15 {
+    dates = "from May {day}, 2027 to May {day}, 2028"
+    expect first_page.contains(dates) or visitor.sees(dates)
+  }
+}

@@ -36,7 +36,7 @@ pub fn show(edit app: App, today: Day) {
   if ui.is_pressed(:char('q')) { ui.quit() }
 
   newcomer_view.show(edit app)
-  form_view.confirm_losses(edit app)
+  form_view.confirm_move(edit app)
 }
 
 fn header(basket: Basket) {
