@@ -126,6 +126,45 @@ test "a plant is accepted however early or late, and she's told whether it will 
   expect visitor.plan().contains("Sown     {printed}\n") and visitor.plan().ends_with("{verdict}\n")
 }
 
+const too_early = "sown too early to date"
+
+test "her corn that's sown too early is at risk, and every corn clashes with it" {
+  (sown, flowers) = each(("Oct 15", "Dec 9, 2026-Oct 15, 2027"), ("Mar 6", "Apr 30-Oct 15, 2027"))
+  var visitor = Visitor.in_long_season()
+  visitor.enter("Corn", "Golden Bantam", mine, sown)
+  printed = entry(visitor, "Golden")
+  expect printed.contains("Flowers  {flowers}\n") and printed.contains(too_early)
+  expect printed.contains("Seed     at risk") and not printed.contains("ripe")
+  expect visitor.sees("(1 at risk)") and visitor.sees("✗ {too_early}")
+  for name in ["Bloody Butcher", "Golden Bantam", "Painted Mountain", "Stowell's Evergreen"] {
+    expect is_clash(edit visitor, "Corn", name)
+  }
+
+  visitor.press("\t")
+  expect visitor.details().contains(too_early) and visitor.details().contains("Flowers {flowers}.")
+  expect not visitor.sees("ripe by") and not visitor.sees("won't ripen")
+}
+
+test "one whose first flower comes with the last frost or later is dated as usual" {
+  (sown, dates) = each(
+    ("Mar 7", "May 1-12, 2027\n  Seed     ripe by Jun 25, 2027"),
+    ("Oct 14", "Dec 8-19, 2027\n  Seed     won't ripen before frost"),
+  )
+  var visitor = Visitor.in_long_season()
+  visitor.enter("Corn", "Golden Bantam", mine, sown)
+  expect visitor.plan().ends_with("Flowers  {dates}\n") and not visitor.sees(too_early)
+}
+
+test "spinach that's sown next door in the fall clashes with hers" {
+  var visitor = Visitor.in_long_season()
+  visitor.enter("Spinach", "Bloomsdale", next_door, "Nov 20")
+  expect entry(visitor, "Bloomsdale").contains("Flowers  Jan 19-Oct 15, 2027\n")
+  expect entry(visitor, "Bloomsdale").contains(too_early) and visitor.sees(too_early)
+  expect is_clash(edit visitor, "Spinach", "Bloomsdale") and not visitor.sees("at risk")
+  visitor.press("\t")
+  expect visitor.details().contains(too_early)
+}
+
 test "in a new season, her answers are read again" {
   var visitor = with_turnip_and_rapini()
   visitor.enter("Corn", "Golden Bantam", next_door, "May 8")

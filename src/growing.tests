@@ -34,6 +34,29 @@ test "a plant with a date flowers and ripens as a choice would, however early it
   expect ripe(plant(beet, "Jun 1")) == "Aug 9, 2028"
 }
 
+test "an annual isn't too early on the file's earliest day, and a biennial never is" {
+  spinach = Variety {
+    ..corn,
+    sow_from: -70,
+    days_to_flower: 60,
+    flowering_days: 25,
+    days_to_seed: 110,
+  }
+
+  expect flowers(plant(spinach, "Feb 20")) == "Apr 21-May 15, 2027"
+  expect ripe(plant(spinach, "Feb 20")) == "Jun 10, 2027"
+  expect flowers(plant(spinach, "Feb 19")) == "Apr 20-Oct 15, 2027"
+  expect ripe(plant(spinach, "Feb 19")) is none
+
+  turnip = Variety { ..beet, sow_from: 60, days_to_flower: 5, flowering_days: 30, days_to_seed: 80 }
+  expect flowers(plant(turnip, "Nov 20")) == "May 6-Jun 4, 2028"
+  expect ripe(plant(turnip, "Nov 20")) == "Jul 20, 2028"
+}
+
+test "one that's sown too early keeps any flowers that it would have after the first frost" {
+  expect flowers(plant(Variety { ..corn, flowering_days: 200 }, "Mar 1")) == "Apr 20-Nov 5, 2027"
+}
+
 test "a wintered plant counts from this season's last frost" {
   wintered = plant(beet, each("wintered", " Wintered "))
   expect flowers(wintered) == "Jun 20-Jul 9, 2027" and ripe(wintered) == "Aug 9, 2027"
