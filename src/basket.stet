@@ -208,6 +208,24 @@ pub proof fn no_growing_plant_is_crossed(
     and plant.flowers_on(basket.garden.season, plant_day))
 }
 
+// An annual that's sown too early may really flower at any time between the frosts, so nothing that
+// can cross with it flowers within a week of those days.
+pub proof fn no_early_annual_is_crossed(
+  basket: Basket,
+  choice: Planting,
+  plant: Plant,
+  sown: Int,
+  day: Int,
+) {
+  spec season = basket.garden.season
+
+  require basket.plantings.has(choice), basket.garden.growing.has(plant)
+  require plant.is_sown_too_early(season), can_cross(choice.variety, plant.variety)
+  require choice.sowing.has(sown), season.this_year.last - 7 <= day <= season.this_year.first + 7
+
+  claim not is_in_flower(choice.variety, season, sown, day)
+}
+
 // Nor does frost catch the seed, whichever of its days a variety is sown on.
 pub proof fn no_seed_is_frosted(basket: Basket, i: Size, sown: Int) {
   require i < basket.plantings.size, basket.plantings[i].sowing.has(sown)

@@ -167,7 +167,11 @@ fn bloom_of(growing: Plant, season: Season) -> Bloom {
     :on(date) => {
       var day = frosts.first - 1
       while date_of(day).month != date.month or date_of(day).day != date.day { day -= 1 }
-      Sown { variety, day }.flower_days(season)
+      var usual = Sown { variety, day }.flower_days(season)
+      is_too_early =
+        variety.life is :annual and day < frosts.last + variety.sow_from and usual[0] < frosts.last
+      while is_too_early and not usual.has(frosts.first) { usual.push(usual[0] + usual.size) }
+      usual
     }
     :wintered =>
       List.filled_by(variety.flowering_days, n => frosts.last + variety.days_to_flower + n)

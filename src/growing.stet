@@ -79,10 +79,21 @@ fn Plant.as_choice(self, day: Day) -> Planting {
   Planting { variety: @variety, sowing: Span { first: day, last: day } }
 }
 
+// Whether it's an annual that's sown before the file allows, and would flower before the last
+// frost.
+pub spec fn Plant.is_sown_too_early(self, season: Season) -> Bool {
+  @variety.life is :annual
+    and @sown is :on(date)
+    and sowing_day(date, season) - season.this_year.last < @variety.sow_from
+    and season.this_year.last - sowing_day(date, season) > @variety.days_to_flower
+}
+
 pub spec fn Plant.flowers_on(self, season: Season, day: Int) -> Bool {
   age = day - season.this_year.last
   match @sown {
     :on(date) => is_in_flower(@variety, season, sowing_day(date, season), day)
+      or (@is_sown_too_early(season)
+        and sowing_day(date, season) + @variety.days_to_flower <= day <= season.this_year.first)
     :wintered => @variety.days_to_flower <= age < @variety.days_to_flower + @variety.flowering_days
     :unknown => @variety.sow_from + @variety.days_to_flower <= age and day <= season.this_year.first
   }
@@ -110,7 +121,7 @@ pub fn Plant.flowering(self, season: Season) -> Span? {
 
 // Whether its seed is ripe on this day, and no frost has come first.
 pub spec fn Plant.can_be_harvested(self, season: Season, day: Int) -> Bool {
-  match @sown {
+  not @is_sown_too_early(season) and match @sown {
     :on(date) => is_ripe(@variety, season, sowing_day(date, season), day) and match @variety.life {
       :annual => day < season.this_year.first
       :biennial(first_year_days) => day < season.next_year.first
@@ -146,6 +157,20 @@ pub fn Plant.ripe_by(self, season: Season) -> Day? {
     }
     :unknown => never
   }
+}
+
+// The harm that she must be spared: unless the file says that an annual can stand its sowing day,
+// she's never told that its flowers are over, or that its seed is ripe, before the frosts have
+// ended.
+pub proof fn no_annual_is_done_in_winter(plant: Plant, date: MonthDay, season: Season) {
+  spec variety = plant.variety
+  spec spring = season.this_year.last
+
+  require variety.life is :annual, variety.days_to_flower < variety.days_to_seed
+  require plant.sown == :on(date), sowing_day(date, season) < spring + variety.sow_from
+
+  claim plant.flowering(season) is some(days) and days.last >= spring
+  claim if plant.owner is :mine and plant.ripe_by(season) is some(ripe) { ripe > spring }
 }
 
 // Whether pollen can pass between the two, and they flower without a clear week between them.
