@@ -20,10 +20,12 @@
 8. The bed has exactly the space that I typed, with commas or without.
 9. Nothing that I choose can cross with a growing plant, whichever printed day I sow on, and that
    plant's dates never move to make way.
-10. If a growing plant of mine will cross or won't ripen, I'm told, and never otherwise.
+10. If a growing plant of mine will cross or won't ripen, I'm told, and never otherwise. Of one that's
+    sown too early, I'm told that in place of whether it will ripen.
 11. If I remove something and press `u` straight away, my basket and my plan are exactly as they were.
 12. Unless I press `u`, what I've removed counts for nothing in my marks or my plan.
 13. No change of garden moves a growing plant to another year unless I agree.
+14. An annual that's sown too early is never called ripe, and nothing that I choose can cross with it.
 
 ## Other rules
 - Sowing apart is enough to keep two varieties true, with a clear week between their flowers.
@@ -62,6 +64,8 @@
   growing plants may cross with each other, and both are accepted.
 - A plant with a blank date, whose earliest flower would come after the first frost, never flowers,
   and so crosses with nothing.
+- An annual that's sown too early crosses as any plant does, by the days that it counts as in flower. So
+  a biennial that flowers next year can still be chosen, and so can a self-pollinator beside another.
 - Each growing plant of hers takes the space of its minimum plant count. If those alone wouldn't fit,
   the new plant or the smaller space is refused, and she's told what they need.
 - When the garden changes, growing plants all stay, and their answers are read for the new season.

@@ -46,8 +46,14 @@ Press `a` on any variety, then `m` if it's yours or `n` if it's next door, and s
 Your choices are then dated around it, and you're asked first if it would cost you any. It counts as
 another variety even beside one of the same name. Each of yours takes the space of its minimum plant
 count. The basket and the plan say when its seed is ripe, or that it won't ripen, and which other
-growing plants will cross with it. The basket's title counts those that won't ripen or will cross as
-"at risk".
+growing plants will cross with it. The basket's title counts those that won't ripen, will cross or are
+sown too early as "at risk".
+
+**An annual is sown too early** if its date is before the file's earliest sowing day, and would also put
+its first flower before the last frost. It's still accepted, but the screen and the plan say that it's
+"sown too early to date". Its flowers begin as its date gives, and last at least through the first
+frost, so spinach that's sown next door on Nov 20 clashes with yours. If it's yours, its seed is at
+risk, and you're told neither that it's ripe nor that it won't ripen.
 
 A change of garden can make a date mean another year, as a start of `Oct 16` does for a turnip that's
 sown `Jul 1`. You're asked first, and shown each such plant's old and new dates. If you agree they all
@@ -55,7 +61,10 @@ move, so remove a biennial from the season before and enter it again as `wintere
 would also cost you choices, nothing changes until you've agreed to both. You aren't asked about a
 plant that you've removed, whose answers `u` reads for the new season.
 
-A date has two limits:
+A date has three limits:
+- An annual that meets only one of those two conditions is dated as usual, as if the frosts did it no
+  harm and didn't slow it. With a last frost of May 1, a Golden Bantam that's sown on Mar 6 is too
+  early, but one that's sown on Mar 7 is ripe by Jun 25.
 - Frost doesn't cut short the flowers of a plant that has one, since frost dates are only averages.
   So a corn sown on Oct 1 is shown in flower in December, and a beet that's sown too late to ripen
   still clashes with next year's chard.
@@ -146,9 +155,12 @@ the screen and in the plan, are only tested.
 **Growing plants:**
 - A plant's flowering days come from your answer and the season, and your choices never move them.
   Which answers are refused is only tested.
-- One of yours has a "ripe by" day exactly when it has enough days to ripen before the first frost, and
-  that's the first day on which it's ripe. **Frost before the season isn't counted,** so a corn that's
-  sown on Nov 20 is called ripe in March.
+- One of yours has a "ripe by" day exactly when it isn't sown too early, and has enough days to ripen
+  before the first frost. That's the first day on which it's ripe.
+- An annual is marked as sown too early exactly when it is. No choice that can cross with it flowers
+  between your last and first frosts, or within a week of them.
+- An annual that's sown before the file's earliest day is never said to be over, or ripe, before the
+  last frost.
 - One of yours is said to cross with exactly those other growing plants that can cross with it, and
   that flower without a clear week between.
 - A new plant is refused if your growing plants alone wouldn't fit the bed. Otherwise it's entered if

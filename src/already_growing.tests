@@ -114,7 +114,7 @@ test "a plant is accepted however early or late, and she's told whether it will 
     ("Squash", left + down + "\r", "Jun 7", "Jun 7, 2027", "won't ripen before frost"),
     ("Beet", Text(down), "Sep 1", "Sep 1, 2027", "won't ripen before frost"),
     ("Gourd", Text(), "Apr 1", "Apr 1, 2027", "ripe by Sep 8, 2027"),
-    ("Gourd", Text(), "Nov 20", "Nov 20, 2026", "ripe by Apr 29, 2027"),
+    ("Gourd", Text(), "Nov 20", "Nov 20, 2026", "at risk"),
   )
   var visitor = Visitor.in_long_season()
   visitor.press("ff")
@@ -207,7 +207,7 @@ test "whatever she enters and removes, the screen and the plan give the same ver
   for printed in reverse entries.last_items(visitor.growing().size) {
     shown = visitor.details()
     expect shown.count("(Corn)") == printed.count("Warning")
-    for phrase in ["ripe by", "won't ripen", "will cross"] {
+    for phrase in ["ripe by", "won't ripen", "will cross", too_early, "at risk"] {
       expect shown.contains(phrase) == printed.contains(phrase)
     }
 

@@ -30,7 +30,7 @@ pub fn Garden.shifted_by(self, season: Season) -> List<Plant> {
   @growing.filter(plant => plant.changes_year(@season, season))
 }
 
-// Whether this growing plant is hers, and will cross or won't ripen.
+// Whether this growing plant is hers, and will cross or can't be counted on to ripen.
 pub fn Garden.loses_seed_of(self, index: Size) -> Bool {
   require index < @growing.size
 

@@ -5,7 +5,7 @@ import extra/tui { Style }
 import ./basket { Basket, Garden }
 import ./browser { Browser }
 import ./chart { Chart, next_year_mark, this_year_mark }
-import ./growing
+import ./growing { too_early_text }
 
 pub const list_name = "basket"
 
@@ -72,7 +72,7 @@ fn plantings(edit browser: Browser, columns: Size) {
   }
 }
 
-// One of hers has a second line, for its verdicts.
+// One of hers has a second line, for its verdicts. So does any that's sown too early.
 fn growing_row(garden: Garden, index: Size, chart: Chart, widths: Widths) {
   plant = garden.growing[index]
   season = garden.season
@@ -86,8 +86,13 @@ fn growing_row(garden: Garden, index: Size, chart: Chart, widths: Widths) {
         widths,
       ),
     )
-    if plant.owner is not :mine { return }
+    is_too_early = plant.is_too_early_to_date(season)
+    if plant.owner is not :mine {
+      if is_too_early { ui.label("  {too_early_text}") }
+      return
+    }
 
+    verdict = if is_too_early { Text(too_early_text) } else { plant.seed_text(season) }
     crossing = growing.crossing(garden.growing, index, season)
     warning = match crossing {
       [] => Text()
@@ -97,7 +102,7 @@ fn growing_row(garden: Garden, index: Size, chart: Chart, widths: Widths) {
 
     is_lost = garden.loses_seed_of(index)
     ui.label(
-      "{if is_lost { "✗" } else { " " }} {plant.seed_text(season)}{warning}",
+      "{if is_lost { "✗" } else { " " }} {verdict}{warning}",
       style: if is_lost { Style { color: :red } } else { Style {} },
     )
   })

@@ -32,8 +32,10 @@ test "a wintered plant flowers this season, and any other biennial the next" {
 }
 
 test "the chart holds a growing plant's flowers, on either side of the frosts" {
-  plants = [plant(annual("Early"), "Sep 23"), plant(annual("Late"), "May 11")]
+  hardy = Variety { ..annual("Hardy"), sow_from: -100 }
+  plants = [plant(hardy, "Sep 23"), plant(annual("Late"), "May 11")]
   chart = Chart.new([], season, 25, plants)
   expect chart.growing_bar(plants[0]) == "██·······················"
   expect chart.growing_bar(plants[1]) == "·······················██"
+  expect chart.growing_bar(plant(annual("Too early"), "Sep 23")) == "████████████████████·····"
 }

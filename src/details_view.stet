@@ -3,7 +3,7 @@
 import extra/term_ui as ui
 import extra/tui { Style }
 import ./basket { Basket, Garden, Refusal }
-import ./growing
+import ./growing { too_early_text }
 import ./planting { Planting, workable_days }
 import ./shelf_view
 import ./variety { Variety, square_feet }
@@ -20,10 +20,11 @@ pub fn show(variety: Variety, refusal: Refusal?, basket: Basket) {
 pub fn show_plant(garden: Garden, index: Size) {
   plant = garden.growing[index]
   season = garden.season
+  caution = if plant.is_too_early_to_date(season) { "It's {too_early_text}. " } else { Text() }
   layout(
     facts(plant.variety),
     "{plant.whose_and_when(season)}. Flowers {plant.flowering_text(season)}.",
-    plant_verdict(garden, index),
+    caution + plant_verdict(garden, index),
     if garden.loses_seed_of(index) { Style { color: :red } } else { Style {} },
   )
 }

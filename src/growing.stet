@@ -88,6 +88,20 @@ pub spec fn Plant.is_sown_too_early(self, season: Season) -> Bool {
     and season.this_year.last - sowing_day(date, season) > @variety.days_to_flower
 }
 
+// Such a plant may stand still through the frosts, so its days can't be counted from its sowing.
+pub fn Plant.is_too_early_to_date(self, season: Season) -> Bool {
+  claim result == @is_sown_too_early(season)
+
+  @sown is :on(date) and is_too_early(@variety, sowing_day(date, season), season)
+}
+
+fn is_too_early(variety: Variety, sown: Day, season: Season) -> Bool {
+  spring = season.this_year.last
+  variety.life is :annual
+    and sown < spring + variety.sow_from
+    and sown + variety.days_to_flower < spring
+}
+
 pub spec fn Plant.flowers_on(self, season: Season, day: Int) -> Bool {
   age = day - season.this_year.last
   match @sown {
@@ -107,7 +121,12 @@ pub fn Plant.flowering(self, season: Season) -> Span? {
 
   frosts = season.this_year
   match @sown {
-    :on(date) => @as_choice(sowing_day(date, season)).flowering(season)
+    :on(date) => {
+      day = sowing_day(date, season)
+      days = @as_choice(day).flowering(season)
+      if not is_too_early(@variety, day, season) { return days }
+      Span { ..days, last: max(days.last, frosts.first) }
+    }
     :wintered => {
       first = frosts.last + @variety.days_to_flower
       Span { first, last: first + @variety.flowering_days - 1 }
@@ -132,7 +151,8 @@ pub spec fn Plant.can_be_harvested(self, season: Season, day: Int) -> Bool {
   }
 }
 
-// Returns the first day on which its seed is ripe, or none if it won't ripen before frost.
+// Returns the first day on which its seed is ripe, or none if it won't ripen before frost or is
+// sown too early to date.
 pub fn Plant.ripe_by(self, season: Season) -> Day? {
   require @owner is :mine
   claim if result is some(ripe) { @can_be_harvested(season, ripe) }
@@ -143,6 +163,8 @@ pub fn Plant.ripe_by(self, season: Season) -> Day? {
   match @sown {
     :on(date) => {
       day = sowing_day(date, season)
+      if is_too_early(@variety, day, season) { return none }
+
       ripe = @as_choice(day).ripe_by(season)
       is_in_time = match @variety.life {
         :annual => ripe < season.this_year.first
@@ -240,9 +262,13 @@ pub fn Plant.flowering_text(self, season: Season) -> Text {
   if @flowering(season) is some(days) { days.dates() } else { "not before frost" }
 }
 
+pub const too_early_text = "sown too early to date"
+
 pub fn Plant.seed_text(self, season: Season) -> Text {
   if @ripe_by(season) is some(day) {
     "ripe by {full_date(day)}"
+  } else if @is_too_early_to_date(season) {
+    "at risk"
   } else {
     "won't ripen before frost"
   }

@@ -27,9 +27,11 @@ test "any other answer is refused with its reason" {
   expect Plant.read(beet, owner, each("5/10", "Feb 29", "winter")) fails Mistake.not_a_date
 }
 
-test "a plant with a date flowers and ripens as a choice would, however early it's sown" {
-  expect flowers(plant(corn, "Jan 1")) == "Feb 20-Mar 11, 2027"
-  expect ripe(plant(corn, "Jan 1")) == "Apr 11, 2027"
+test "a plant with a date flowers and ripens as a choice would, unless it's sown too early" {
+  expect flowers(plant(corn, "Jan 1")) == "Feb 20-Oct 15, 2027"
+    and ripe(plant(corn, "Jan 1")) is none
+  expect flowers(plant(corn, "Mar 12")) == "May 1-20, 2027"
+  expect ripe(plant(corn, "Mar 12")) == "Jun 20, 2027"
   expect flowers(plant(beet, "Jun 1")) == "Jun 20-Jul 9, 2028"
   expect ripe(plant(beet, "Jun 1")) == "Aug 9, 2028"
 }

@@ -1,7 +1,7 @@
 // The page that the gardener takes home.
 import ./basket { Basket, Garden }
 import ./calendar { full_date, short_date }
-import ./growing
+import ./growing { too_early_text }
 import ./planting { Planting }
 import ./variety { square_feet }
 
@@ -67,6 +67,10 @@ fn growing_entry(garden: Garden, index: Size) -> Text {
     "  Sown     {plant.sowing_text(season)}",
     "  Flowers  {plant.flowering_text(season)}",
   ]
+
+  if plant.is_too_early_to_date(season) {
+    lines.push("  Note     {too_early_text}, so it may flower on any of those days")
+  }
 
   if plant.owner is :mine {
     lines.push("  Seed     {plant.seed_text(season)}")
