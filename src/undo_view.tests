@@ -244,3 +244,40 @@ test "a reason with too many names still gives their number, and leaves the cata
     .contains("It would cross with 30 of your choices. They are Heirloom 100")
   expect visitor.highlighted() == "✗ Blooming clashes" and visitor.sees("q print/quit")
 }
+
+fn with_beet_removed(copies: Int = 1) -> Visitor {
+  var visitor = Visitor.in_long_season()
+  for _ in 0..copies { visitor.enter("Beet", "Detroit Dark Red", mine, "Jun 20") }
+  visitor.remove_row(0)
+  visitor.press("\t")
+  visitor
+}
+
+test "a plant that she has entered again isn't doubled" {
+  var visitor = with_beet_removed()
+  visitor.enter("Beet", "Detroit Dark Red", mine, "20 Jun")
+  expect visitor.undo_line().is_empty()
+  expect visitor.undo_in_vain()
+    == "Detroit Dark Red (Beet) growing in your bed can't come back. It's already in your basket."
+  expect visitor.growing() == ["Detroit Dark Red"] and not visitor.plan().contains("Warning")
+  expect visitor.plan().contains("Bed space: 30 sq ft of 300 sq ft.")
+}
+
+test "with another answer it's another plant, and the first comes back ahead of it" {
+  var visitor = with_beet_removed()
+  (whose, sown) = each((mine, "Jun 21"), (next_door, "Jun 20"))
+  visitor.enter("Beet", "Detroit Dark Red", whose, sown)
+  expect visitor.undo_line().starts_with("u undo")
+  visitor.press("u")
+  expect visitor.growing().size == 2
+  expect visitor.plan().split_text("\n\n").get(2)?.contains("mine\n  Sown     Jun 20") == true
+}
+
+test "one of two plants that are just alike comes back, unless she has entered it again" {
+  var visitor = with_beet_removed(copies: 2)
+  is_entered_again = each(false, true)
+  if is_entered_again { visitor.enter("Beet", "Detroit Dark Red", mine, "Jun 20") }
+  expect visitor.undo_line().is_empty() == is_entered_again
+  visitor.press("u")
+  expect visitor.growing().size == 2
+}
