@@ -9,7 +9,7 @@ import ./variety { Area, Pollination }
 // list, but is hidden there.
 data Row { item: Item, is_hidden: Bool = false }
 
-data Model { rows: List<Row> = [] }
+data Model { rows: List<Row> = [], entered_since_removal: List<Item> = [] }
 
 // In the order of the basket's rows.
 fn Model.shown(self) -> List<Item> {
@@ -20,6 +20,7 @@ fn Model.shown(self) -> List<Item> {
 // Hides the choice or the plant that has this many of its kind shown ahead of it.
 fn Model.hide(edit self, is_choice: Bool, place: Size) {
   @rows.retain(row => not row.is_hidden)
+  @entered_since_removal.clear()
   of_its_kind =
     List.filled_by(@rows.size, i => i).filter(i => (@rows[i].item is :choice(_)) == is_choice)
   @rows[of_its_kind[place]].is_hidden = true
@@ -50,6 +51,16 @@ fn random_variety(edit rng: random.Rng, name: Str) -> Variety {
   }
 }
 
+// It's often just like one that she has, or has removed.
+fn random_plant(edit rng: random.Rng, variety: Variety, model: Model) -> Plant {
+  if rng.below(3) > 0
+      and rng.choice(model.rows.filter(row => row.item is :plant(_)))?.item is some(:plant(known)) {
+    return known
+  }
+
+  plant(variety, short_date(rng.below(90)), Owner.all[rng.below(2)])
+}
+
 fn random_garden(edit rng: random.Rng, growing: [Plant]) -> Garden {
   Garden { season: season_of(100 + rng.below(90)), space: Area(30 + 10 * rng.below(5)), growing }
 }
@@ -74,7 +85,8 @@ fn undo_both(edit browser: Browser, edit model: Model) {
   }
 
   restored = Model { rows: model.rows.map(row => Row { item: row.item }) }
-  if basket_from(restored.shown(), browser.basket.garden) is none {
+  is_entered_again = model.entered_since_removal.has(item)
+  if is_entered_again or basket_from(restored.shown(), browser.basket.garden) is none {
     expect undo is :hindered(named, _) and named == item
     return
   }
@@ -95,7 +107,7 @@ test "whatever she does before u, what comes back is as if it had never left" (s
     before = browser.basket
     browser.move_to(rng.below(varieties.size))
     variety = browser.shelf.entries[browser.cursor].variety
-    match rng.below(10) {
+    match rng.below(13) {
       0..=3 => {
         browser.toggle_selected()
         if before.position_of(variety) is some(place) {
@@ -104,7 +116,7 @@ test "whatever she does before u, what comes back is as if it had never left" (s
           model.rows.push(Row { item: :choice(variety) })
         }
       }
-      4 if browser.row_count() > 0 => {
+      4 | 5 if browser.row_count() > 0 => {
         row = rng.below(browser.row_count())
         browser.move_in_basket(row)
         browser.remove_basket_row()
@@ -114,13 +126,14 @@ test "whatever she does before u, what comes back is as if it had never left" (s
         var straight_away = copy browser
         expect straight_away.undo() is :brought_back(_) and straight_away.basket == before
       }
-      5 => {
-        newcomer = plant(variety, short_date(rng.below(90)), Owner.all[rng.below(2)])
+      6 | 7 => {
+        newcomer = random_plant(edit rng, variety, model)
         if move_both(edit browser, edit model, before.garden.with_plant(newcomer)) {
           model.rows.push(Row { item: :plant(newcomer) })
+          model.entered_since_removal.push(:plant(newcomer))
         }
       }
-      6 | 7 =>
+      8 | 9 =>
         _ = move_both(edit browser, edit model, random_garden(edit rng, before.garden.growing))
       else => undo_both(edit browser, edit model)
     }
