@@ -80,7 +80,8 @@
 - `u` brings nothing back if it would no longer ripen, stay true or fit, or would cost a choice. The
   removal is still remembered, so she can change the garden and try again.
 - A choice that she has chosen again keeps its new place. The key isn't shown, and `u` says that it's
-  there already. A plant that she has entered again does come back, as a second one.
+  there already. So it is for a plant that she has entered since with the same variety and answers,
+  however the date was typed. One that was there before the removal doesn't count.
 - What `u` did is shown until the next key. In the form and the questions, it undoes nothing.
 - A variety that both clashes and doesn't fit is marked as a clash.
 - If standard input isn't a terminal, it says so and exits with 1, without reading the catalog.

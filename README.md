@@ -32,6 +32,9 @@ you've chosen, entered or changed since then stays done. So if it would no longe
 fit, or would cost you a choice, nothing comes back and you're told why. You can change the garden and
 try again.
 
+If you've chosen it again, or entered that variety with the same two answers, `u` isn't offered, and
+pressing it says that it's there already.
+
 Only the last removal is remembered. Giving up choices at "Take these out of your basket?" isn't one.
 
 ## What's already growing
@@ -177,8 +180,10 @@ the screen and in the plan, are only tested.
   give up choices is only tested.
 - Undoing puts that one thing in the remembered place, and then forgets it. The other choices and
   plants, their order, the frost dates and the space all stay.
-- It's refused only if no basket could hold it with all the rest, and then nothing changes. That you're
-  given the right reason is only tested.
+- A plant comes back only if you'd then have no more of it, with the same answers, than you had before
+  you removed it.
+- It's refused only for that, or if no basket could hold it with all the rest, and then nothing changes.
+  That you're given the right reason is only tested.
 - So straight after a removal it's never refused, and gives back the same choices and plants in the
   same order. That they get the same sowing days, and so the same plan, is only tested.
 

@@ -18,6 +18,9 @@ pub fn Garden.with_plant(self, plant: Plant) -> Garden {
   Garden { ..self, growing: @growing + [plant] }
 }
 
+// How many growing plants are of this one's variety, and have the same answers.
+pub fn Garden.count_of(self, plant: Plant) -> Size { @growing.count(other => other == plant) }
+
 // What her own growing plants take, which may be more than she has.
 pub fn Garden.space_taken(self) -> Area {
   claim result.units == space_of_mine(@growing)

@@ -93,6 +93,11 @@ pub fn Browser.remove_basket_row(edit self) {
 
   claim @removal is some(removal) and removal.separates(old @basket, @basket)
 
+  // So undoing can't give her more of a plant than she had before.
+  claim if @removal is some(removal) and removal.item is :plant(plant) {
+    removal.twins + 1 == (old @basket).garden.growing.count(other => other == plant)
+  }
+
   if @selected_plant() is some(index) { @remove_plant(index) } else { @remove_choice(@basket_row) }
 }
 
@@ -103,8 +108,9 @@ fn Browser.remove_choice(edit self, index: Size) {
 }
 
 fn Browser.remove_plant(edit self, index: Size) {
-  @removal = Removal { item: :plant(@basket.garden.growing[index]), place: index }
+  plant = @basket.garden.growing[index]
   @basket.remove_plant(index)
+  @removal = Removal { item: :plant(plant), place: index, twins: @basket.garden.count_of(plant) }
   @close_gap()
 }
 
@@ -147,7 +153,7 @@ pub fn Browser.replace_basket(edit self, take basket: Basket) {
   claim @basket == basket
 
   // Choices that are given up this way aren't a removal.
-  claim @removal?.item == (old self).removal?.item
+  claim @removal?.item == (old self).removal?.item and @removal?.twins == (old self).removal?.twins
 
   // A new plant is selected, so that its verdicts are in view.
   has_new_plant = basket.garden.growing.size > @basket.garden.growing.size

@@ -13,13 +13,26 @@ pub fn Item.title(self) -> Text {
 }
 
 // `place` is how many choices are ahead of a choice, or how many growing plants ahead of a plant.
-pub data Removal { item: Item, place: Size }
+// `twins` is how many plants just like a plant were left, since she may have entered it twice.
+pub data Removal { item: Item, place: Size, twins: Size = 0 }
 
-// Why something can't come back. The first is a choice's, and the other two a plant's.
-pub type Hindrance = refused(Variety, Refusal) | too_large(needed: Area) | would_cost(List<Variety>)
+// Whether she has chosen or entered it again herself.
+pub fn Removal.is_back_in(self, basket: Basket) -> Bool {
+  match @item {
+    :choice(variety) => basket.position_of(variety) is not none
+    :plant(plant) => basket.garden.count_of(plant) > @twins
+  }
+}
+
+// Why something can't come back. The first is a choice's, and the others a plant's.
+pub type Hindrance =
+  | refused(Variety, Refusal)
+  | entered_again
+  | too_large(needed: Area)
+  | would_cost(List<Variety>)
 
 // Whether `whole` is `rest` with the item in its place, and differs in nothing else but sowing
-// days.
+// days. A plant can't be doubled, so `rest` has no more like it than the removal left.
 pub spec fn Removal.separates(self, whole: Basket, rest: Basket) -> Bool {
   (garden, plants) = (rest.garden, rest.garden.growing)
   whole.garden.season == garden.season and whole.garden.space == garden.space and match @item {
@@ -27,6 +40,7 @@ pub spec fn Removal.separates(self, whole: Basket, rest: Basket) -> Bool {
       and whole.chosen() == inserted(rest.chosen(), @place, variety)
       and whole.garden.growing == plants
     :plant(plant) => @place <= plants.size
+      and plants.count(other => other == plant) <= @twins
       and whole.garden.growing == inserted(plants, @place, plant)
       and whole.chosen() == rest.chosen()
   }
@@ -57,6 +71,8 @@ pub fn Removal.undone_in(self, basket: Basket) -> Basket {
       restored
     }
     :plant(plant) => {
+      if @is_back_in(basket) { fail Hindrance.entered_again }
+
       var garden = copy basket.garden
       garden.growing.insert(@place, plant)
       if garden.space_taken() > garden.space { fail Hindrance.too_large(garden.space_taken()) }

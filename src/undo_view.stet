@@ -36,11 +36,10 @@ pub fn show(browser: Browser, edit last_undo: Undo?) {
   })
 }
 
-// There's nothing to offer while a removed choice has been chosen again.
+// There's nothing to offer once she has chosen or entered it again.
 fn offered(browser: Browser) -> Item? {
-  item = try browser.removal?.item
-  if item is :choice(variety) and browser.basket.position_of(variety) is not none { return none }
-  item
+  removal = try browser.removal
+  if removal.is_back_in(browser.basket) { none } else { removal.item }
 }
 
 fn report(undo: Undo, basket: Basket) -> Text {
@@ -53,7 +52,7 @@ fn report(undo: Undo, basket: Basket) -> Text {
 
 fn reason(hindrance: Hindrance, basket: Basket) -> Text {
   match hindrance {
-    :refused(_, :already_chosen) => "It's already in your basket."
+    :refused(_, :already_chosen) | :entered_again => "It's already in your basket."
     :refused(_, :too_slow) => "Its seed can't ripen before your first frost."
     :refused(variety, :no_room) => "It needs {square_feet(variety.area())}, and you have {square_feet(basket.space_left())} left."
     :refused(variety, :clash) => {

@@ -173,7 +173,7 @@ test "a plant stays out if it would cost a later choice, or overfill the bed" {
   expect visitor.growing() == ["Chioggia"] and visitor.chosen().is_empty()
 }
 
-test "a choice that she has chosen again isn't doubled, but a plant that she has entered again is" {
+test "a choice that she has chosen again isn't doubled, and nor is a neighbor's plant" {
   var visitor = Visitor.in_long_season()
   visitor.choose("Arugula", "Astro")
   visitor.press("\r\r")
@@ -181,7 +181,7 @@ test "a choice that she has chosen again isn't doubled, but a plant that she has
   expect visitor.undo_in_vain() == "Astro (Arugula) can't come back. It's already in your basket."
 
   visitor.press("anMay 1\r\tx\tanMay 1\ru")
-  expect visitor.growing() == ["Astro", "Astro"]
+  expect visitor.growing() == ["Astro"]
 }
 
 test "a choice keeps its place when one ahead of it is given up, and even chosen again" {
