@@ -1,9 +1,7 @@
 # Notes
 
 ## Open questions
-- **Should `u` offer to give up choices for what it brings back?** Later changes all stay done, so
-  for now it brings nothing back, and says what's in the way. Removing that would be the new last
-  removal, so she then has to choose or enter the first thing again.
+None.
 
 ## Rules that must always hold
 1. Nothing in my basket flowers together with something it can cross with, whatever their crops are
@@ -37,8 +35,7 @@
 - The search for dates has no time limit, and the screen waits for it.
 - A basket keeps its dates until the form is submitted again, even if some of them have passed.
 - A date is typed as `May 10` or `10 May`. Feb 29 is refused, and so is one day for both frosts.
-- Sowing starts today, unless she gives a later start. A start that has passed this year is next
-  year's. Today is the day on which she last submitted the form, however long the program has run.
+- Today is the day on which she last submitted the form, however long the program has run.
 - The season is the one that ends at the next first frost after the start. If the first frost comes
   earlier in the year than the last, it runs through New Year.
 - Seed that would be ripe on the day of the first frost is too late.

@@ -13,6 +13,9 @@ Try `May 1`, `Oct 15` and `300`, choose a beet, and look at chard. Then choose b
 Painted Mountain corn. The screen is laid out for 80 by 24 or more. Keys are read from standard
 input, so that has to be a terminal, and the catalog can't be piped in.
 
+Sowing starts today, unless you give another start. A start that has passed means next year's, so on
+Jan 7 a start of `Jan 1` plans next year.
+
 | Key | What it does |
 |-|-|
 | Arrows | Move among crops, species and varieties. The number beside a name is how many of its varieties you can still add. |
@@ -30,7 +33,7 @@ After you remove something, a line above the keys offers `u`. That brings it bac
 the order, with your answers if it's a growing plant, and selects its row in the basket. Whatever
 you've chosen, entered or changed since then stays done. So if it would no longer ripen, stay true or
 fit, or would cost you a choice, nothing comes back and you're told why. You can change the garden and
-try again.
+try again, but `u` never offers to give up choices.
 
 If you've chosen it again, or entered that variety with the same two answers, `u` isn't offered, and
 pressing it says that it's there already.
@@ -76,7 +79,8 @@ A date has three limits:
 
 ## The library's file
 It's CSV in UTF-8, with a row for each variety and these columns in any order. Other columns are
-ignored. catalog.csv is a sample with rough figures, so replace them with your library's own.
+ignored, but two columns can't share a name, even ignored ones. catalog.csv is a sample with rough
+figures, so replace them with your library's own.
 
 | Column | What it holds |
 |-|-|

@@ -65,6 +65,11 @@ test "a file that lacks a column is refused" {
   expect complaint(header.replace("first_year_days", "notes") + bantam).contains("first_year_days")
 }
 
+test "two columns can't share a name, even if they're ignored" {
+  text = header.replace("\n", ",notes,{each("notes", " Notes")}\n") + bantam.replace("\n", ",,\n")
+  expect complaint(text).contains("two columns have the same name")
+}
+
 test "a file with no varieties is refused" {
   expect parse(each("", header)) fails CatalogError.no_varieties
 }
