@@ -18,6 +18,9 @@ DOWN, LEFT, RIGHT, HOME, END = "\x1b[B", "\x1b[D", "\x1b[C", "\x1b[H", "\x1b[F"
 # Removes the basket's first row and brings it back, and then the same for its last.
 REMOVE_AND_UNDO = "\t" + HOME + "xu" + END + "xu"
 
+# A first frost of Apr 1 moves every plant back a year and costs every choice. She agrees to both.
+EARLY_FROST = "g\r\x15Apr 1\r\r\rxx"
+
 
 def write_catalog():
     with open("large.csv", "w") as out:
@@ -68,9 +71,8 @@ def fill_basket(terminal, plant_count, last_keys):
         pass
 
 
-write_catalog()
-plans = {}
-for plant_count, last_keys in itertools.product((0, GROWING), ("", REMOVE_AND_UNDO)):
+def visit(plant_count, last_keys):
+    """Returns the plan."""
     began = time.monotonic()
     pid, terminal = start()
     try:
@@ -86,6 +88,13 @@ for plant_count, last_keys in itertools.product((0, GROWING), ("", REMOVE_AND_UN
     with open("plan.txt") as file:
         plan = file.read()
     assert plan.startswith("SEEDS THAT STAY TRUE") and "\x1b" not in plan, plan[:200]
+    return plan
+
+
+write_catalog()
+plans = {}
+for plant_count, last_keys in itertools.product((0, GROWING), ("", REMOVE_AND_UNDO)):
+    plan = visit(plant_count, last_keys)
     assert plans.setdefault(plant_count, plan) == plan, "undoing a removal changed the plan"
 
     choices, _, growing = plan.partition("Already growing")
@@ -95,3 +104,6 @@ for plant_count, last_keys in itertools.product((0, GROWING), ("", REMOVE_AND_UN
     crowded = [title for title in titles if "(Crop 000)" in title]
     assert len(titles) - len(crowded) == PICKS, len(titles)
     assert 10 < len(crowded) < VARIETIES_PER_CROP, len(crowded)
+
+plan = visit(GROWING, EARLY_FROST)
+assert plan.count("sown too early to date") == GROWING and "ripe" not in plan, plan[:2000]
