@@ -55,23 +55,23 @@ count. The basket and the plan say when its seed is ripe, or that it won't ripen
 growing plants will cross with it. The basket's title counts those that won't ripen, will cross or are
 sown too early as "at risk".
 
-**An annual is sown too early** if its date is before the file's earliest sowing day, and would also put
-its first flower before the last frost. It's still accepted, but the screen and the plan say that it's
-"sown too early to date". Its flowers begin as its date gives, and last at least through the first
-frost, so spinach that's sown next door on Nov 20 clashes with yours. If it's yours, its seed is at
-risk, and you're told neither that it's ripe nor that it won't ripen.
-
 A change of garden can make a date mean another year, as a start of `Oct 16` does for a turnip that's
 sown `Jul 1`. You're asked first, and shown each such plant's old and new dates. If you agree they all
 move, so remove a biennial from the season before and enter it again as `wintered`. If the change
 would also cost you choices, nothing changes until you've agreed to both. You aren't asked about a
 plant that you've removed, whose answers `u` reads for the new season.
 
+**An annual is sown too early** if its date is before the file's earliest sowing day, and would also put
+its first flower before the last frost. It's still accepted, but the screen and the plan say that it's
+"sown too early to date". Its flowers begin as its date gives, and last at least through the first
+frost, so spinach that's sown next door on Nov 20 clashes with yours. If it's yours, its seed is at
+risk, and you're told neither that it's ripe nor that it won't ripen.
+
 A date has three limits:
 - An annual that meets only one of those two conditions is dated as usual, as if the frosts did it no
   harm and didn't slow it. With a last frost of May 1, a Golden Bantam that's sown on Mar 6 is too
   early, but one that's sown on Mar 7 is ripe by Jun 25.
-- Frost doesn't cut short the flowers of a plant that has one, since frost dates are only averages.
+- Frost doesn't cut short the flowers of a plant with a date, since frost dates are only averages.
   So a corn sown on Oct 1 is shown in flower in December, and a beet that's sown too late to ripen
   still clashes with next year's chard.
 - A biennial with a date flowers next year, even if that date is last fall, as `Nov 20` is. For this

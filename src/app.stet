@@ -85,7 +85,9 @@ pub fn App.submit_form(edit self, today: Day) {
           and @form.describes(move.basket.garden, today)
           and move.basket.chosen() == move.basket.garden.kept_from(browser.basket.chosen())
           and move.is_made_from(browser.basket)
-          and move.shifted == browser.basket.garden.shifted_by(move.basket.garden.season)))
+          and move.shifted == @growing().filter(
+            plant => plant.changes_year(browser.basket.garden.season, move.basket.garden.season)
+          )))
   }
 
   // She isn't asked if it would cost no choice and move no plant.
