@@ -4,26 +4,24 @@
 None.
 
 ## Rules that must always hold
-1. Nothing in my basket flowers together with something it can cross with, whatever their crops are
-   called, and whichever of the printed days I sow on.
-2. I'm only offered a variety whose seed can ripen before my first frost, and it does ripen from
-   every sowing date that I'm given.
-3. The minimum plant counts in my basket, with those of my growing plants, always fit the space that
-   I gave.
-4. I'm never told to sow before the variety can stand it, or before I can start.
-5. I'm not refused a variety that I could have saved beside what's growing, whatever order I choose
+1. Nothing that I choose flowers together with a choice or a growing plant that it can cross with,
+   whatever their crops are called, and whichever of the printed days I sow on. That includes an
+   annual that's sown too early.
+2. I'm only offered a variety whose seed can ripen before my first frost. It does ripen from every
+   sowing day that I'm given, and none of those is before it can stand it, or before I can start.
+3. The minimum plant counts in my basket, with those of my growing plants, always fit the bed, which
+   has exactly the space that I typed, with commas or without.
+4. I'm not refused a variety that I could have saved beside what's growing, whatever order I choose
    in.
-6. Nothing leaves my basket unless I agree to it, and what's printed is what's in my basket.
-7. No file that loads has two species that are one slip apart, whatever the order of its rows.
-8. The bed has exactly the space that I typed, with commas or without.
-9. Nothing that I choose can cross with a growing plant, whichever printed day I sow on, and that
-   plant's dates never move to make way.
-10. If a growing plant of mine will cross or won't ripen, I'm told, and never otherwise. Of one that's
-    sown too early, I'm told that in place of whether it will ripen.
-11. If I remove something and press `u` straight away, my basket and my plan are exactly as they were.
-12. Unless I press `u`, what I've removed counts for nothing in my marks or my plan.
-13. No change of garden moves a growing plant to another year unless I agree.
-14. An annual that's sown too early is never called ripe, and nothing that I choose can cross with it.
+5. Nothing leaves my basket unless I agree to it, and what's printed is what's in my basket.
+6. A growing plant's dates never move to make way for a choice, and no change of garden moves it to
+   another year unless I agree.
+7. If a growing plant of mine will cross or won't ripen, I'm told, and never otherwise. An annual
+   that's sown too early is never called ripe: I'm told that it's too early, in place of whether it
+   will ripen.
+8. If I remove something and press `u` straight away, my basket and my plan are exactly as they were.
+   Unless I press `u`, what I've removed counts for nothing in my marks or my plan.
+9. No file that loads has two species that are one slip apart, whatever the order of its rows.
 
 ## Other rules
 - Sowing apart is enough to keep two varieties true, with a clear week between their flowers.
