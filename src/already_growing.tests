@@ -2,8 +2,9 @@
 // costs a choice or overfills the bed are in newcomer_view.tests.
 import random
 import ./calendar { short_date }
+import ./keys { down, end, escape, left, mine, next_door, up }
 import ./samples { january_7_2027 }
-import ./visitor { Visitor, down, escape, left, mine, next_door, up }
+import ./visitor { Visitor }
 
 const turnip = "Purple Top White Globe"
 
@@ -168,14 +169,14 @@ test "spinach that's sown next door in the fall clashes with hers" {
 test "in a new season, her answers are read again" {
   var visitor = with_turnip_and_rapini()
   visitor.enter("Corn", "Golden Bantam", next_door, "May 8")
-  visitor.press("g\x15May 11\r\r\r\r")
+  visitor.change_garden(last_frost: "May 11")
   expect visitor.sees("May 11-Oct 15, 2027") and not visitor.sees("Take these out")
   expect entry(visitor, turnip).contains("Flowers  May 16-Jun 14, 2027")
   expect entry(visitor, "Sorrento").contains("Sow      May 8-21, 2027")
   expect entry(visitor, "Golden").contains("Sown     May 8, 2027\n  Flowers  Jul 2-13, 2027")
 
   // May 8 is now after the frost, so it's last year's, once she agrees.
-  visitor.press("g\x15Jan 20\r\x15May 8\r\r\r")
+  visitor.change_garden(last_frost: "Jan 20", first_frost: "May 8")
   expect entry(visitor, "Golden").contains("Sown     May 8, 2027")
   visitor.press("x")
   expect entry(visitor, "Golden").contains("Sown     May 8, 2026")
@@ -201,7 +202,7 @@ test "whatever she enters and removes, the screen and the plan give the same ver
 
   if visitor.growing().is_empty() { return }
   visitor.press(
-    "\t\x1b[F" + if rng.below(2) == 0 and visitor.growing().size > 1 { "x" } else { "" }
+    "\t" + end + if rng.below(2) == 0 and visitor.growing().size > 1 { "x" } else { "" }
   )
   entries = visitor.plan().split_text("\n\n").map(each => Text(each))
   for printed in reverse entries.last_items(visitor.growing().size) {

@@ -1,6 +1,7 @@
+import ./keys { choose_first, home, mine, next_door, up }
 import ./samples { annual }
 import ./variety { Variety }
-import ./visitor { Visitor, mine, next_door, up }
+import ./visitor { Visitor }
 
 fn with_beet_and_zucchini() -> Visitor {
   var visitor = Visitor.browsing()
@@ -24,7 +25,8 @@ test "the basket shows each choice's sowing days and flowers" {
 
 test "sowing days that run through New Year are shown to their end" {
   var visitor = Visitor.of([Variety { ..annual("Late"), sow_from: 88 }])
-  visitor.press("Oct 1\rMay 30\r900\rJun 1\r\r\r\r\t")
+  visitor.give_garden("Oct 1", "May 30", "900", start: "Jun 1")
+  visitor.press(choose_first + "\t")
   expect visitor.highlighted().starts_with("Late (Corn) Dec 28, 2027-Jan 10, 2028 ")
 }
 
@@ -80,6 +82,6 @@ test "a plant of hers whose seed is lost is counted, even when it's out of sight
   expect visitor.sees("7 growing: ")
   visitor.enter("Corn", "Painted Mountain", next_door, "May 15")
   expect visitor.sees("8 growing (1 at risk)") and not visitor.sees("will cross")
-  visitor.press("\t\x1b[H")
+  visitor.press("\t" + home)
   expect visitor.sees("✗ ripe by Aug 26, 2027; will cross with Painted Mountain (Corn)")
 }

@@ -1,7 +1,8 @@
 import random
+import ./keys { down, home, mine, next_door, right }
 import ./samples { annual, biennial }
 import ./variety { Pollination }
-import ./visitor { Visitor, down, mine, next_door, right }
+import ./visitor { Visitor }
 
 test "a variety is described, with the days that the frosts allow" {
   var visitor = Visitor.browsing()
@@ -14,13 +15,13 @@ test "a variety is described, with the days that the frosts allow" {
 
 test "dates that run through New Year are shown to their end" {
   var visitor = Visitor.new()
-  visitor.press("Oct 1\rMay 30\r900\rJun 1\r")
+  visitor.give_garden("Oct 1", "May 30", "900", start: "Jun 1")
   expect visitor.details().contains("to flower within Oct 18, 2027-May 8, 2028.")
 }
 
 test "a long name leaves room for the space that it needs" {
   var visitor = Visitor.of([annual("Radiator Charlie's Mortgage Lifter", pollination: :insect)])
-  visitor.press("May 10\rOct 5\r200\r\r")
+  visitor.give_garden("May 10", "Oct 5", "200")
   expect visitor.details().contains("5 plants in 10 sq ft")
 }
 
@@ -53,7 +54,7 @@ test "the other refusals give their numbers" {
 
 test "neither the screen nor the plan warns of two that flower a year apart" {
   var visitor = Visitor.new()
-  visitor.press("May 1\rOct 15\r300\r\r")
+  visitor.give_garden("May 1", "Oct 15", "300")
   visitor.go_to("Broccoli")
   visitor.press("\r")
   visitor.go_to("Cabbage")
@@ -66,7 +67,8 @@ test "neither the screen nor the plan warns of two that flower a year apart" {
 // Tries to choose each of these in turn. They have to be of one crop and species.
 fn choosing_all(varieties: [Variety]) -> Visitor {
   var visitor = Visitor.of(varieties)
-  visitor.press("Mar 1\rNov 15\r900\r\r" + right + right + ("\r" + down).repeat(varieties.size))
+  visitor.give_garden("Mar 1", "Nov 15", "900")
+  visitor.press(right + right + ("\r" + down).repeat(varieties.size))
   visitor
 }
 
@@ -82,7 +84,8 @@ test "a long list of rivals is shown in full" {
 fn facing(rival_count: Size, open: Variety) -> Visitor {
   selfers = List.filled_by(rival_count, n => annual("Heirloom {n + 100}", pollination: :selfing))
   var visitor = Visitor.of(selfers + [open])
-  visitor.press("May 10\rOct 5\r900\r\r" + right + right + ("\r" + down).repeat(rival_count))
+  visitor.give_garden("May 10", "Oct 5", "900")
+  visitor.press(right + right + ("\r" + down).repeat(rival_count))
   visitor
 }
 
@@ -125,7 +128,7 @@ test "the screen and the plan name the same varieties as able to cross" (seed: u
 
   var visitor = choosing_all(varieties)
   entries = visitor.plan().split_text("\n\n").map(entry => Text(entry))
-  visitor.press("\t\x1b[H")
+  visitor.press("\t" + home)
   for name in visitor.chosen() {
     shown = visitor.details()
     entry = entries.first_where(each => each.starts_with(name)) else panic("{name} is printed")
@@ -167,7 +170,7 @@ test "a growing plant is described, and one of hers has both verdicts" {
   expect visitor.details()
     .ends_with("Next door, date unknown. Flowers Jul 2-Oct 15, 2027. It takes none of your space.")
 
-  visitor.press("\x1b[H")
+  visitor.press(home)
   expect visitor.details().ends_with(
     "won't ripen before frost. Don't bring back its seed: it will cross with Golden Bantam (Corn) growing next door."
   )

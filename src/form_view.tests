@@ -1,5 +1,6 @@
+import ./keys { backspace, down, escape, page_down, right, up }
 import ./samples { annual }
-import ./visitor { Visitor, down, escape, right, up }
+import ./visitor { Visitor }
 
 test "the season is shown as soon as the answers make one" {
   var visitor = Visitor.new()
@@ -18,9 +19,9 @@ test "a late start narrows the count, and says how to plan for next year" {
 
 test "a wrong answer gets the focus, and advice until it's changed" {
   var visitor = Visitor.new()
-  visitor.press("May 10\rOct 55\r200\r\r")
+  visitor.give_garden("May 10", "Oct 55", "200")
   expect visitor.sees("Give the first frost") and visitor.session.focused_name() == "first_frost"
-  visitor.press("\x7f")
+  visitor.press(backspace)
   expect not visitor.sees("Give the first frost")
   visitor.press("\r\r\r")
   expect visitor.sees("200 sq ft left")
@@ -43,7 +44,7 @@ fn resized_to(space: Str) -> Visitor {
     visitor.press("\r")
   }
 
-  visitor.press("g\r\r\x7f\x7f\x7f{space}\r\r")
+  visitor.change_garden(space: space)
   visitor
 }
 
@@ -63,7 +64,7 @@ test "a garden that doesn't is taken only after x" {
 
 test "a date that's typed over the question doesn't answer it" {
   var visitor = resized_to("74")
-  visitor.press("g\x15Oct 1\r\x15May 30\r\x15900\r\r")
+  visitor.change_garden("Oct 1", "May 30", "900")
   expect visitor.sees("Take these out") and visitor.chosen().size == 2
 }
 
@@ -79,12 +80,13 @@ test "Esc keeps the basket, and another brings back the garden's earlier answers
 test "a loss that's too long for the screen is counted, and all of it can be read" {
   beans = List.filled_by(30, n => annual("Kind {n + 10}", pollination: :selfing))
   var visitor = Visitor.of(beans)
-  visitor.press("May 10\rOct 5\r300\r\r" + right + right + ("\r" + down).repeat(30))
-  visitor.press("g\r\r\x1520\r\r")
+  visitor.give_garden("May 10", "Oct 5", "300")
+  visitor.press(right + right + ("\r" + down).repeat(30))
+  visitor.change_garden(space: "20")
   expect visitor.sees("28 of your choices") and visitor.sees("x take them out")
 
   first_page = visitor.frame().text()
-  visitor.press("\x1b[6~")
+  visitor.press(page_down)
   named = beans.filter(bean => first_page.contains(bean.title()) or visitor.sees(bean.title()))
   expect named == beans[2..]
   visitor.press("x")
@@ -94,7 +96,7 @@ test "a loss that's too long for the screen is counted, and all of it can be rea
 test "a space can be typed with commas, as the screen writes it" {
   (space, left) = each(("1,200", "1,190"), ("1,200.5", "1,190.5"))
   var visitor = Visitor.new()
-  visitor.press("May 1\rOct 15\r{space}\r\r")
+  visitor.give_garden("May 1", "Oct 15", space)
   expect visitor.sees("{space} sq ft left")
   visitor.go_to("Arugula")
   visitor.press("\r")
@@ -104,6 +106,6 @@ test "a space can be typed with commas, as the screen writes it" {
 
 test "a space with any other comma leaves the form open" {
   var visitor = Visitor.new()
-  visitor.press("May 1\rOct 15\r{each("12,5", "1,20", "1200,000", "0,200", "1,200,")}\r\r")
+  visitor.give_garden("May 1", "Oct 15", each("12,5", "1,20", "1200,000", "0,200", "1,200,"))
   expect visitor.sees("Give the square feet") and visitor.session.focused_name() == "space"
 }

@@ -2,10 +2,11 @@
 import sockets { FakeSignals }
 import system { FakeDisk, FakeEnv, FakeLog, FakeStdin, FakeStdout }
 import unix { FakeTerminal, Stderr }
+import ./keys { choose_first, ctrl_c, first_garden }
 
 const sample: [u8] = embed "../catalog.csv"
-const choose_arugula = "\r\r\r"
-const garden = "May 10\rOct 5\r200\r\r"
+const choose_arugula = choose_first
+const garden = first_garden("May 10", "Oct 5", "200")
 
 fn disk_with_catalog() -> FakeDisk {
   var disk = FakeDisk.new()
@@ -33,7 +34,7 @@ test "q quits, and the terminal is put back" {
 test "q prints the basket, with sowing days that haven't passed" {
   run_as_written()
   Terminal.has_piped_output = each(false, true)
-  Stdin.after(1s, "Mar 15\rOct 5\r200\r\r" + choose_arugula)
+  Stdin.after(1s, first_garden("Mar 15", "Oct 5", "200") + choose_arugula)
   Stdin.after(2s, "q")
   expect main() == 0
 
@@ -58,7 +59,7 @@ test "a plant that was removed is printed only after u" {
 
 test "a form that's left open overnight doesn't tell her to sow yesterday" {
   run_as_written()
-  Stdin.after(24h, "Mar 15\rOct 5\r200\r\r" + choose_arugula + "q")
+  Stdin.after(24h, first_garden("Mar 15", "Oct 5", "200") + choose_arugula + "q")
   expect main() == 0 and Stdout.out.contains("  Sow      Mar 2-15, 2027\n")
 }
 
@@ -88,7 +89,7 @@ test "wherever she pauses, sowing starts from the day that she last gave her gar
 test "Ctrl-C isn't a success, and prints no plan" {
   run_as_written()
   Stdin.after(1s, garden + choose_arugula)
-  Stdin.after(2s, "\x03")
+  Stdin.after(2s, ctrl_c)
   expect main() == 130 and not Stdout.out.contains("sowing plan")
 }
 
@@ -115,7 +116,7 @@ test "whenever standard input isn't a terminal, it says what to do, whatever the
     Fs.files["catalog.csv"] = copy contents
   }
 
-  Stdin.after(1s, "\x03")
+  Stdin.after(1s, ctrl_c)
   expect main() == 1 and Stdout.out.is_empty()
   for advice in ["keys are read from", "standard input has to be a terminal", "an ordinary file"] {
     expect Log.lines.any(line => line.contains(advice))
@@ -131,7 +132,7 @@ test "it says which line of the catalog is wrong" {
 test "a misspelled species stops the program before it shows anything" {
   run_as_written()  // If the mistake were mended, the program would rightly keep running.
   Fs.files["catalog.csv"] = sample.replace("annuum,Jimmy", "annum,Jimmy")
-  Stdin.after(1s, "\x03")
+  Stdin.after(1s, ctrl_c)
   expect main() == 1 and Stdout.out.is_empty()
   expect Log.lines.any(line => line.contains(`"Capsicum annum" on line 39`))
 }
@@ -139,7 +140,7 @@ test "a misspelled species stops the program before it shows anything" {
 test "so does a group in place of an epithet" {
   run_as_written()  // If the mistake were mended, the program would rightly keep running.
   Fs.files["catalog.csv"] = sample.replace("vulgaris subsp. cicla,Ford", "Leaf Beet Group,Ford")
-  Stdin.after(1s, "\x03")
+  Stdin.after(1s, ctrl_c)
   expect main() == 1 and Stdout.out.is_empty() and Log.lines.any(line => line.contains("line 16: "))
 }
 

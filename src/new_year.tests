@@ -2,12 +2,13 @@
 // sample catalog.
 import random
 import ./calendar { short_date }
+import ./keys { down, escape, garden_change, home, mine, next_door, page_down }
 import ./samples { january_7_2027 }
-import ./visitor { Visitor, down, escape, mine, next_door }
+import ./visitor { Visitor }
 
 const turnip = "Purple Top White Globe"
 const question = "Move these to another year?"
-const start_after_frost = "g\r\r\rOct 16\r"
+const start_after_frost = garden_change(start: "Oct 16")
 
 fn with_turnip(sown: Str = "Jul 1") -> Visitor {
   var visitor = Visitor.in_long_season()
@@ -48,7 +49,7 @@ test "if it would also cost a choice, nothing changes until she has agreed to bo
   visitor.choose("Corn", "Golden Bantam")
   visitor.choose("Arugula", "Astro")
   before = visitor.plan()
-  visitor.press("g\r\r\x1575\rOct 16\r")
+  visitor.change_garden(space: "75", start: "Oct 16")
 
   // If she declines either, she's asked both again the next time.
   declined_at = each(0, 1)
@@ -67,9 +68,9 @@ test "if it would also cost a choice, nothing changes until she has agreed to bo
 test "a new first frost can move a neighbor's plant back a year, and a new last frost can't" {
   var visitor = Visitor.in_long_season()
   visitor.enter("Corn", "Golden Bantam", next_door, "Oct 14")
-  visitor.press("g\x15May 11\r\r\r\r")
+  visitor.change_garden(last_frost: "May 11")
   expect visitor.sees("May 11-Oct 15, 2027") and not visitor.app.is_changing_garden()
-  visitor.press("g\r\x15Oct 10\r\r\r")
+  visitor.change_garden(first_frost: "Oct 10")
   expect visitor.sees("growing next door") and visitor.sees("from Oct 14, 2027 to Oct 14, 2026")
 }
 
@@ -77,7 +78,7 @@ test "she isn't asked about a plant with no date, or one that she has removed" {
   var visitor = with_turnip("wintered")
   visitor.enter("Corn", "Bloody Butcher", next_door, "")
   visitor.enter("Beet", "Chioggia", mine, "Jun 20")
-  visitor.press("\t\x1b[H" + down + down + "x" + start_after_frost)
+  visitor.press("\t" + home + down + down + "x" + start_after_frost)
   expect visitor.sees("May 1-Oct 15, 2028") and not visitor.app.is_changing_garden()
   visitor.press("u")
   expect visitor.growing().size == 3 and visitor.plan().contains("Sown     Jun 20, 2028")
@@ -86,7 +87,7 @@ test "she isn't asked about a plant with no date, or one that she has removed" {
 test "a date that's typed over the question doesn't answer it" {
   var visitor = with_turnip()
   before = visitor.plan()
-  visitor.press(start_after_frost + "g\x15may 1\r\x15July 30\r\x15900\r\ru")
+  visitor.press(start_after_frost + garden_change("may 1", "July 30", "900") + "u")
   expect visitor.sees(question) and visitor.plan() == before
 }
 
@@ -109,7 +110,11 @@ test "in any garden, the plants that move are exactly those that she agreed to" 
   for _ in 0..4 {
     (plan, sown) = (visitor.plan(), visitor.sown())
     start = if rng.below(2) == 0 { Text() } else { any_date(edit rng) }
-    visitor.press("g\x15{any_date(edit rng)}\r\x15{any_date(edit rng)}\r\r\x15{start}\r")
+    visitor.change_garden(
+      last_frost: any_date(edit rng),
+      first_frost: any_date(edit rng),
+      start: start,
+    )
     shown = if visitor.sees(question) { visitor.frame().text() } else { Text() }
     while visitor.app.pending_move is not none and rng.below(4) > 0 {
       expect visitor.plan() == plan
@@ -143,7 +148,7 @@ test "a list that's too long for the screen is counted, and all of it can be rea
     and visitor.sees("wintered")
 
   first_page = visitor.frame().text()
-  visitor.press("\x1b[6~")
+  visitor.press(page_down)
   for day in 1..=15 {
     dates = "from May {day}, 2027 to May {day}, 2028"
     expect first_page.contains(dates) or visitor.sees(dates)

@@ -1,4 +1,5 @@
-import ./visitor { Visitor, escape, left, mine, next_door, up }
+import ./keys { clear, end, escape, home, left, mine, next_door, up }
+import ./visitor { Visitor }
 
 test "a asks whose the plant is, and then when it's sown" {
   var visitor = Visitor.in_long_season()
@@ -26,7 +27,7 @@ test "a takes the variety that's described, from any list, and as often as she l
   var visitor = Visitor.in_long_season()
   visitor.choose("Arugula", "Astro")
   visitor.go_to("Dill")
-  visitor.press("anMay 1\r" + left + "anMay 1\r\t\x1b[HanSep 1\r")
+  visitor.press("anMay 1\r" + left + "anMay 1\r\t" + home + "anSep 1\r")
   expect visitor.growing() == ["Bouquet", "Bouquet", "Astro"]
 }
 
@@ -41,7 +42,7 @@ test "a refused answer gets a reason, and can be corrected" {
   var visitor = Visitor.in_long_season()
   visitor.enter(crop, name, whose, answer)
   expect visitor.sees(why) and visitor.growing().is_empty()
-  visitor.press("\x15May 1")
+  visitor.press(clear + "May 1")
   expect not visitor.sees(why)
   visitor.press("\r")
   expect visitor.growing() == [name]
@@ -77,7 +78,7 @@ test "her own plants have to fit the bed, though they may push choices out of it
   visitor.choose("Arugula", "Astro")
   visitor.choose("Corn", "Golden Bantam")
   visitor.go_to("Squash")
-  visitor.press(left + "\x1b[F\r" + "amMay 15\r")
+  visitor.press(left + end + "\r" + "amMay 15\r")
   expect visitor.sees("1 of your choices") and visitor.sees("│   Golden Bantam (Corn)")
   visitor.press("x")
   expect visitor.sees(" 30 sq ft left") and visitor.chosen() == ["Astro"]
@@ -87,9 +88,9 @@ test "her own plants have to fit the bed, though they may push choices out of it
   visitor.press(up + next_door + "\r")
   expect visitor.growing() == ["Delicata", "Waltham Butternut"] and visitor.sees(" 30 sq ft left")
 
-  visitor.press("g\r\r\x1559\r\r")
+  visitor.change_garden(space: "59")
   expect visitor.sees("plants need 60 sq ft") and visitor.session.focused_name() == "space"
-  visitor.press("\x1560\r\r")
+  visitor.press(clear + "60\r\r")
   expect visitor.sees("1 of your choices") and visitor.sees("Astro (Arugula)")
   visitor.press("x")
   expect visitor.sees(" 0 sq ft left") and visitor.growing().size == 2

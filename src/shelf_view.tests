@@ -1,4 +1,5 @@
-import ./visitor { Visitor, down, left, right }
+import ./keys { down, left, right }
+import ./visitor { Visitor }
 
 test "the arrows go from crop to species to variety" {
   var visitor = Visitor.browsing()
@@ -60,7 +61,8 @@ test "s puts the species first, and keeps the selection" {
 
 test "a season that ripens nothing says so" {
   var visitor = Visitor.new()
-  visitor.press("Jul 1\rJul 20\r200\r\r\r ")
+  visitor.give_garden("Jul 1", "Jul 20", "200")
+  visitor.press("\r ")
   expect visitor.sees("Nothing in the catalog suits")
   visitor.press("ff")
   expect visitor.sees("can't ripen")

@@ -1,12 +1,15 @@
 // Whole visits in which a removal is undone, on the sample catalog.
+import ./keys {
+  backspace, clear, delete, down, end, escape, garden_change, home, mine, next_door, right,
+}
 import ./samples { annual }
 import ./variety { Variety }
-import ./visitor { Visitor, down, escape, mine, next_door, right }
+import ./visitor { Visitor }
 
 const turnip = "Purple Top White Globe"
 
 // Goes from the catalog to this row of the basket, and presses x.
-fn Visitor.remove_row(edit self, row: Size) { @press("\t\x1b[H" + down.repeat(row) + "x") }
+fn Visitor.remove_row(edit self, row: Size) { @press("\t" + home + down.repeat(row) + "x") }
 
 fn Visitor.is_sown(self, name: Str, days: Str) -> Bool {
   @plan()
@@ -22,7 +25,7 @@ test "u brings a choice back to its place and its dates" {
   before = visitor.plan()
   expect visitor.undo_line().is_empty()
 
-  visitor.press("\t\x1b[H" + each("x", "\x1b[3~", "\x7f"))
+  visitor.press("\t" + home + each("x", delete, backspace))
   expect visitor.is_sown("Golden Bantam", "May 8-21, 2027")
   expect visitor.undo_line() == "u undo You removed Painted Mountain (Corn)."
 
@@ -108,7 +111,8 @@ test "what comes back is still the earlier choice, and giving one up isn't a rem
   visitor.choose("Corn", "Golden Bantam")
   visitor.choose("Arugula", "Astro")
   visitor.remove_row(0)
-  visitor.press("ug\r\r\x1555\r\r")
+  visitor.press("u")
+  visitor.change_garden(space: "55")
   expect visitor.sees("1 of your choices") and visitor.sees("│   Astro (Arugula)")
   visitor.press("xu")
   expect visitor.undo_line() == "There's nothing to undo." and visitor.chosen() == ["Golden Bantam"]
@@ -133,19 +137,22 @@ fn Visitor.undo_in_vain(edit self) -> Text {
 }
 
 test "a choice that no longer suits stays out, and comes back in a garden that it does suit" {
-  (garden, why) = each(
-    ("\r\r\x1555", "It needs 50 sq ft, and you have 5 sq ft left."),
-    ("\r\x15Aug 20\r", "Its seed can't ripen before your first frost."),
-    ("\x15May 10\r\x15Sep 5\r", "It would cross with Painted Mountain (Corn)."),
+  (change, why) = each(
+    (garden_change(space: "55"), "It needs 50 sq ft, and you have 5 sq ft left."),
+    (garden_change(first_frost: "Aug 20"), "Its seed can't ripen before your first frost."),
+    (
+      garden_change(last_frost: "May 10", first_frost: "Sep 5"),
+      "It would cross with Painted Mountain (Corn).",
+    ),
   )
   var visitor = Visitor.in_long_season()
   visitor.choose("Corn", "Golden Bantam")
   visitor.press("\r")
   visitor.choose("Corn", "Painted Mountain")
-  visitor.press("g{garden}\r\r")
+  visitor.press(change)
   expect visitor.undo_in_vain() == "u undo Golden Bantam (Corn) can't come back. {why}"
 
-  visitor.press("g\x15May 1\r\x15Oct 15\r\x15300\r\r")
+  visitor.change_garden("May 1", "Oct 15", "300")
   expect visitor.undo_line() == "u undo You removed Golden Bantam (Corn)."
   visitor.press("u")
   expect visitor.chosen() == ["Golden Bantam", "Painted Mountain"]
@@ -167,9 +174,11 @@ test "a plant stays out if it would cost a later choice, or overfill the bed" {
   expect visitor.undo_in_vain()
     == "u undo Chioggia (Beet) growing in your bed can't come back. With it, Fordhook Giant (Chard) would no longer stay true or fit."
 
-  visitor.press("g\r\r\x1529\r\rx")
+  visitor.change_garden(space: "29")
+  visitor.press("x")
   expect visitor.undo_in_vain().ends_with("would need 30 sq ft, which is more than your bed has.")
-  visitor.press("g\r\r\x1530\r\ru")
+  visitor.change_garden(space: "30")
+  visitor.press("u")
   expect visitor.growing() == ["Chioggia"] and visitor.chosen().is_empty()
 }
 
@@ -191,7 +200,10 @@ test "a choice keeps its place when one ahead of it is given up, and even chosen
   visitor.choose("Cilantro", "Santo")
   visitor.choose("Dill", "Bouquet")
   visitor.select("Cilantro", "Santo")
-  visitor.press("\rg\r\r\x1540\r\rx" + "g\r\r\x15300\r\r")
+  visitor.press("\r")
+  visitor.change_garden(space: "40")
+  visitor.press("x")
+  visitor.change_garden(space: "300")
   visitor.choose("Corn", "Golden Bantam")
   visitor.press("u\t")
   expect visitor.chosen() == ["Astro", "Santo", "Bouquet", "Golden Bantam"]
@@ -200,10 +212,10 @@ test "a choice keeps its place when one ahead of it is given up, and even chosen
 
 test "u undoes nothing in the form or the questions, and is a letter where she types" {
   (keys, shown, way_back) = each(
-    ("g\x15Jun 1", "Jun 1u", 1),
+    ("g{clear}Jun 1", "Jun 1u", 1),
     ("a", "Is it yours, or next door?", 1),
     ("amAug 1", "Aug 1u", 1),
-    ("g\r\r\x1520\r\r", "Take these out", 2),
+    (garden_change(space: "20"), "Take these out", 2),
     ("amMay 8\r", "Take these out", 1),
   )
   var visitor = Visitor.in_long_season(space: "60")
@@ -221,9 +233,10 @@ test "u undoes nothing in the form or the questions, and is a letter where she t
 test "at 80 by 24, a full basket scrolls to what came back, and long details leave room for it all" {
   selfers = List.filled_by(30, n => annual("Heirloom {n + 100}", pollination: :selfing))
   var visitor = Visitor.of(selfers + [annual("Open")])
-  visitor.press("Mar 1\rNov 15\r900\r\r" + right + right + ("\r" + down).repeat(31))
+  visitor.give_garden("Mar 1", "Nov 15", "900")
+  visitor.press(right + right + ("\r" + down).repeat(31))
   visitor.remove_row(2)
-  visitor.press("\x1b[F\t")
+  visitor.press(end + "\t")
   expect visitor.undo_line() == "u undo You removed Heirloom 102 (Corn)."
   expect visitor.highlighted() == "✓ Open chosen" and visitor.sees("q print/quit")
 
@@ -237,9 +250,8 @@ test "a reason with too many names still gives their number, and leaves the cata
   selfers = List.filled_by(30, n => annual("Heirloom {n + 100}", pollination: :selfing))
   var visitor =
     Visitor.of([Variety { ..annual("Blooming"), flowering_days: 90, days_to_seed: 147 }] + selfers)
-  visitor.press(
-    "May 10\rOct 5\r900\r\r" + right + right + "\r\r" + (down + "\r").repeat(30) + "\x1b[H"
-  )
+  visitor.give_garden("May 10", "Oct 5", "900")
+  visitor.press(right + right + "\r\r" + (down + "\r").repeat(30) + home)
   expect visitor.undo_in_vain()
     .contains("It would cross with 30 of your choices. They are Heirloom 100")
   expect visitor.highlighted() == "✗ Blooming clashes" and visitor.sees("q print/quit")

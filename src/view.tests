@@ -1,17 +1,18 @@
 import random
 import ./calendar { short_date }
+import ./keys { choose_first, down, end, escape, garden_change, left, page_down, right, up }
 import ./plan
 import ./planting { Planting, workable_days }
 import ./samples { annual, january_7_2027 }
 import ./variety { Variety, square_feet }
-import ./visitor { Visitor, down, escape, left, right, up }
+import ./visitor { Visitor }
 
-const keys: List<Text> = [
+const any_keys: List<Text> = [
   up,
   down,
   down,
-  "\x1b[6~",
-  "\x1b[F",
+  page_down,
+  end,
   left,
   right,
   right,
@@ -31,9 +32,9 @@ const keys: List<Text> = [
 
 // From the catalog, each of these types a whole new garden into the form.
 const gardens: List<Text> = [
-  "g\x15Jun 1\r\x15Sep 20\r\x1560\r\r",
-  "g\x15Oct 1\r\x15May 30\r\x15900\r\r",
-  "g\x15Jul 1\r\x15Jul 2\r\x151\r\r",
+  garden_change("Jun 1", "Sep 20", "60"),
+  garden_change("Oct 1", "May 30", "900"),
+  garden_change("Jul 1", "Jul 2", "1"),
 ]
 
 // Presses one key, and checks what it did to the basket.
@@ -92,7 +93,7 @@ test "whatever is pressed, the catalog and the plan agree with the basket" (seed
     if rng.below(25) == 0 {
       type_garden(edit visitor, gardens[rng.below(gardens.size)])
     } else {
-      press_checked(edit visitor, keys[rng.below(keys.size)])
+      press_checked(edit visitor, any_keys[rng.below(any_keys.size)])
     }
   }
 
@@ -115,9 +116,14 @@ test "in any season, a variety's dates and figures are shown in full" (seed: u64
   }
 
   last_frost = january_7_2027 + rng.below(365)
-  frosts = "{short_date(last_frost)}\r{short_date(last_frost - 1 - rng.below(180))}"
+  first_frost = last_frost - 1 - rng.below(180)
   var visitor = Visitor.of([variety], columns: 80 + rng.below(3) * 20)
-  visitor.press("{frosts}\r9000\r{short_date(last_frost)}\r")
+  visitor.give_garden(
+    short_date(last_frost),
+    short_date(first_frost),
+    "9000",
+    start: short_date(last_frost),
+  )
   season = visitor.app.browser?.basket.garden.season else panic("the garden was given")
 
   sowing = workable_days(variety, season) else panic("the season is long enough")
@@ -126,7 +132,7 @@ test "in any season, a variety's dates and figures are shown in full" (seed: u64
   expect offer.contains(sowing.dates())
   expect offer.contains(Planting { variety, sowing }.flowering(season).dates())
 
-  visitor.press("\r\r\r\t")
+  visitor.press(choose_first + "\t")
   planting = visitor.app.browser?.basket.plantings[0] else panic("it was chosen")
   expect visitor.highlighted().contains(planting.sowing.dates())
   expect visitor.details().contains(planting.sowing.dates())
@@ -135,7 +141,8 @@ test "in any season, a variety's dates and figures are shown in full" (seed: u64
 
 test "a screen of any size can be drawn" {
   var visitor = Visitor.new(each(0, 1, 23, 200), each(0, 1, 7, 60))
-  visitor.press("May 10\rOct 5\r200\r\r\r\r\r\t")
+  visitor.give_garden("May 10", "Oct 5", "200")
+  visitor.press(choose_first + "\t")
   expect visitor.chosen() == ["Astro"]
   visitor.press("amSep 1\r")
   expect visitor.growing() == ["Astro"]
@@ -151,6 +158,6 @@ test "every key is in the help at 80 columns" {
     "←→ enter pick  a growing  tab basket  f filter  s group  g garden  q print/quit"
   )
 
-  visitor.press("\r\r\r\t")
+  visitor.press(choose_first + "\t")
   expect visitor.sees("x remove  a growing  tab catalog  f filter  s group  g garden  q print/quit")
 }

@@ -3,20 +3,13 @@ import extra/term_ui as ui
 import extra/tui { Frame }
 import ./app { App }
 import ./catalog
+import ./keys { down, first_garden, garden_change, home, left, right }
 import ./plan
 import ./samples { january_7_2027 }
 import ./variety { Variety }
 import ./view
 
 const sample: [u8] = embed "../catalog.csv"
-
-pub const up = "\x1b[A"
-pub const down = "\x1b[B"
-pub const right = "\x1b[C"
-pub const left = "\x1b[D"
-pub const escape = "\x1b"
-pub const mine = "m"
-pub const next_door = "n"
 
 pub data Visitor { app: App, session: ui.Session }
 
@@ -42,23 +35,44 @@ pub fn Visitor.press(edit self, keys: Str) {
 
 pub fn Visitor.sees(edit self, text: Str) -> Bool { @frame().text().contains(text) }
 
+pub fn Visitor.give_garden(
+  edit self,
+  last_frost: Str,
+  first_frost: Str,
+  space: Str,
+  start: Str = "",
+) {
+  @press(first_garden(last_frost, first_frost, space, start))
+}
+
+// An answer that isn't given stays as it was.
+pub fn Visitor.change_garden(
+  edit self,
+  last_frost: Str? = none,
+  first_frost: Str? = none,
+  space: Str? = none,
+  start: Str? = none,
+) {
+  @press(garden_change(last_frost, first_frost, space, start))
+}
+
 // Starts in the catalog, with a season of 148 days.
 pub fn Visitor.browsing(space: Str = "200") -> Visitor {
   var visitor = Visitor.new()
-  visitor.press("May 10\rOct 5\r{space}\r\r")
+  visitor.give_garden("May 10", "Oct 5", space)
   visitor
 }
 
 // Starts in the catalog, with frosts on May 1 and October 15.
 pub fn Visitor.in_long_season(space: Str = "300") -> Visitor {
   var visitor = Visitor.new()
-  visitor.press("May 1\rOct 15\r{space}\r\r")
+  visitor.give_garden("May 1", "Oct 15", space)
   visitor
 }
 
 // Moves down the first column to this crop, and then across to its first variety.
 pub fn Visitor.go_to(edit self, crop: Str) {
-  @press(left + left + "\x1b[H")
+  @press(left + left + home)
   for _ in 0..50 {
     if ui.highlighted_text(@frame()).contains(crop) { return @press(right + right) }
     @press(down)

@@ -14,12 +14,20 @@ CROPS, VARIETIES_PER_CROP, PICKS, GROWING = 500, 40, 60, 40
 HEADER = ("crop,species,variety,pollination,first_year_days,sow_from,days_to_flower,"
           "flowering_days,days_to_seed,min_plants,sq_ft_per_plant")
 DOWN, LEFT, RIGHT, HOME, END = "\x1b[B", "\x1b[D", "\x1b[C", "\x1b[H", "\x1b[F"
+CLEAR = "\x15"
 
 # Removes the basket's first row and brings it back, and then the same for its last.
 REMOVE_AND_UNDO = "\t" + HOME + "xu" + END + "xu"
 
+
+def garden_change(last_frost=None, first_frost=None, space=None, start=None):
+    """Returns the keys that open the form, type over the answers that are given, and submit it."""
+    answers = (last_frost, first_frost, space, start)
+    return "g" + "".join("\r" if answer is None else f"{CLEAR}{answer}\r" for answer in answers)
+
+
 # A first frost of Apr 1 moves every plant back a year and costs every choice. She agrees to both.
-EARLY_FROST = "g\r\x15Apr 1\r\r\rxx"
+EARLY_FROST = garden_change(first_frost="Apr 1") + "xx"
 
 
 def write_catalog():
