@@ -3,16 +3,8 @@
 import random
 import ./calendar { short_date }
 import ./keys { down, end, escape, left, mine, next_door, up }
-import ./samples { january_7_2027 }
+import ./samples { january_7_2027, turnip }
 import ./visitor { Visitor }
-
-const turnip = "Purple Top White Globe"
-
-// The plan's last entry for this variety.
-fn entry(visitor: Visitor, name: Str) -> Text {
-  visitor.plan().split_text("\n\n").filter(each => each.starts_with(name)).last()
-    else panic("{name} isn't in the plan")
-}
 
 fn is_clash(edit visitor: Visitor, crop: Str, name: Str) -> Bool {
   visitor.select(crop, name)
@@ -57,20 +49,20 @@ test "rapini waits for the wintered turnips, whichever comes first" {
   expect not other_way.sees("Take these out") and other_way.plan() == visitor.plan()
 
   visitor.press("\t" + down + "x")
-  expect entry(visitor, "Sorrento").contains("Sow      Apr 10-23, 2027")
+  expect visitor.is_sown("Sorrento", "Apr 10-23, 2027")
 }
 
 test "a wintered beet leaves room for chard, but one that's sown this year doesn't" {
   var visitor = Visitor.in_long_season()
   visitor.enter("Beet", "Detroit Dark Red", mine, "wintered")
   visitor.choose("Chard", "Fordhook Giant")
-  expect entry(visitor, "Detroit").contains("Flowers  Jun 5-Jul 9, 2027")
-  expect entry(visitor, "Fordhook").contains("Sow      May 31-Jun 13, 2027")
+  expect visitor.entry("Detroit").contains("Flowers  Jun 5-Jul 9, 2027")
+  expect visitor.is_sown("Fordhook", "May 31-Jun 13, 2027")
   expect not visitor.plan().contains("Careful")
 
   visitor = Visitor.in_long_season()
   visitor.enter("Beet", "Detroit Dark Red", mine, "Jun 20")
-  expect entry(visitor, "Detroit").contains("Flowers  Jun 5-Jul 9, 2028")
+  expect visitor.entry("Detroit").contains("Flowers  Jun 5-Jul 9, 2028")
   expect is_clash(edit visitor, "Chard", "Fordhook Giant")
   expect is_clash(edit visitor, "Beet", "Chioggia")
   expect is_clash(edit visitor, "Beet", "Detroit Dark Red")
@@ -80,10 +72,10 @@ test "a neighbor's plant with no date takes the rest of the season, and no space
   var visitor = Visitor.in_long_season()
   visitor.enter("Corn", "Bloody Butcher", next_door, "")
   expect visitor.sees("300 sq ft left")
-  expect entry(visitor, "Bloody").contains("Flowers  Jul 27-Oct 15, 2027")
+  expect visitor.entry("Bloody").contains("Flowers  Jul 27-Oct 15, 2027")
   expect is_clash(edit visitor, "Corn", "Stowell's Evergreen")
   visitor.choose("Corn", "Golden Bantam")
-  expect entry(visitor, "Golden").contains("Sow      May 8-14, 2027")
+  expect visitor.is_sown("Golden", "May 8-14, 2027")
 
   visitor.enter("Tomato", "Amish Paste", next_door, "")
   expect is_clash(edit visitor, "Tomato", "Brandywine")
@@ -99,14 +91,14 @@ test "she's warned that her corn will cross, unless a clear week separates the f
   var visitor = Visitor.in_long_season()
   visitor.enter("Corn", "Golden Bantam", mine, "May 8")
   visitor.enter("Corn", "Painted Mountain", next_door, sown)
-  expect entry(visitor, "Golden").contains("Flowers  Jul 2-13, 2027")
-  expect entry(visitor, "Painted").contains("Flowers  {flowers}, 2027")
+  expect visitor.entry("Golden").contains("Flowers  Jul 2-13, 2027")
+  expect visitor.entry("Painted").contains("Flowers  {flowers}, 2027")
   expect visitor.sees("will cross with Painted Mountain") == will_cross
-  expect entry(visitor, "Golden").contains("will cross with Painted Mountain") == will_cross
-  expect not entry(visitor, "Painted").contains("cross")
+  expect visitor.entry("Golden").contains("will cross with Painted Mountain") == will_cross
+  expect not visitor.entry("Painted").contains("cross")
 
   visitor.choose("Corn", "Stowell's Evergreen")
-  expect entry(visitor, "Stowell's").contains("Sow      May 10-23, 2027")
+  expect visitor.is_sown("Stowell's", "May 10-23, 2027")
 }
 
 test "a plant is accepted however early or late, and she's told whether it will ripen" {
@@ -133,7 +125,7 @@ test "her corn that's sown too early is at risk, and every corn clashes with it"
   (sown, flowers) = each(("Oct 15", "Dec 9, 2026-Oct 15, 2027"), ("Mar 6", "Apr 30-Oct 15, 2027"))
   var visitor = Visitor.in_long_season()
   visitor.enter("Corn", "Golden Bantam", mine, sown)
-  printed = entry(visitor, "Golden")
+  printed = visitor.entry("Golden")
   expect printed.contains("Flowers  {flowers}\n") and printed.contains(too_early)
   expect printed.contains("Seed     at risk") and not printed.contains("ripe")
   expect visitor.sees("(1 at risk)") and visitor.sees("✗ {too_early}")
@@ -159,8 +151,8 @@ test "one whose first flower comes with the last frost or later is dated as usua
 test "spinach that's sown next door in the fall clashes with hers" {
   var visitor = Visitor.in_long_season()
   visitor.enter("Spinach", "Bloomsdale", next_door, "Nov 20")
-  expect entry(visitor, "Bloomsdale").contains("Flowers  Jan 19-Oct 15, 2027\n")
-  expect entry(visitor, "Bloomsdale").contains(too_early) and visitor.sees(too_early)
+  expect visitor.entry("Bloomsdale").contains("Flowers  Jan 19-Oct 15, 2027\n")
+  expect visitor.entry("Bloomsdale").contains(too_early) and visitor.sees(too_early)
   expect is_clash(edit visitor, "Spinach", "Bloomsdale") and not visitor.sees("at risk")
   visitor.press("\t")
   expect visitor.details().contains(too_early)
@@ -171,15 +163,15 @@ test "in a new season, her answers are read again" {
   visitor.enter("Corn", "Golden Bantam", next_door, "May 8")
   visitor.change_garden(last_frost: "May 11")
   expect visitor.sees("May 11-Oct 15, 2027") and not visitor.sees("Take these out")
-  expect entry(visitor, turnip).contains("Flowers  May 16-Jun 14, 2027")
-  expect entry(visitor, "Sorrento").contains("Sow      May 8-21, 2027")
-  expect entry(visitor, "Golden").contains("Sown     May 8, 2027\n  Flowers  Jul 2-13, 2027")
+  expect visitor.entry(turnip).contains("Flowers  May 16-Jun 14, 2027")
+  expect visitor.is_sown("Sorrento", "May 8-21, 2027")
+  expect visitor.entry("Golden").contains("Sown     May 8, 2027\n  Flowers  Jul 2-13, 2027")
 
   // May 8 is now after the frost, so it's last year's, once she agrees.
   visitor.change_garden(last_frost: "Jan 20", first_frost: "May 8")
-  expect entry(visitor, "Golden").contains("Sown     May 8, 2027")
+  expect visitor.entry("Golden").contains("Sown     May 8, 2027")
   visitor.press("x")
-  expect entry(visitor, "Golden").contains("Sown     May 8, 2026")
+  expect visitor.entry("Golden").contains("Sown     May 8, 2026")
 }
 
 test "whatever she enters and removes, the screen and the plan give the same verdicts" (seed: u64) {
@@ -204,7 +196,7 @@ test "whatever she enters and removes, the screen and the plan give the same ver
   visitor.press(
     "\t" + end + if rng.below(2) == 0 and visitor.growing().size > 1 { "x" } else { "" }
   )
-  entries = visitor.plan().split_text("\n\n").map(each => Text(each))
+  entries = visitor.entries()
   for printed in reverse entries.last_items(visitor.growing().size) {
     shown = visitor.details()
     expect shown.count("(Corn)") == printed.count("Warning")

@@ -97,40 +97,32 @@ test "in another garden, the earlier choices stay and the rest are named" {
   expect smaller.basket.varieties() == [bantam] and smaller.dropped == [evergreen, beet]
 }
 
-// The last frost is on January 1.
-fn beside(growing: [Plant], varieties: [Variety], frost_free_days: Int) -> Basket {
-  garden = Garden { season: season_of(frost_free_days), space: 100, growing }
-  var basket = Basket.new(garden)
-  for variety in varieties { basket.add(variety) }
-  basket
-}
-
 test "a choice is dated around a growing plant, even one of its own name" {
   growing = [plant(each(bantam, evergreen), "Jan 1", each(Owner.all))]
-  expect beside(growing, [], 127).refusal(bantam) == :clash
-  expect sowings(beside(growing, [bantam], 128)) == [(27, 27)]
-  expect sowings(beside(growing, [bantam], 200)) == [(27, 40)]
-  expect beside(growing, [], 200).growing_rivals(bantam) == growing
+  expect basket_of([], 127, growing: growing).refusal(bantam) == :clash
+  expect sowings(basket_of([bantam], 128, growing: growing)) == [(27, 27)]
+  expect sowings(basket_of([bantam], 200, growing: growing)) == [(27, 40)]
+  expect basket_of([], 200, growing: growing).growing_rivals(bantam) == growing
 }
 
 test "a choice fits between growing plants that cross with each other" {
   growing = ["Jan 1", "Jan 1", "Jan 5", "Mar 2", "Mar 10"].map(date => plant(evergreen, date))
-  expect sowings(beside(growing, [bantam], 200)) == [(31, 33)]
+  expect sowings(basket_of([bantam], 200, growing: growing)) == [(31, 33)]
 }
 
 test "a wintered biennial is no rival to one that flowers next year" {
-  basket = beside([plant(beet, "wintered")], [chard], 200)
+  basket = basket_of([chard], 200, growing: [plant(beet, "wintered")])
   expect sowings(basket) == [(0, 13)] and basket.growing_rivals(chard).is_empty()
-  expect beside([plant(beet, "Jan 1")], [], 200).refusal(chard) == :clash
+  expect basket_of([], 200, growing: [plant(beet, "Jan 1")]).refusal(chard) == :clash
 }
 
 test "only her own growing plants take space" {
   growing = [plant(beet, "wintered"), plant(beet, "wintered", :next_door)]
-  expect beside(growing, [bantam], 200).space_left() == 80
+  expect basket_of([bantam], 200, growing: growing).space_left() == 80
 }
 
 test "removing a growing plant frees its days and its space" {
-  var basket = beside([plant(evergreen, "Jan 1")], [bantam], 200)
+  var basket = basket_of([bantam], 200, growing: [plant(evergreen, "Jan 1")])
   basket.remove_plant(0)
   expect sowings(basket) == [(0, 13)] and basket.space_left() == 90
 }

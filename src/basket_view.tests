@@ -1,20 +1,10 @@
 import ./keys { choose_first, home, mine, next_door, up }
-import ./samples { annual }
+import ./samples { annual, turnip }
 import ./variety { Variety }
 import ./visitor { Visitor }
 
-fn with_beet_and_zucchini() -> Visitor {
-  var visitor = Visitor.browsing()
-  for crop in ["Beet", "Zucchini"] {
-    visitor.go_to(crop)
-    visitor.press("\r")
-  }
-
-  visitor
-}
-
 test "the basket shows each choice's sowing days and flowers" {
-  var visitor = with_beet_and_zucchini()
+  var visitor = Visitor.with_beet_and_zucchini()
   visitor.press("\t")
   expect visitor.highlighted()
     == "Black Beauty (Zucchini) May 24-Jun 6, 2027 ·········████████████······"
@@ -31,7 +21,7 @@ test "sowing days that run through New Year are shown to their end" {
 }
 
 test "x removes the selected choice, and only from inside the basket" {
-  var visitor = with_beet_and_zucchini()
+  var visitor = Visitor.with_beet_and_zucchini()
   visitor.press("x\t" + up + "x")
   expect visitor.chosen() == ["Black Beauty"] and visitor.sees("155 sq ft left")
   visitor.press("xx")
@@ -39,20 +29,20 @@ test "x removes the selected choice, and only from inside the basket" {
 }
 
 test "Tab goes back to the variety that was selected" {
-  var visitor = with_beet_and_zucchini()
+  var visitor = Visitor.with_beet_and_zucchini()
   visitor.press("\t\t")
   expect visitor.highlighted() == "✓ Black Beauty chosen"
 }
 
 test "removing the last row selects the one above it" {
-  var visitor = with_beet_and_zucchini()
+  var visitor = Visitor.with_beet_and_zucchini()
   visitor.press("\tx")
   expect visitor.chosen() == ["Chioggia"] and visitor.highlighted().starts_with("Chioggia")
 }
 
 test "growing plants are listed after the choices, with whose they are and their flowers" {
   var visitor = Visitor.in_long_season()
-  visitor.enter("Turnip", "Purple Top White Globe", mine, "wintered")
+  visitor.enter("Turnip", turnip, mine, "wintered")
   visitor.enter("Corn", "Bloody Butcher", next_door, "")
   visitor.choose("Rapini", "Sorrento")
   rows = visitor.frame().text().lines().map(row => row.replace("│", "").words().list().join(" "))
@@ -68,7 +58,7 @@ test "growing plants are listed after the choices, with whose they are and their
 test "x removes a growing plant, and her choices get its days and its space" {
   var visitor = Visitor.in_long_season()
   visitor.choose("Rapini", "Sorrento")
-  visitor.enter("Turnip", "Purple Top White Globe", mine, "wintered")
+  visitor.enter("Turnip", turnip, mine, "wintered")
   expect visitor.sees("Apr 28-May 11, 2027") and visitor.sees("260 sq ft left")
   visitor.press("\tx")
   expect visitor.growing().is_empty() and visitor.sees("280 sq ft left")

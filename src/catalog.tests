@@ -1,8 +1,6 @@
 import random
-import ./samples { annual, biennial }
+import ./samples { annual, biennial, sample }
 import ./variety { can_cross }
-
-const sample: [u8] = embed "../catalog.csv"
 
 const header = "crop,species,variety,pollination,first_year_days,sow_from,days_to_flower,"
   + "flowering_days,days_to_seed,min_plants,sq_ft_per_plant\n"

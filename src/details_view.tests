@@ -1,6 +1,6 @@
 import random
-import ./keys { down, home, mine, next_door, right }
-import ./samples { annual, biennial }
+import ./keys { down, home, mine, next_door }
+import ./samples { annual, biennial, heirlooms }
 import ./variety { Pollination }
 import ./visitor { Visitor }
 
@@ -64,36 +64,28 @@ test "neither the screen nor the plan warns of two that flower a year apart" {
   expect not visitor.plan().contains("may cross")
 }
 
-// Tries to choose each of these in turn. They have to be of one crop and species.
-fn choosing_all(varieties: [Variety]) -> Visitor {
+// Tries to choose the first `count` of these, which have to be of one crop and species, and selects
+// the next.
+fn choosing(count: Size, varieties: [Variety], last_frost: Str, first_frost: Str) -> Visitor {
   var visitor = Visitor.of(varieties)
-  visitor.give_garden("Mar 1", "Nov 15", "900")
-  visitor.press(right + right + ("\r" + down).repeat(varieties.size))
+  visitor.give_garden(last_frost, first_frost, "900")
+  visitor.choose_in_turn(count)
   visitor
 }
 
 test "a long list of rivals is shown in full" {
   selfers = List.filled_by(12, n => annual("Heirloom number {n + 10}", pollination: :selfing))
-  var visitor = choosing_all(selfers + [annual("Open")])
+  var visitor = choosing(13, selfers + [annual("Open")], "Mar 1", "Nov 15")
   expect visitor.chosen().size == 13 and visitor.highlighted() == "✓ Open chosen"
   shown = visitor.details()
   expect selfers.all(selfer => shown.contains(selfer.title()))
-}
-
-// Chooses this many self-pollinators, and then selects a variety that could cross with them all.
-fn facing(rival_count: Size, open: Variety) -> Visitor {
-  selfers = List.filled_by(rival_count, n => annual("Heirloom {n + 100}", pollination: :selfing))
-  var visitor = Visitor.of(selfers + [open])
-  visitor.give_garden("May 10", "Oct 5", "900")
-  visitor.press(right + right + ("\r" + down).repeat(rival_count))
-  visitor
 }
 
 // It needs the whole season, and flowers for too long to be timed around anything.
 const everblooming = Variety { ..annual("Open"), flowering_days: 90, days_to_seed: 147 }
 
 test "a clash with too many to name still gives its reason, and their number" {
-  var visitor = facing(30, everblooming)
+  var visitor = choosing(30, heirlooms(30) + [everblooming], "May 10", "Oct 5")
   expect visitor.highlighted() == "✗ Open clashes"
   expect visitor.details().contains("also Zea mays. No sowing dates keep their flowers apart.")
   expect visitor.details().contains("30 of your choices")
@@ -107,7 +99,8 @@ test "however many rivals there are, she's told the verdict, and their names or 
     (annual("Open"), "", "You can add this. It will be timed to flower apart"),
     (annual("Open"), "\r", "In your basket, and timed to flower apart"),
   )
-  var visitor = facing(count, Variety { ..open, name: "Open" + " and long".repeat(each(0, 6)) })
+  rival = Variety { ..open, name: "Open" + " and long".repeat(each(0, 6)) }
+  var visitor = choosing(count, heirlooms(count) + [rival], "May 10", "Oct 5")
   visitor.press(keys)
   shown = visitor.details()
   expect shown.contains(verdict) and shown.contains("Heirloom 100 (Corn)")
@@ -126,12 +119,11 @@ test "the screen and the plan name the same varieties as able to cross" (seed: u
     days_to_seed: 160 + rng.below(90),
   })
 
-  var visitor = choosing_all(varieties)
-  entries = visitor.plan().split_text("\n\n").map(entry => Text(entry))
+  var visitor = choosing(varieties.size, varieties, "Mar 1", "Nov 15")
   visitor.press("\t" + home)
   for name in visitor.chosen() {
     shown = visitor.details()
-    entry = entries.first_where(each => each.starts_with(name)) else panic("{name} is printed")
+    entry = visitor.entry(name)
     expect shown.starts_with(name)
     for other in varieties {
       expect shown.contains(other.title()) == entry.contains("may cross with {other.title()}")

@@ -1,4 +1,4 @@
-import ./keys { backspace, down, escape, page_down, right, up }
+import ./keys { backspace, down, escape, page_down, up }
 import ./samples { annual }
 import ./visitor { Visitor }
 
@@ -35,26 +35,15 @@ test "the arrows move between the answers, and Esc quits" {
   expect visitor.session.has_quit()
 }
 
-// Chooses a beet and a zucchini, which take 75 square feet, and then gives the garden another
-// space.
-fn resized_to(space: Str) -> Visitor {
-  var visitor = Visitor.browsing()
-  for crop in ["Beet", "Zucchini"] {
-    visitor.go_to(crop)
-    visitor.press("\r")
-  }
-
-  visitor.change_garden(space: space)
-  visitor
-}
-
 test "a garden that still suits the basket is taken at once" {
-  var visitor = resized_to("75")
+  var visitor = Visitor.with_beet_and_zucchini()
+  visitor.change_garden(space: "75")
   expect visitor.sees(" 0 sq ft left") and visitor.chosen() == ["Chioggia", "Black Beauty"]
 }
 
 test "a garden that doesn't is taken only after x" {
-  var visitor = resized_to("74")
+  var visitor = Visitor.with_beet_and_zucchini()
+  visitor.change_garden(space: "74")
   visitor.press("\r")
   expect visitor.sees("Black Beauty (Zucchini)") and not visitor.sees("Chioggia")
   expect visitor.chosen().size == 2
@@ -63,13 +52,15 @@ test "a garden that doesn't is taken only after x" {
 }
 
 test "a date that's typed over the question doesn't answer it" {
-  var visitor = resized_to("74")
+  var visitor = Visitor.with_beet_and_zucchini()
+  visitor.change_garden(space: "74")
   visitor.change_garden("Oct 1", "May 30", "900")
   expect visitor.sees("Take these out") and visitor.chosen().size == 2
 }
 
 test "Esc keeps the basket, and another brings back the garden's earlier answers" {
-  var visitor = resized_to("74")
+  var visitor = Visitor.with_beet_and_zucchini()
+  visitor.change_garden(space: "74")
   visitor.press(escape)
   visitor.press(escape)
   expect visitor.sees("125 sq ft left") and visitor.chosen().size == 2
@@ -81,7 +72,7 @@ test "a loss that's too long for the screen is counted, and all of it can be rea
   beans = List.filled_by(30, n => annual("Kind {n + 10}", pollination: :selfing))
   var visitor = Visitor.of(beans)
   visitor.give_garden("May 10", "Oct 5", "300")
-  visitor.press(right + right + ("\r" + down).repeat(30))
+  visitor.choose_in_turn(30)
   visitor.change_garden(space: "20")
   expect visitor.sees("28 of your choices") and visitor.sees("x take them out")
 

@@ -3,8 +3,8 @@ import sockets { FakeSignals }
 import system { FakeDisk, FakeEnv, FakeLog, FakeStdin, FakeStdout }
 import unix { FakeTerminal, Stderr }
 import ./keys { choose_first, ctrl_c, first_garden }
+import ./samples { sample }
 
-const sample: [u8] = embed "../catalog.csv"
 const choose_arugula = choose_first
 const garden = first_garden("May 10", "Oct 5", "200")
 

@@ -3,10 +3,9 @@
 import random
 import ./calendar { short_date }
 import ./keys { down, escape, garden_change, home, mine, next_door, page_down }
-import ./samples { january_7_2027 }
+import ./samples { january_7_2027, turnip }
 import ./visitor { Visitor }
 
-const turnip = "Purple Top White Globe"
 const question = "Move these to another year?"
 const start_after_frost = garden_change(start: "Oct 16")
 

@@ -1,15 +1,16 @@
 import ./keys { clear, end, escape, home, left, mine, next_door, up }
+import ./samples { turnip }
 import ./visitor { Visitor }
 
 test "a asks whose the plant is, and then when it's sown" {
   var visitor = Visitor.in_long_season()
-  visitor.select("Turnip", "Purple Top White Globe")
+  visitor.select("Turnip", turnip)
   visitor.press("a")
   expect visitor.sees("Purple Top White Globe (Turnip)") and visitor.sees("m mine  n next door")
   visitor.press(mine)
   expect visitor.sees("Mine. When is it sown?") and visitor.sees("wintered")
   visitor.press("wintered\r")
-  expect visitor.growing() == ["Purple Top White Globe"] and visitor.sees("280 sq ft left")
+  expect visitor.growing() == [turnip] and visitor.sees("280 sq ft left")
   expect visitor.highlighted().starts_with("Purple Top") and not visitor.sees("When is it sown")
 }
 

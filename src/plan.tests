@@ -2,9 +2,10 @@ import random
 import time
 import ./basket { Garden }
 import ./calendar { Day, MonthDay, Season, Span }
-import ./catalog
 import ./form { Form }
-import ./samples { annual, basket_of, biennial, january_7_2027, may_to_october, plant }
+import ./samples {
+  annual, basket_of, biennial, entries_of, january_7_2027, may_to_october, plant, sample_varieties,
+}
 import ./variety { Variety }
 
 test "the plan has every choice, in the order that they're sown" {
@@ -116,7 +117,6 @@ test "growing plants follow the choices, in the order that they were entered" {
 // What follows reads the page as the gardener would, and checks it against the file's figures and
 // her answers. It shares no date arithmetic with the program.
 
-const sample: [u8] = embed "../catalog.csv"
 const months = ["Jan", "Feb", "Mar", "Apr", "May", "Jun", "Jul", "Aug", "Sep", "Oct", "Nov", "Dec"]
 
 // Reads "May 10, 2027".
@@ -161,7 +161,7 @@ test "whoever follows the printed page brings back ripe, true seed" (seed: u64) 
 test "so does she whose first choice fills the bed" { check_random_page(9029700945090903394) }
 
 fn check_random_page(seed: u64) {
-  var rng = random.new(seed), varieties = catalog.parse(sample.utf8_lossy())
+  var rng = random.new(seed), varieties = sample_varieties()
   (last, first, last_year, first_year) = climates[rng.below(climates.size)]
   space = 100 + rng.below(900)
   var basket = Basket.new(Form { answers: [last, first, "{space}", ""] }.garden(january_7_2027))
@@ -170,7 +170,7 @@ fn check_random_page(seed: u64) {
     basket.add(variety) catch _ {}
   }
 
-  entries = text(basket).split_text("\n\n").map(entry => Text(entry))
+  entries = entries_of(text(basket))
   expect entries[0].contains("Last frost {last}, {last_year}. First frost {first}, {first_year}.")
   expect entries[0].contains("of {space} sq ft")
 

@@ -1,8 +1,18 @@
 // Values that the other tests share.
 import ./basket { Basket, BedSpace, Garden }
 import ./calendar { Frosts, MonthDay, Season }
+import ./catalog
 import ./growing { Owner, Plant }
 import ./variety { Pollination, Species, Variety }
+
+pub const sample: [u8] = embed "../catalog.csv"
+
+// The sample's only turnip, which is a biennial of the same species as its rapini.
+pub const turnip = "Purple Top White Globe"
+
+pub fn sample_varieties() -> List<Variety> {
+  catalog.parse(sample.utf8_lossy()) catch e { panic("the sample is valid: {e}") }
+}
 
 pub fn species(name: Str) -> Species {
   Species.parse(name) catch _ { panic("that's a species") }
@@ -33,6 +43,11 @@ pub fn biennial(crop: Str, name: Str) -> Variety {
   Variety { ..annual(name, "Beta vulgaris"), crop, life: :biennial(60) }
 }
 
+// Corns that pollinate themselves, so that any number go together. The first is Heirloom 100.
+pub fn heirlooms(count: Size) -> List<Variety> {
+  List.filled_by(count, n => annual("Heirloom {n + 100}", pollination: :selfing))
+}
+
 // Both years' frosts end on their day 0, and begin again after this many days.
 pub fn season_of(frost_free_days: Int) -> Season {
   Season {
@@ -42,8 +57,14 @@ pub fn season_of(frost_free_days: Int) -> Season {
   }
 }
 
-pub fn basket_of(varieties: [Variety], frost_free_days: Int, space: BedSpace = 100) -> Basket {
-  var basket = Basket.new(Garden { season: season_of(frost_free_days), space })
+// The last frost is on January 1.
+pub fn basket_of(
+  varieties: [Variety],
+  frost_free_days: Int,
+  space: BedSpace = 100,
+  growing: [Plant] = [],
+) -> Basket {
+  var basket = Basket.new(Garden { season: season_of(frost_free_days), space, growing })
   for variety in varieties { basket.add(variety) }
   basket
 }
@@ -58,3 +79,6 @@ pub fn may_to_october() -> Season {
 pub fn plant(variety: Variety, answer: Str, owner: Owner = :mine) -> Plant {
   Plant.read(variety, owner, answer) catch mistake { panic("that's an answer: {mistake}") }
 }
+
+// The paragraphs of a printed plan: its heading, and one for each choice and growing plant.
+pub fn entries_of(page: Str) -> List<Text> { page.split_text("\n\n").map(entry => Text(entry)) }

@@ -2,20 +2,12 @@
 import ./keys {
   backspace, clear, delete, down, end, escape, garden_change, home, mine, next_door, right,
 }
-import ./samples { annual }
+import ./samples { annual, heirlooms, turnip }
 import ./variety { Variety }
 import ./visitor { Visitor }
 
-const turnip = "Purple Top White Globe"
-
 // Goes from the catalog to this row of the basket, and presses x.
 fn Visitor.remove_row(edit self, row: Size) { @press("\t" + home + down.repeat(row) + "x") }
-
-fn Visitor.is_sown(self, name: Str, days: Str) -> Bool {
-  @plan()
-    .split_text("\n\n")
-    .any(entry => entry.starts_with(name) and entry.contains("Sow      {days}"))
-}
 
 test "u brings a choice back to its place and its dates" {
   var visitor = Visitor.in_long_season()
@@ -231,10 +223,9 @@ test "u undoes nothing in the form or the questions, and is a letter where she t
 }
 
 test "at 80 by 24, a full basket scrolls to what came back, and long details leave room for it all" {
-  selfers = List.filled_by(30, n => annual("Heirloom {n + 100}", pollination: :selfing))
-  var visitor = Visitor.of(selfers + [annual("Open")])
+  var visitor = Visitor.of(heirlooms(30) + [annual("Open")])
   visitor.give_garden("Mar 1", "Nov 15", "900")
-  visitor.press(right + right + ("\r" + down).repeat(31))
+  visitor.choose_in_turn(31)
   visitor.remove_row(2)
   visitor.press(end + "\t")
   expect visitor.undo_line() == "u undo You removed Heirloom 102 (Corn)."
@@ -247,9 +238,9 @@ test "at 80 by 24, a full basket scrolls to what came back, and long details lea
 }
 
 test "a reason with too many names still gives their number, and leaves the catalog in view" {
-  selfers = List.filled_by(30, n => annual("Heirloom {n + 100}", pollination: :selfing))
-  var visitor =
-    Visitor.of([Variety { ..annual("Blooming"), flowering_days: 90, days_to_seed: 147 }] + selfers)
+  var visitor = Visitor.of(
+    [Variety { ..annual("Blooming"), flowering_days: 90, days_to_seed: 147 }] + heirlooms(30)
+  )
   visitor.give_garden("May 10", "Oct 5", "900")
   visitor.press(right + right + "\r\r" + (down + "\r").repeat(30) + home)
   expect visitor.undo_in_vain()
@@ -282,7 +273,7 @@ test "with another answer it's another plant, and the first comes back ahead of 
   expect visitor.undo_line().starts_with("u undo")
   visitor.press("u")
   expect visitor.growing().size == 2
-  expect visitor.plan().split_text("\n\n").get(2)?.contains("mine\n  Sown     Jun 20") == true
+  expect visitor.entries()[2].contains("mine\n  Sown     Jun 20")
 }
 
 test "one of two plants that are just alike comes back, unless she has entered it again" {

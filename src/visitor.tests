@@ -2,20 +2,16 @@
 import extra/term_ui as ui
 import extra/tui { Frame }
 import ./app { App }
-import ./catalog
 import ./keys { down, first_garden, garden_change, home, left, right }
 import ./plan
-import ./samples { january_7_2027 }
+import ./samples { entries_of, january_7_2027, sample_varieties }
 import ./variety { Variety }
 import ./view
-
-const sample: [u8] = embed "../catalog.csv"
 
 pub data Visitor { app: App, session: ui.Session }
 
 pub fn Visitor.new(columns: Int = 80, rows: Int = 24) -> Visitor {
-  varieties = catalog.parse(sample.utf8_lossy()) catch e { panic("the sample is valid: {e}") }
-  Visitor.of(varieties, columns, rows)
+  Visitor.of(sample_varieties(), columns, rows)
 }
 
 pub fn Visitor.of(take varieties: List<Variety>, columns: Int = 80, rows: Int = 24) -> Visitor {
@@ -70,6 +66,14 @@ pub fn Visitor.in_long_season(space: Str = "300") -> Visitor {
   visitor
 }
 
+// Has chosen a beet and a zucchini, which take 75 of her 200 square feet.
+pub fn Visitor.with_beet_and_zucchini() -> Visitor {
+  var visitor = Visitor.browsing()
+  visitor.choose("Beet", "Chioggia")
+  visitor.choose("Zucchini", "Black Beauty")
+  visitor
+}
+
 // Moves down the first column to this crop, and then across to its first variety.
 pub fn Visitor.go_to(edit self, crop: Str) {
   @press(left + left + home)
@@ -95,6 +99,12 @@ pub fn Visitor.select(edit self, crop: Str, name: Str) {
 pub fn Visitor.choose(edit self, crop: Str, name: Str) {
   @select(crop, name)
   @press("\r")
+}
+
+// Goes from the first column to its varieties, and tries to choose this many in turn. That leaves
+// the next one selected.
+pub fn Visitor.choose_in_turn(edit self, count: Size) {
+  @press(right + right + ("\r" + down).repeat(count))
 }
 
 // Enters a growing plant. `whose` is the key for it.
@@ -132,4 +142,15 @@ pub fn Visitor.undo_line(edit self) -> Text {
 pub fn Visitor.plan(self) -> Text {
   browser = @app.browser else panic("the garden was given")
   plan.text(browser.basket)
+}
+
+pub fn Visitor.entries(self) -> List<Text> { entries_of(@plan()) }
+
+// The plan's last entry for this variety.
+pub fn Visitor.entry(self, name: Str) -> Text {
+  @entries().last_where(entry => entry.starts_with(name)) else panic("{name} isn't in the plan")
+}
+
+pub fn Visitor.is_sown(self, name: Str, days: Str) -> Bool {
+  @entry(name).contains("Sow      {days}")
 }
