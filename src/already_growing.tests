@@ -138,7 +138,7 @@ test "her corn that's sown too early is at risk, and every corn clashes with it"
   expect not visitor.sees("ripe by") and not visitor.sees("won't ripen")
 }
 
-test "one whose first flower comes with the last frost or later is dated as usual" {
+test "an early annual whose first flower comes with the last frost or later is dated as usual" {
   (sown, dates) = each(
     ("Mar 7", "May 1-12, 2027\n  Seed     ripe by Jun 25, 2027"),
     ("Oct 14", "Dec 8-19, 2027\n  Seed     won't ripen before frost"),

@@ -42,13 +42,13 @@ test "an earlier choice moves to make way for a later one" {
   expect sowings(basket_of([bantam, slow], 128)) == [(27, 27), (0, 0)]
 }
 
-test "two that pollinate themselves are sown together" {
+test "two varieties that pollinate themselves are sown together" {
   beans = ["Provider", "Contender"].map(name => annual(name, "Phaseolus vulgaris", :selfing))
   expect sowings(basket_of(beans, 101)) == [(0, 0), (0, 0)]
   expect basket_of(beans, 101).refusal(annual("Open", "Phaseolus vulgaris", :insect)) == :clash
 }
 
-test "one that pollinates itself isn't sown late, if it can flower before the one that doesn't" {
+test "a self-pollinator isn't sown late, if it can flower before its rival" {
   early = Variety { ..annual("Early", pollination: :selfing), days_to_flower: 30 }
   open = Variety { ..annual("Open"), days_to_flower: 90 }
   basket = basket_of([early, annual("Middling", pollination: :selfing), open], 200)
@@ -127,8 +127,8 @@ test "removing a growing plant frees its days and its space" {
   expect sowings(basket) == [(0, 13)] and basket.space_left() == 90
 }
 
-// The model, which is written from the rules in NOTES.md, and tries every sowing day for
-// everything.
+// The model, which is written from the rules in README.md and NOTES.md, and tries every sowing day
+// for everything.
 
 data Sown { variety: Variety, day: Int }
 
@@ -241,7 +241,7 @@ test "the basket agrees with the model, whatever is added and removed" (seed: u6
   check_against_model(seed, plant_count: 0)
 }
 
-test "so it does beside growing plants" (seed: u64) {
+test "the basket agrees with the model beside growing plants" (seed: u64) {
   check_against_model(seed, plant_count: each(1, 2, 4))
 }
 

@@ -5,8 +5,8 @@ import ./growing { Owner, Plant }
 import ./samples { annual, plant, season_of }
 import ./variety { Area, Pollination }
 
-// The model, which is written from the ticket. The last thing that was removed never leaves its
-// list, but is hidden there.
+// The model, which is written from the rules for undoing in README.md and NOTES.md. The last thing
+// that was removed never leaves its list, but is hidden there.
 data Row { item: Item, is_hidden: Bool = false }
 
 data Model { rows: List<Row> = [], entered_since_removal: List<Item> = [] }

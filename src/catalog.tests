@@ -249,7 +249,7 @@ test "however a second species is joined to an epithet, the row is refused for i
   }
 }
 
-test "anything else after an epithet is ignored" {
+test "whatever follows an epithet is ignored, unless it joins a second species" {
   (first, name) = each(first_species)
   rest = each("xanthina", "orientalis", "andreana", "X. Li", "L.", "var. alba", "(x)", "+", "'Or'")
   for more in joints() + [""] {

@@ -42,7 +42,7 @@ test "a variety that has to be sown apart says from what" {
   expect visitor.sees("In your basket, and timed to flower apart from Golden Bantam (Corn).")
 }
 
-test "the other refusals give their numbers" {
+test "a variety that has no room, or can't ripen, is told what it needs" {
   var visitor = Visitor.browsing(space: "29")
   visitor.go_to("Beet")
   expect visitor.sees("It needs 30 sq ft, and you have 29 sq ft left.")

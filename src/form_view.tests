@@ -41,7 +41,7 @@ test "a garden that still suits the basket is taken at once" {
   expect visitor.sees(" 0 sq ft left") and visitor.chosen() == ["Chioggia", "Black Beauty"]
 }
 
-test "a garden that doesn't is taken only after x" {
+test "a garden that would cost a choice is taken only after x" {
   var visitor = Visitor.with_beet_and_zucchini()
   visitor.change_garden(space: "74")
   visitor.press("\r")
@@ -51,7 +51,7 @@ test "a garden that doesn't is taken only after x" {
   expect visitor.sees("44 sq ft left") and visitor.chosen() == ["Chioggia"]
 }
 
-test "a date that's typed over the question doesn't answer it" {
+test "a date that's typed over the question about her choices doesn't answer it" {
   var visitor = Visitor.with_beet_and_zucchini()
   visitor.change_garden(space: "74")
   visitor.change_garden("Oct 1", "May 30", "900")

@@ -19,7 +19,7 @@ test "a date is the last such day before the first frost" {
   expect full_date(sowing_day(date, season)) == meant
 }
 
-test "any other answer is refused with its reason" {
+test "an answer that doesn't suit the plant, or isn't a date, is refused with its reason" {
   owner = each(Owner.all)
   expect Plant.read(corn, owner, "wintered") fails Mistake.annual_wintered
   expect Plant.read(each(corn, beet), :mine, " ") fails Mistake.blank_of_mine
@@ -55,7 +55,7 @@ test "an annual isn't too early on the file's earliest day, and a biennial never
   expect ripe(plant(turnip, "Nov 20")) == "Jul 20, 2028"
 }
 
-test "one that's sown too early keeps any flowers that it would have after the first frost" {
+test "an annual that's sown too early keeps any flowers that it would have after the first frost" {
   expect flowers(plant(Variety { ..corn, flowering_days: 200 }, "Mar 1")) == "Apr 20-Nov 5, 2027"
 }
 

@@ -137,7 +137,7 @@ test "a misspelled species stops the program before it shows anything" {
   expect Log.lines.any(line => line.contains(`"Capsicum annum" on line 39`))
 }
 
-test "so does a group in place of an epithet" {
+test "a group in place of an epithet stops the program before it shows anything" {
   run_as_written()  // If the mistake were mended, the program would rightly keep running.
   Fs.files["catalog.csv"] = sample.replace("vulgaris subsp. cicla,Ford", "Leaf Beet Group,Ford")
   Stdin.after(1s, ctrl_c)

@@ -158,7 +158,9 @@ test "whoever follows the printed page brings back ripe, true seed" (seed: u64) 
 }
 
 // This draws a bed of 122 square feet, and first a pumpkin that takes 120.
-test "so does she whose first choice fills the bed" { check_random_page(9029700945090903394) }
+test "the printed page gives ripe, true seed when her first choice fills the bed" {
+  check_random_page(9029700945090903394)
+}
 
 fn check_random_page(seed: u64) {
   var rng = random.new(seed), varieties = sample_varieties()

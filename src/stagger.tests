@@ -34,7 +34,7 @@ test "a shared window doesn't wait for another that it has time to go before" {
   expect starts_of([sharing(0, 99, 10), sharing(2, 99, 30), alone(32, 99, 10)]) == [0, 2, 32]
 }
 
-test "the days that it frees go to the windows after it" {
+test "the days that a shared window frees by going first go to the windows after it" {
   slots = [sharing(3, 6, 2), alone(6, 11, 1), alone(9, 14, 5), sharing(2, 8, 4)]
   expect starts_of(slots) == [3, 6, 9, 2]
 }
@@ -48,7 +48,7 @@ test "one window too many is refused without trying every order" {
   expect starts_of(List.filled_by(46, i => alone(i, 352, 8))) is none
 }
 
-test "so is a shared window that has no gap left for it" {
+test "a shared window with no gap left for it is refused without trying every order" {
   crowd = List.filled_by(25, i => alone(0, 500 - (8 + i), 8 + i))
   expect starts_of(crowd) is not none
   expect starts_of(crowd + [sharing(0, 492, 8)]) is none

@@ -32,7 +32,7 @@ test "u brings a choice back to its place and its dates" {
   expect visitor.undo_line().is_empty()
 }
 
-test "so it does after Enter or Space in the catalog" {
+test "u brings back a choice that was put back by Enter or Space in the catalog" {
   var visitor = Visitor.in_long_season()
   visitor.choose("Cilantro", "Santo")
   visitor.choose("Dill", "Bouquet")
@@ -68,7 +68,7 @@ test "a growing plant comes back with her answers" {
     )
 }
 
-test "what she has done since stays done" {
+test "what she has done since a removal stays done after u" {
   var visitor = Visitor.in_long_season()
   visitor.choose("Arugula", "Astro")
   visitor.press("\r")
@@ -266,7 +266,7 @@ test "a plant that she has entered again isn't doubled" {
   expect visitor.plan().contains("Bed space: 30 sq ft of 300 sq ft.")
 }
 
-test "with another answer it's another plant, and the first comes back ahead of it" {
+test "a removed plant comes back ahead of one that was entered with another answer" {
   var visitor = with_beet_removed()
   (whose, sown) = each((mine, "Jun 21"), (next_door, "Jun 20"))
   visitor.enter("Beet", "Detroit Dark Red", whose, sown)

@@ -30,7 +30,7 @@ test "a new start doesn't move her turnip unless she agrees" {
   expect visitor.sees("May 1-Oct 15, 2027") and visitor.plan() == before
 }
 
-test "if she agrees it moves, and she can enter the real one as wintered" {
+test "her turnip moves a year if she agrees, and she can enter the real one as wintered" {
   var visitor = with_turnip()
   visitor.press(start_after_frost)
   expect visitor.sees(question)
@@ -43,7 +43,7 @@ test "if she agrees it moves, and she can enter the real one as wintered" {
   expect visitor.growing() == [turnip] and visitor.plan().contains("Sow      Apr 28-May 11, 2028")
 }
 
-test "if it would also cost a choice, nothing changes until she has agreed to both" {
+test "a garden that moves a plant and costs a choice waits until she has agreed to both" {
   var visitor = with_turnip()
   visitor.choose("Corn", "Golden Bantam")
   visitor.choose("Arugula", "Astro")
@@ -83,7 +83,7 @@ test "she isn't asked about a plant with no date, or one that she has removed" {
   expect visitor.growing().size == 3 and visitor.plan().contains("Sown     Jun 20, 2028")
 }
 
-test "a date that's typed over the question doesn't answer it" {
+test "a date that's typed over the question about another year doesn't answer it" {
   var visitor = with_turnip()
   before = visitor.plan()
   visitor.press(start_after_frost + garden_change("may 1", "July 30", "900") + "u")
@@ -137,7 +137,7 @@ test "in any garden, the plants that move are exactly those that she agreed to" 
   }
 }
 
-test "a list that's too long for the screen is counted, and all of it can be read" {
+test "plants that would move are counted, and can all be read, however long their list is" {
   var visitor = Visitor.in_long_season()
   visitor.go_to("Dill")
   for day in 1..=15 { visitor.press("anMay {day}\r") }
