@@ -2,7 +2,7 @@
 // costs a choice or overfills the bed are in newcomer_view.tests.
 import random
 import ./calendar { short_date }
-import ./keys { down, end, escape, left, mine, next_door, up }
+import ./keys { down, end, escape, home, left, mine, next_door, up }
 import ./samples { january_7_2027, turnip }
 import ./visitor { Visitor }
 
@@ -136,6 +136,50 @@ test "her corn that's sown too early is at risk, and every corn clashes with it"
   visitor.press("\t")
   expect visitor.details().contains(too_early) and visitor.details().contains("Flowers {flowers}.")
   expect not visitor.sees("ripe by") and not visitor.sees("won't ripen")
+}
+
+test "her corn that's sown too early is also warned of each plant that will cross with it" {
+  var visitor = Visitor.in_long_season()
+  visitor.enter("Corn", "Golden Bantam", mine, "Mar 6")
+  visitor.enter("Corn", "Painted Mountain", next_door, "May 15")
+  expect visitor.sees("✗ sown too early to date; will cross with Painted Mountain (Corn) ")
+
+  visitor.enter("Corn", "Bloody Butcher", next_door, "")
+  expect visitor.sees("✗ sown too early to date; will cross with 2 growing plants ")
+  expect visitor.sees("(1 at risk)")
+  visitor.press("\t" + home)
+  expect visitor.details().ends_with(
+    "It's sown too early to date. Seed at risk. Don't bring back its seed: it will cross with 2 growing plants. They are Painted Mountain (Corn) growing next door, Bloody Butcher (Corn) growing next door."
+  )
+
+  expect visitor.entry("Golden") == """
+    Golden Bantam (Corn), Zea mays
+      Whose    mine
+      Sown     Mar 6, 2027
+      Flowers  Apr 30-Oct 15, 2027
+      Note     sown too early to date, so it may flower on any of those days
+      Seed     at risk
+      Warning  don't bring back its seed: it will cross with Painted Mountain (Corn) growing next door
+      Warning  don't bring back its seed: it will cross with Bloody Butcher (Corn) growing next door
+    """
+}
+
+test "plants that are sown too early leave room for a biennial, and for a self-pollinator" {
+  var visitor = Visitor.in_long_season()
+  visitor.enter("Broccoli", "De Cicco", next_door, "Nov 20")
+  visitor.enter("Tomato", "Amish Paste", next_door, "Jan 15")
+  for (name, flowers) in [("De Cicco", "Feb 18-Oct 15"), ("Amish Paste", "Mar 31-Oct 15")] {
+    expect visitor.entry(name).contains("Flowers  {flowers}, 2027\n  Note     {too_early}")
+  }
+
+  expect is_clash(edit visitor, "Broccoli", "De Cicco")
+  expect is_clash(edit visitor, "Tomato", "Brandywine")
+
+  visitor.choose("Cabbage", "Early Jersey Wakefield")
+  visitor.choose("Tomato", "Cherokee Purple")
+  expect visitor.is_sown("Early Jersey Wakefield", "May 31-Jun 13, 2027")
+  expect visitor.is_sown("Cherokee Purple", "Mar 27-Apr 9, 2027")
+  expect not visitor.plan().contains("Careful")
 }
 
 test "an early annual whose first flower comes with the last frost or later is dated as usual" {

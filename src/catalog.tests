@@ -1,5 +1,5 @@
 import random
-import ./samples { annual, biennial, sample }
+import ./samples { annual, biennial, sample, sample_varieties }
 import ./variety { can_cross }
 
 const header = "crop,species,variety,pollination,first_year_days,sow_from,days_to_flower,"
@@ -66,6 +66,10 @@ test "a file that lacks a column is refused" {
 test "two columns can't share a name, even if they're ignored" {
   text = header.replace("\n", ",notes,{each("notes", " Notes")}\n") + bantam.replace("\n", ",,\n")
   expect complaint(text).contains("two columns have the same name")
+}
+
+test "several columns may have blank names" {
+  expect parse(sample.utf8_lossy().replace("\n", ",,\n")) == sample_varieties()
 }
 
 test "a file with no varieties is refused" {
@@ -316,6 +320,26 @@ test "a sign that's stuck to an epithet is named as the trouble" {
   said = complaint(refiled("Fordhook Giant", species))
   expect said.starts_with("line 16: ") and said.contains(sign) and not said.contains("in full")
   expect chard_crosses_beet("Beta vulgaris (Cicla Group)")
+}
+
+test "a species with two faults is refused for the one that matters more" {
+  (species, why) = each(
+    ("Beta sp x maritima", two_species),
+    (`"Beta vulgaris,x maritima"`, `a comma "," is stuck to the epithet`),
+    ("Beta Leaf Beet Group x maritima", "an epithet is written in small letters"),
+  )
+  said = complaint(refiled("Fordhook Giant", species))
+  expect said.starts_with("line 16: ") and said.contains(why)
+}
+
+test "a character of no width isn't a space in a species" {
+  expect complaint(refiled("Fordhook Giant", "Beta\u{200b}vulgaris"))
+    .starts_with("line 16: the species needs its genus and epithet in full")
+}
+
+test "a group's name in small letters is taken for an epithet, if more follows the word group" {
+  expect parse(refiled("Fordhook Giant", "Beta cicla group (chard)"))[14].species.name
+    == "Beta cicla"
 }
 
 // What comes of a file whose one row has this species.

@@ -52,6 +52,16 @@ test "a variety that has no room, or can't ripen, is told what it needs" {
   expect visitor.sees("can't ripen before your first frost")
 }
 
+test "a biennial that can't ripen is told what it needs in each year" {
+  var visitor = Visitor.new()
+  visitor.give_garden("May 1", "Oct 15", "300", start: "Aug 1")
+  visitor.press("ff")
+  visitor.select("Onion", "Red Wethersfield")
+  expect visitor.details().ends_with(
+    "Sown from 70 days before the last frost, it needs 150 days, and 115 next year. Its seed can't ripen before your first frost."
+  )
+}
+
 test "neither the screen nor the plan warns of two that flower a year apart" {
   var visitor = Visitor.new()
   visitor.give_garden("May 1", "Oct 15", "300")

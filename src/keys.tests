@@ -15,6 +15,12 @@ pub const ctrl_c = "\x03"
 // Ctrl-U, which empties the answer that's being typed.
 pub const clear = "\x15"
 
+// A press and a release of the left button. The screen's top left cell is column 0 of row 0.
+pub fn click(column: Size, row: Size) -> Text {
+  place = "{column + 1};{row + 1}"
+  "\x1b[<0;{place}M\x1b[<0;{place}m"
+}
+
 // The answers to whose a growing plant is.
 pub const mine = "m"
 pub const next_door = "n"

@@ -129,6 +129,15 @@ test "it says which line of the catalog is wrong" {
   expect main() == 1 and Log.lines.any(line => line.contains("line 2: the species needs its genus"))
 }
 
+test "a catalog that isn't UTF-8 is refused for that, and not for an earlier row" {
+  run_as_written()  // If the mistake were mended, the program would rightly keep running.
+  var damaged = sample.replace("Eruca", "E.")
+  damaged.insert(damaged.size - 1, 0xff)
+  Fs.files["catalog.csv"] = damaged
+  expect main() == 1 and Log.lines.any(line => line.contains("UTF-8 text"))
+  expect not Log.lines.any(line => line.contains("line"))
+}
+
 test "a misspelled species stops the program before it shows anything" {
   run_as_written()  // If the mistake were mended, the program would rightly keep running.
   Fs.files["catalog.csv"] = sample.replace("annuum,Jimmy", "annum,Jimmy")

@@ -74,6 +74,22 @@ test "a new plant that would cost a choice is entered only after x" {
     """)
 }
 
+test "only the question about a new plant says that it won't be entered" {
+  not_entered = "If you keep them, the plant isn't entered."
+  var visitor = Visitor.in_long_season()
+  visitor.choose("Tomato", "Amish Paste")
+  visitor.select("Tomato", "Brandywine")
+  visitor.press("a" + next_door)
+  expect visitor.sees("Give a date such as May 10, or")
+    and visitor.sees("leave it blank if you don't know.")
+  visitor.press("\r")
+  expect visitor.sees("│   Amish Paste (Tomato)") and visitor.sees(not_entered)
+
+  visitor.press(escape)
+  visitor.change_garden(space: "19")
+  expect visitor.sees("│   Amish Paste (Tomato)") and not visitor.sees(not_entered)
+}
+
 test "her own plants have to fit the bed, though they may push choices out of it" {
   var visitor = Visitor.in_long_season(space: "100")
   visitor.choose("Arugula", "Astro")

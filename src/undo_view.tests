@@ -174,6 +174,16 @@ test "a plant stays out if it would cost a later choice, or overfill the bed" {
   expect visitor.growing() == ["Chioggia"] and visitor.chosen().is_empty()
 }
 
+test "a plant that would cost several choices stays out, and they're counted and named" {
+  var visitor = Visitor.in_long_season()
+  visitor.enter("Tomato", "Brandywine", next_door, "")
+  visitor.remove_row(0)
+  visitor.choose("Tomato", "Amish Paste")
+  visitor.choose("Tomato", "Cherokee Purple")
+  expect visitor.undo_in_vain()
+    == "u undo Brandywine (Tomato) growing next door can't come back. With it, 2 of your choices would no longer stay true or fit. They are Amish Paste (Tomato), Cherokee Purple (Tomato)."
+}
+
 test "a choice that she has chosen again isn't doubled, and nor is a neighbor's plant" {
   var visitor = Visitor.in_long_season()
   visitor.choose("Arugula", "Astro")

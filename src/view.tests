@@ -1,6 +1,6 @@
 import random
 import ./calendar { short_date }
-import ./keys { choose_first, down, end, escape, garden_change, left, page_down, right, up }
+import ./keys { choose_first, click, down, end, escape, garden_change, left, page_down, right, up }
 import ./plan
 import ./planting { Planting, workable_days }
 import ./samples { annual, january_7_2027 }
@@ -160,4 +160,22 @@ test "every key is in the help at 80 columns" {
 
   visitor.press(choose_first + "\t")
   expect visitor.sees("x remove  a growing  tab catalog  f filter  s group  g garden  q print/quit")
+}
+
+test "a click selects a variety without choosing it, and doesn't answer a question" {
+  var visitor = Visitor.in_long_season()
+  visitor.go_to("Corn")
+  visitor.press(left + left)
+  visitor.click_on("Painted Mountain")
+  expect visitor.highlighted() == "Painted Mountain" and visitor.chosen().is_empty()
+  visitor.press("\r")
+  expect visitor.chosen() == ["Painted Mountain"]
+
+  visitor.change_garden(space: "19")
+  visitor.press(click(1, 1))
+  expect visitor.sees("Take these out")
+  visitor.press(escape)
+  visitor.press(escape)
+  expect visitor.is_sown("Painted Mountain", "May 1-14, 2027") and visitor.sees("250 sq ft left")
+  expect visitor.plan().contains("Bed space: 50 sq ft of 300 sq ft.")
 }

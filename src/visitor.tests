@@ -2,7 +2,7 @@
 import extra/term_ui as ui
 import extra/tui { Frame }
 import ./app { App }
-import ./keys { down, first_garden, garden_change, home, left, right }
+import ./keys { click, down, first_garden, garden_change, home, left, right }
 import ./plan
 import ./samples { entries_of, january_7_2027, sample_varieties }
 import ./variety { Variety }
@@ -50,6 +50,15 @@ pub fn Visitor.change_garden(
   start: Str? = none,
 ) {
   @press(garden_change(last_frost, first_frost, space, start))
+}
+
+// Clicks where this text is first shown.
+pub fn Visitor.click_on(edit self, text: Str) {
+  for row, line in @frame().text().lines() {
+    if line.cut_text(text) is (before, some(_)) { return @press(click(before.char_count(), row)) }
+  }
+
+  panic("{text} isn't shown")
 }
 
 // Starts in the catalog, with a season of 148 days.
