@@ -6,8 +6,9 @@ import ./calendar { Season, Span }
 import ./growing { Plant }
 import ./obstacles { Obstacle, can_clear, is_clear, starts_around }
 import ./planting { Planting, clear_days, is_in_flower, is_workable, workable_days }
+import ./species { Species }
 import ./stagger { Schedule, Slot }
-import ./variety { Area, Species, Variety, can_cross }
+import ./variety { Area, Variety, can_cross }
 
 pub type BedSpace = Area where it > 0
 

@@ -2,10 +2,8 @@
 import csv
 import unicode
 import ./slips { Slip, Spellings, are_one_slip_apart }
-import ./variety {
-  Days, Flaw, FrostOffset, PlantArea, PlantCount, Pollination, Species, Variety,
-  names_several_species,
-}
+import ./species { Flaw, Species, names_several_species }
+import ./variety { Days, FrostOffset, PlantArea, PlantCount, Pollination, Variety }
 
 type Name = Text
   where not it.is_blank(), "can't be blank",

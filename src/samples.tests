@@ -3,7 +3,8 @@ import ./basket { Basket, BedSpace, Garden }
 import ./calendar { Frosts, MonthDay, Season }
 import ./catalog
 import ./growing { Owner, Plant }
-import ./variety { Pollination, Species, Variety }
+import ./species { Species }
+import ./variety { Pollination, Variety }
 
 pub const sample: [u8] = embed "../catalog.csv"
 
@@ -14,7 +15,7 @@ pub fn sample_varieties() -> List<Variety> {
   catalog.parse(sample.utf8_lossy()) catch e { panic("the sample is valid: {e}") }
 }
 
-pub fn species(name: Str) -> Species {
+fn species_named(name: Str) -> Species {
   Species.parse(name) catch _ { panic("that's a species") }
 }
 
@@ -26,7 +27,7 @@ pub fn annual(
 ) -> Variety {
   Variety {
     crop: "Corn",
-    species: species(species_name),
+    species: species_named(species_name),
     name,
     pollination,
     life: :annual,

@@ -1,6 +1,6 @@
 // A misspelled species would match no other row, so its clashes would be missed. There's no list of
 // good names, so a misspelling is known by being one slip from another name in the file.
-import ./variety { Species }
+import ./species { Species }
 
 // A species, and the line on which it first appears.
 pub data Spelling { species: Species, line: Size }
