@@ -2,7 +2,7 @@
 import csv
 import unicode
 import ./slips { Slip, Spellings, are_one_slip_apart }
-import ./species { Flaw, Species, names_several_species }
+import ./species { Flaw, Species }
 import ./variety { Days, FrostOffset, PlantArea, PlantCount, Pollination, Variety }
 
 type Name = Text
@@ -25,24 +25,24 @@ data Row {
 
 Row is csv.Csv
 
-pub table Mistake | message: LogLine {
-  several_species | "a row can name only one species, but this names more than one"
-  pollination     | "the pollination must be self, insect or wind"
-  early_seed      | "days_to_seed must be more than days_to_flower"
-  repeated        | "this variety is already in the file"
+// What's wrong with one row.
+pub type Mistake = species(Flaw) | pollination | early_seed | repeated
+
+fn Mistake.message(self) -> LogLine {
+  match self {
+    :species(flaw) => flaw.message()
+    :pollination => "the pollination must be self, insect or wind"
+    :early_seed => "days_to_seed must be more than days_to_flower"
+    :repeated => "this variety is already in the file"
+  }
 }
 
-pub type CatalogError =
-  | in_row(line: Size, mistake: Mistake)
-  | in_species(line: Size, flaw: Flaw)
-  | misspelled(Slip)
-  | no_varieties
+pub type CatalogError = in_row(line: Size, mistake: Mistake) | misspelled(Slip) | no_varieties
 
 pub CatalogError is Shown {
   fn text(self) -> LogLine {
     match self {
-      :in_row(line, mistake) => "line {line}: {mistake.message}"
-      :in_species(line, flaw) => "line {line}: {flaw.message()}"
+      :in_row(line, mistake) => "line {line}: {mistake.message()}"
       :misspelled(Slip { earlier, later }) => "{earlier.species.name} on line {earlier.line} and {later.species.name} on line {later.line} are one slip apart, so one of them may be misspelled"
       :no_varieties => "it lists no varieties"
     }
@@ -66,13 +66,7 @@ pub fn parse(text: Str) -> List<Variety> {
     if reader.row.all(cell => cell.is_blank()) { continue }
 
     row = reader.decode<Row>(csv.RecordOptions { trim_cells: true })
-    variety = row.to_variety() catch e {
-      match e {
-        Mistake(mistake) => fail CatalogError.in_row(reader.line, mistake)
-        Flaw(flaw) => fail CatalogError.in_species(reader.line, flaw)
-      }
-    }
-
+    variety = row.to_variety() catch mistake { fail CatalogError.in_row(reader.line, mistake) }
     spellings.add(variety.species, reader.line) catch slip { fail CatalogError.misspelled(slip) }
     key = (unicode.name_key(variety.crop), variety.species.name, unicode.name_key(variety.name))
     if not seen.add(key) { fail CatalogError.in_row(reader.line, :repeated) }
@@ -84,8 +78,7 @@ pub fn parse(text: Str) -> List<Variety> {
 }
 
 fn Row.to_variety(self) -> Variety {
-  if names_several_species(@species) { fail Mistake.several_species }
-  species = Species.parse(@species)
+  species = Species.parse(@species) catch flaw { fail Mistake.species(flaw) }
   pollination = Pollination.all.first_where(habit => habit.word == @pollination.lower_ascii())
     else fail Mistake.pollination
   if @days_to_seed <= @days_to_flower { fail Mistake.early_seed }

@@ -28,7 +28,10 @@ test "a spreadsheet's file is read, with its own columns and empty rows" {
 test "the sample catalog is read" { expect parse(sample.utf8_lossy()).size == 57 }
 
 test "a mistake is reported with its line" {
-  expect parse(header + bantam.replace("Zea", "Z.")) fails CatalogError.in_species(2, :not_in_full)
+  expect parse(header + bantam.replace("Zea", "Z.")) fails CatalogError.in_row(
+    2,
+    :species(:not_in_full),
+  )
   expect parse(header + bantam.replace("wind", "")) fails CatalogError.in_row(2, :pollination)
   expect parse(header + bantam.replace("100", "50")) fails CatalogError.in_row(2, :early_seed)
   expect complaint(header + bantam + "\n" + bantam.upper_ascii())
@@ -38,7 +41,7 @@ test "a mistake is reported with its line" {
 test "chard that's filed with no epithet isn't taken for a stranger to beets" {
   beet = "Beet,Beta vulgaris,Chioggia,wind,55,45,35,35,110,20,1.5\n"
   chard = "Chard,Beta ssp cicla,Fordhook Giant,wind,60,30,30,35,110,20,2\n"
-  expect parse(header + beet + chard) fails CatalogError.in_species(3, :not_in_full)
+  expect parse(header + beet + chard) fails CatalogError.in_row(3, :species(:not_in_full))
 }
 
 test "a cell that's out of range is refused by its column" {

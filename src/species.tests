@@ -14,6 +14,11 @@ test "a hybrid's mark isn't taken for its epithet" {
   expect Species.parse(written).name == "Petunia hybrida"
 }
 
+test "an x after the epithet joins a second species, even to a hybrid" {
+  written = each("Cucurbita maxima x moschata", "Fragaria x ananassa×vesca")
+  expect Species.parse(written) fails Flaw.several_species
+}
+
 test "a name that could hide a clash is refused" {
   written = each("", "Beta", "B. vulgaris", "B vulgaris", "Beta sp.", "Beta spp", "Beta vulgarís")
   expect Species.parse(written) fails Flaw(_)
@@ -50,7 +55,9 @@ test "however a name is shortened, it's never taken for another species" {
     == full
 
   for name in shortened(genus, epithet, kind) {
-    for written in [name, name.upper_ascii(), name.replace(" ", " x ")] {
+    first_word = name.cut(' ').0
+    as_hybrid = "{first_word} x{name[first_word.size..]}"
+    for written in [name, name.upper_ascii(), as_hybrid, name.replace(" ", " x ")] {
       expect Species.parse(written) fails Flaw(_)
     }
   }
