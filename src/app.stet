@@ -1,9 +1,10 @@
 // The state of the interface, and what the gardener can do to it. It knows nothing about the
 // screen.
-import ./basket { Basket, Garden, Move }
+import ./basket { Basket, Move }
 import ./browser { Browser, Undo }
 import ./calendar { Day, Season }
 import ./form { Field, Form }
+import ./garden { Garden }
 import ./growing { Mistake, Owner, Plant }
 import ./planting { workable_days }
 import ./variety { Area, Variety }

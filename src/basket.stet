@@ -3,45 +3,16 @@
 part proofs/sowing, proofs/subsets
 
 import ./calendar { Season, Span }
+import ./garden {
+  Garden, Sowings, are_apart, avoids, can_save_all, first_flower, saves_all, space_needed,
+  space_of_mine,
+}
 import ./growing { Plant }
 import ./obstacles { Obstacle, can_clear, is_clear, starts_around }
 import ./planting { Planting, clear_days, is_in_flower, is_workable, workable_days }
 import ./species { Species }
 import ./stagger { Schedule, Slot }
 import ./variety { Area, Variety, can_cross }
-
-pub type BedSpace = Area where it > 0
-
-// What's growing, here or next door, is in the order that it was entered.
-pub data Garden { season: Season, space: BedSpace, growing: List<Plant> = [] }
-
-pub fn Garden.with_plant(self, plant: Plant) -> Garden {
-  Garden { ..self, growing: @growing + [plant] }
-}
-
-// How many growing plants are of this one's variety, and have the same answers.
-pub fn Garden.count_of(self, plant: Plant) -> Size { @growing.count(other => other == plant) }
-
-// What her own growing plants take, which may be more than she has.
-pub fn Garden.space_taken(self) -> Area {
-  claim result.units == space_of_mine(@growing)
-
-  @growing.sum(plant => plant.area())
-}
-
-// Returns the growing plants that this season would move to another year.
-pub fn Garden.shifted_by(self, season: Season) -> List<Plant> {
-  @growing.filter(plant => plant.changes_year(@season, season))
-}
-
-// Whether this growing plant is hers, and will cross or can't be counted on to ripen.
-pub fn Garden.loses_seed_of(self, index: Size) -> Bool {
-  require index < @growing.size
-
-  plant = @growing[index]
-  plant.owner is :mine
-    and (plant.ripe_by(@season) is none or growing.is_crossed(@growing, index, @season))
-}
 
 // How many days late a sowing may be. A species gets the most that its varieties can spare.
 const leeways = [13, 6, 2, 0]
@@ -92,46 +63,6 @@ spec fn ends_well_before(a: Planting, b: Planting, season: Season) -> Bool {
     <= first_flower(b.variety, season, b.sowing.first)
 }
 
-spec fn first_flower(variety: Variety, season: Season, sown: Int) -> Int {
-  variety.days_to_flower + if variety.life is :annual { sown } else { season.next_year.last }
-}
-
-// Whether a variety that's sown from `first` to `last` stays true beside this plant.
-spec fn avoids(variety: Variety, first: Int, last: Int, plant: Plant, season: Season) -> Bool {
-  variety.species != plant.variety.species
-    or (variety.pollination is :selfing and plant.variety.pollination is :selfing)
-    or if plant.flowering(season) is some(days) {
-      first_flower(variety, season, last) + variety.flowering_days + 7 <= days.first
-        or days.last + 7 < first_flower(variety, season, first)
-    } else {
-      true
-    }
-}
-
-spec fn Garden.is_safe(self, variety: Variety, first: Int, last: Int) -> Bool {
-  every plant in @growing { avoids(variety, first, last, plant, @season) }
-}
-
-// A day to sow each variety on.
-spec data Sowings { days: List<Int> }
-
-// Whether, sown on these days, every variety ripens and has a clear week between its flowers and
-// any that it can cross with, chosen or growing.
-spec fn saves_all(varieties: [Variety], garden: Garden, days: [Int]) -> Bool {
-  days.size == varieties.size and every i, a in varieties {
-    is_workable(a, garden.season, days[i])
-      and garden.is_safe(a, days[i], days[i])
-      and every j, b in varieties { i == j or are_apart(a, days[i], b, days[j], garden.season) }
-  }
-}
-
-spec fn are_apart(a: Variety, sown_a: Int, b: Variety, sown_b: Int, season: Season) -> Bool {
-  a.species != b.species
-    or (a.pollination is :selfing and b.pollination is :selfing)
-    or first_flower(a, season, sown_a) + a.flowering_days + 7 <= first_flower(b, season, sown_b)
-    or first_flower(b, season, sown_b) + b.flowering_days + 7 <= first_flower(a, season, sown_a)
-}
-
 // Whether there are days on which both would ripen, but not stay true.
 spec fn are_rivals(a: Variety, b: Variety, season: Season) -> Bool {
   a != b and any sown_a: Int {
@@ -148,32 +79,6 @@ spec fn is_growing_rival(variety: Variety, plant: Plant, season: Season) -> Bool
   any sown: Int {
     is_workable(variety, season, sown) and not avoids(variety, sown, sown, plant, season)
   }
-}
-
-spec fn can_save_all(varieties: [Variety], garden: Garden) -> Bool {
-  any sowings: Sowings { saves_all(varieties, garden, sowings.days) }
-}
-
-// Whether she could grow all of these together, and bring back true seed of each.
-pub spec fn Garden.suits(self, varieties: [Variety]) -> Bool {
-  can_save_all(varieties, self) and @has_room_for(varieties)
-}
-
-pub spec fn Garden.has_room_for(self, varieties: [Variety]) -> Bool {
-  space_needed(varieties) + space_of_mine(@growing) <= @space.units
-}
-
-// In hundredths of a square foot.
-spec fn space_needed(varieties: [Variety]) -> Int {
-  varieties.sum(each => each.area_per_plant.units * each.min_plants)
-}
-
-spec fn space_of_mine(plants: [Plant]) -> Int {
-  plants.sum(plant => if plant.owner is :mine {
-    plant.variety.area_per_plant.units * plant.variety.min_plants
-  } else {
-    0
-  })
 }
 
 pub spec fn Basket.chosen(self) -> [Variety] { @plantings.map(each => each.variety) }
@@ -316,7 +221,7 @@ fn Basket.clashes_with(self, variety: Variety) -> Bool {
   var wanted = @plantings.map(each => each.variety.species == variety.species)
   slots.push(slot_for(variety, season, 0))
   wanted.push(true)
-  taken = @garden.obstacles_for(variety.species)
+  taken = obstacles_for(@garden, variety.species)
 
   proof saved_varieties_stagger(
     slots,
@@ -506,13 +411,6 @@ pub fn Basket.moved_to(self, garden: Garden) -> Move {
   move
 }
 
-// Goes through the varieties in order, and keeps each that can be grown with those kept so far.
-pub spec fn Garden.kept_from(self, varieties: [Variety]) -> [Variety] {
-  last = varieties.last() else return []
-  earlier = @kept_from(varieties[..varieties.size - 1])
-  if @suits(earlier + [last]) { earlier + [last] } else { earlier }
-}
-
 // Gives new sowing days to the varieties of one species.
 fn replanned(plantings: [Planting], species: Species, garden: Garden) -> List<Planting> {
   spec varieties = plantings.map(each => each.variety)
@@ -533,7 +431,7 @@ fn replanned(plantings: [Planting], species: Species, garden: Garden) -> List<Pl
   }
 
   season = garden.season
-  taken = garden.obstacles_for(species)
+  taken = obstacles_for(garden, species)
   wanted = plantings.map(each => each.variety.species == species)
   for at, leeway in leeways {
     invariant at < leeways.size  // The last try has no leeway, so it can't fail.
@@ -588,9 +486,9 @@ fn slot_for(variety: Variety, season: Season, leeway: Size) -> Slot {
   }
 }
 
-fn Garden.obstacles_for(self, species: Species) -> List<Obstacle> {
-  @growing.filter_map(plant => if plant.variety.species == species {
-    obstacle_for(plant, @season)
+fn obstacles_for(garden: Garden, species: Species) -> List<Obstacle> {
+  garden.growing.filter_map(plant => if plant.variety.species == species {
+    obstacle_for(plant, garden.season)
   } else {
     none
   })

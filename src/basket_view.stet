@@ -2,9 +2,10 @@
 // follow the choices.
 import extra/term_ui as ui
 import extra/tui { Style }
-import ./basket { Basket, Garden }
+import ./basket { Basket }
 import ./browser { Browser }
 import ./chart { Chart, next_year_mark, this_year_mark }
+import ./garden { Garden }
 import ./growing { too_early_text }
 
 pub const list_name = "basket"

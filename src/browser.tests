@@ -1,6 +1,6 @@
 import random
-import ./basket { Garden }
 import ./calendar { short_date }
+import ./garden { Garden }
 import ./growing { Owner, Plant }
 import ./samples { annual, plant, season_of }
 import ./variety { Area, Pollination }

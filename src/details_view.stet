@@ -2,7 +2,8 @@
 // plant, it's what will come of its seed.
 import extra/term_ui as ui
 import extra/tui { Style }
-import ./basket { Basket, Garden, Refusal }
+import ./basket { Basket, Refusal }
+import ./garden { Garden }
 import ./growing { too_early_text }
 import ./planting { Planting, workable_days }
 import ./shelf_view

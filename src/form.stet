@@ -1,6 +1,6 @@
 // What the gardener types about her garden, and how it's read.
-import ./basket { BedSpace, Garden }
 import ./calendar { Day, MonthDay, Season }
+import ./garden { BedSpace, Garden }
 import ./variety { Area }
 
 pub table Field | label: Str          | placeholder: Str | advice: Str {

@@ -1,6 +1,7 @@
 // The page that the gardener takes home.
-import ./basket { Basket, Garden }
+import ./basket { Basket }
 import ./calendar { full_date, short_date }
+import ./garden { Garden }
 import ./growing { too_early_text }
 import ./planting { Planting }
 import ./variety { square_feet }

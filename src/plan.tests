@@ -1,8 +1,8 @@
 import random
 import time
-import ./basket { Garden }
 import ./calendar { Day, MonthDay, Season, Span }
 import ./form { Form }
+import ./garden { Garden }
 import ./samples {
   annual, basket_of, biennial, entries_of, january_7_2027, may_to_october, plant, sample_varieties,
 }

@@ -1,4 +1,4 @@
-import ./basket { Garden }
+import ./garden { Garden }
 import ./samples { annual, basket_of, biennial, plant, season_of }
 
 const bantam = annual("Bantam")

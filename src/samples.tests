@@ -1,7 +1,8 @@
 // Values that the other tests share.
-import ./basket { Basket, BedSpace, Garden }
+import ./basket { Basket }
 import ./calendar { Frosts, MonthDay, Season }
 import ./catalog
+import ./garden { BedSpace, Garden }
 import ./growing { Owner, Plant }
 import ./species { Species }
 import ./variety { Pollination, Variety }

@@ -44,7 +44,7 @@ proof fn saved_varieties_stagger(
   spec season = garden.season
 
   require are_slots_for(slots, wanted, varieties, species, season)
-  require taken == garden.obstacles_for(species)
+  require taken == obstacles_for(garden, species)
 
   claim if can_save_all(varieties, garden) { can_clear(slots, wanted, taken) }
 
@@ -69,7 +69,7 @@ proof fn staggered_varieties_are_saved(
   spec varieties = basket.chosen() + [variety]
 
   require are_slots_for(slots, wanted, varieties, variety.species, season)
-  require taken == basket.garden.obstacles_for(variety.species)
+  require taken == obstacles_for(basket.garden, variety.species)
   require is_clear(slots, wanted, taken, starts)
 
   claim can_save_all(varieties, basket.garden)
