@@ -1,11 +1,12 @@
 // The state of the interface, and what the gardener can do to it. It knows nothing about the
 // screen.
-import ./basket { Basket, Move }
+import ./basket { Basket }
 import ./browser { Browser, Undo }
 import ./calendar { Day, Season }
 import ./form { Field, Form }
 import ./garden { Garden }
 import ./growing { Mistake, Owner, Plant }
+import ./move { Move }
 import ./planting { workable_days }
 import ./variety { Area, Variety }
 
@@ -114,7 +115,7 @@ pub fn App.submit_form(edit self, today: Day) {
     return
   }
 
-  move = browser.basket.moved_to(garden)
+  move = Move.new(browser.basket, garden)
   if move.dropped.is_empty() and move.shifted.is_empty() {
     @settle_in(move.basket)
   } else {
@@ -176,7 +177,7 @@ pub fn App.submit_plant(edit self) {
   }
 
   @newcomer = none
-  move = browser.basket.moved_to(garden)
+  move = Move.new(browser.basket, garden)
   if move.dropped.is_empty() { @settle_in(move.basket) } else { @pending_move = move }
 }
 

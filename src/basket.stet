@@ -38,7 +38,7 @@ pub type Basket { pub readonly garden: Garden, pub readonly plantings: List<Plan
     @garden.is_safe(each.variety, each.sowing.first, each.sowing.last)
   }
 
-spec fn has_no_repeats(varieties: [Variety]) -> Bool {
+pub spec fn has_no_repeats(varieties: [Variety]) -> Bool {
   every i in 0..varieties.size {
     every j in 0..i { varieties[i] != varieties[j] }
   }
@@ -155,8 +155,6 @@ pub fn Basket.new(garden: Garden) -> Basket {
 
   Basket { garden, plantings: [] }
 }
-
-pub fn Basket.varieties(self) -> List<Variety> { @plantings.map(each => each.variety) }
 
 pub fn Basket.position_of(self, variety: Variety) -> Size? {
   @plantings.find_where(each => each.variety == variety)
@@ -347,68 +345,6 @@ pub fn Basket.remove_plant(edit self, index: Size) {
     @plantings.map(each => each.sowing.first),
   )
   @plantings = replanned(@plantings, removed.variety.species, @garden)
-}
-
-// A basket in another garden, the varieties that couldn't come along, and the growing plants that
-// are sown in another year there.
-pub data Move { basket: Basket, dropped: List<Variety>, shifted: List<Plant> }
-
-// Whether `dropped` names exactly what's missing from the earlier basket, and the rest is in order.
-pub spec fn Move.is_made_from(self, earlier: Basket) -> Bool {
-  @basket.chosen() == earlier.chosen().filter(variety => not @dropped.has(variety))
-    and every lost in @dropped { earlier.chosen().has(lost) }
-}
-
-// Keeps whatever still suits. Where two no longer go together, the one that was chosen first stays.
-pub fn Basket.moved_to(self, garden: Garden) -> Move {
-  proved require garden.has_room_for([])
-  claim result.basket.garden == garden
-  claim result.basket.plantings.size + result.dropped.size == @plantings.size
-  claim result.basket.chosen() == garden.kept_from(@chosen())
-  claim result.is_made_from(self)
-  claim result.shifted == @garden.shifted_by(garden.season)
-
-  // She loses nothing if it would all still grow, and nothing that could be put back.
-  claim result.dropped.is_empty() == garden.suits(@chosen())
-  claim every lost in result.dropped { not garden.suits(result.basket.chosen() + [lost]) }
-
-  var move = Move {
-    basket: Basket.new(garden),
-    dropped: [],
-    shifted: @garden.shifted_by(garden.season),
-  }
-
-  for at, each in @plantings {
-    spec done = @chosen()[..at]
-
-    // So far, the move is what the claims above ask for the choices that are done.
-    invariant move.basket.chosen() == garden.kept_from(done)
-    invariant move.basket.chosen() == done.filter(variety => not move.dropped.has(variety))
-    invariant every lost in move.dropped { not garden.suits(move.basket.chosen() + [lost]) }
-
-    spec kept = move.basket.chosen()
-    spec dropped = move.dropped
-    proof fewer_suit_too(garden, kept + [each.variety], @chosen())
-    prove every lost in dropped { not garden.suits(kept + [each.variety] + [lost]) } by {
-      fewer_suit_too(garden, kept + [lost], kept + [each.variety] + [lost])
-    }
-
-    move.basket.add(each.variety) catch _ { move.dropped.push(each.variety) }
-    prove done.filter(variety => not move.dropped.has(variety)) == kept by {
-      filter_same(
-        done,
-        variety => not move.dropped.has(variety),
-        variety => not dropped.has(variety),
-      )
-    }
-  }
-
-  proof shows_all_can_be_saved(
-    move.basket.chosen(),
-    garden,
-    move.basket.plantings.map(each => each.sowing.first),
-  )
-  move
 }
 
 // Gives new sowing days to the varieties of one species.

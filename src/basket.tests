@@ -1,7 +1,7 @@
 import random
 import ./calendar { MonthDay, date_of, short_date }
 import ./growing { Owner }
-import ./samples { annual, basket_of, biennial, plant, season_of }
+import ./samples { annual, basket_of, biennial, plant, season_of, varieties_in }
 import ./variety { Pollination }
 
 const bantam = annual("Bantam")
@@ -22,7 +22,7 @@ test "a variety gets two weeks to be sown in, or as long as the frost allows" {
 test "chard clashes with beets, however long the season is" {
   var basket = basket_of([beet], 300)
   expect basket.add(chard) fails Refusal.clash
-  expect basket.varieties() == [beet]
+  expect varieties_in(basket) == [beet]
 }
 
 test "a biennial doesn't clash with an annual that flowered the year before" {
@@ -73,7 +73,7 @@ test "a variety can't be chosen twice" {
 test "removing a variety frees its days and its space" {
   var basket = basket_of([bantam, evergreen], 128)
   basket.remove(0)
-  expect basket.varieties() == [evergreen] and sowings(basket) == [(0, 13)]
+  expect varieties_in(basket) == [evergreen] and sowings(basket) == [(0, 13)]
   expect basket.space_left() == 90
 }
 
@@ -83,18 +83,6 @@ test "a variety that's inserted is dated as if it had been chosen in that order"
   expect basket == basket_of([bantam, evergreen, beet], 200)
   expect sowings(basket)[..2] == [(0, 13), (40, 53)]
   expect basket.insert(1, chard) fails Refusal.clash
-}
-
-test "in another garden, the earlier choices stay and the rest are named" {
-  basket = basket_of([bantam, evergreen, beet], 200)
-  longer = basket.moved_to(Garden { season: season_of(300), space: 30 })
-  expect longer.basket.varieties() == [bantam, evergreen, beet] and longer.dropped.is_empty()
-
-  shorter = basket.moved_to(Garden { season: season_of(110), space: 30 })
-  expect shorter.basket.varieties() == [bantam, beet] and shorter.dropped == [evergreen]
-
-  smaller = basket.moved_to(Garden { season: season_of(200), space: 19 })
-  expect smaller.basket.varieties() == [bantam] and smaller.dropped == [evergreen, beet]
 }
 
 test "a choice is dated around a growing plant, even one of its own name" {
@@ -274,7 +262,7 @@ fn check_against_model(seed: u64, plant_count: Size) {
       }
     }
 
-    expect basket.varieties() == chosen
+    expect varieties_in(basket) == chosen
   }
 
   // Growing plants are warned of exactly when the model has them cross.

@@ -2,6 +2,7 @@ import random
 import ./calendar { short_date }
 import ./garden { Garden }
 import ./growing { Owner, Plant }
+import ./move { Move }
 import ./samples { annual, plant, season_of }
 import ./variety { Area, Pollination }
 
@@ -68,7 +69,7 @@ fn random_garden(edit rng: random.Rng, growing: [Plant]) -> Garden {
 // Gives up whatever the garden costs. Returns false if her plants alone wouldn't fit.
 fn move_both(edit browser: Browser, edit model: Model, garden: Garden) -> Bool {
   if garden.space_taken() > garden.space { return false }
-  move = browser.basket.moved_to(garden)
+  move = Move.new(browser.basket, garden)
   model.rows.retain(
     row => row.is_hidden or not (row.item is :choice(each) and move.dropped.has(each))
   )

@@ -2,10 +2,10 @@
 import extra/term_ui as ui
 import extra/tui { Style }
 import ./app { App }
-import ./basket { Move }
 import ./calendar { Day, Span }
 import ./form { Field }
 import ./garden { Garden }
+import ./move { Move }
 import ./variety { square_feet }
 
 pub fn show(edit app: App, today: Day) {

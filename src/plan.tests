@@ -5,6 +5,7 @@ import ./form { Form }
 import ./garden { Garden }
 import ./samples {
   annual, basket_of, biennial, entries_of, january_7_2027, may_to_october, plant, sample_varieties,
+  varieties_in,
 }
 import ./variety { Variety }
 
@@ -211,7 +212,7 @@ fn check_random_page(seed: u64) {
   titles = printed.map(((variety, _)) => variety.title())
   is_full = varieties.all(variety => variety.area() > basket.space_left())
   expect (titles.size > 1 or is_full)
-    and titles.sorted() == basket.varieties().map(each => each.title()).sorted()
+    and titles.sorted() == varieties_in(basket).map(each => each.title()).sorted()
   expect printed.sum(((variety, _)) => variety.area_per_plant * variety.min_plants)
     <= basket.garden.space
 }

@@ -1,6 +1,7 @@
 // Something that the gardener took out of her basket, and how it's brought back.
 import ./basket { Basket, Refusal, basket_suits_its_garden, inserted, no_wish_is_refused }
 import ./growing { Plant }
+import ./move { Move }
 import ./variety { Area, Variety }
 
 pub type Item = choice(Variety) | plant(Plant)
@@ -76,7 +77,7 @@ pub fn Removal.undone_in(self, basket: Basket) -> Basket {
       var garden = copy basket.garden
       garden.growing.insert(@place, plant)
       if garden.space_taken() > garden.space { fail Hindrance.too_large(garden.space_taken()) }
-      move = basket.moved_to(garden)
+      move = Move.new(basket, garden)
       if not move.dropped.is_empty() { fail Hindrance.would_cost(move.dropped) }
       move.basket
     }

@@ -1,5 +1,6 @@
 import ./garden { Garden }
-import ./samples { annual, basket_of, biennial, plant, season_of }
+import ./move { Move }
+import ./samples { annual, basket_of, biennial, plant, season_of, varieties_in }
 
 const bantam = annual("Bantam")
 const evergreen = annual("Evergreen")
@@ -27,7 +28,7 @@ test "a choice is refused as it would be from the catalog" {
 test "a plant comes back in its place, and the choices are dated around it" {
   (first, second) = (plant(evergreen, "Jan 1"), plant(beet, "wintered"))
   garden = Garden { season: season_of(200), space: 30, growing: [second] }
-  basket = basket_of([bantam], 200).moved_to(garden).basket
+  basket = Move.new(basket_of([bantam], 200), garden).basket
   restored = Removal { item: :plant(first), place: 0 }.undone_in(basket)
   expect restored.garden.growing == [first, second]
   expect basket.plantings[0].sowing.first == 0 and restored.plantings[0].sowing.first == 27
@@ -45,8 +46,8 @@ test "a plant stays out if it would overfill the bed or cost a choice" {
 test "a choice's place moves up only for those ahead of it that a new garden leaves out" {
   (place, later_place) = each((0, 0), (1, 1), (2, 1), (3, 2))
   from = basket_of([bantam, evergreen, dill], 200)
-  to = from.moved_to(Garden { season: season_of(110), space: 100 }).basket
+  to = Move.new(from, Garden { season: season_of(110), space: 100 }).basket
   var removal = Removal { item: :choice(beet), place }
   removal.follow_move(from, to)
-  expect to.varieties() == [bantam, dill] and removal.place == later_place
+  expect varieties_in(to) == [bantam, dill] and removal.place == later_place
 }

@@ -71,6 +71,8 @@ pub fn basket_of(
   basket
 }
 
+pub fn varieties_in(basket: Basket) -> List<Variety> { basket.plantings.map(each => each.variety) }
+
 pub const january_7_2027 = 20_825
 
 // May 1 to October 15, 2027.

@@ -3,7 +3,7 @@ import ./calendar { short_date }
 import ./keys { choose_first, click, down, end, escape, garden_change, left, page_down, right, up }
 import ./plan
 import ./planting { Planting, workable_days }
-import ./samples { annual, january_7_2027 }
+import ./samples { annual, january_7_2027, varieties_in }
 import ./variety { Variety, square_feet }
 import ./visitor { Visitor }
 
@@ -102,7 +102,7 @@ test "whatever is pressed, the catalog and the plan agree with the basket" (seed
   page = plan.text(browser.basket)
   expect page.count("  Sow ") == browser.basket.plantings.size
   expect page.count("  Whose ") == visitor.growing().size
-  expect browser.basket.varieties().all(variety => page.contains("\n{variety.title()}"))
+  expect varieties_in(browser.basket).all(variety => page.contains("\n{variety.title()}"))
 }
 
 test "in any season, a variety's dates and figures are shown in full" (seed: u64) {

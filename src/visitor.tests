@@ -4,7 +4,7 @@ import extra/tui { Frame }
 import ./app { App }
 import ./keys { click, down, first_garden, garden_change, home, left, right }
 import ./plan
-import ./samples { entries_of, january_7_2027, sample_varieties }
+import ./samples { entries_of, january_7_2027, sample_varieties, varieties_in }
 import ./variety { Variety }
 import ./view
 
@@ -131,7 +131,7 @@ pub fn Visitor.highlighted(edit self) -> Text {
 
 pub fn Visitor.chosen(self) -> List<Text> {
   browser = @app.browser else return []
-  browser.basket.varieties().map(variety => variety.name)
+  varieties_in(browser.basket).map(variety => variety.name)
 }
 
 // The rows between the catalog and the basket, as one line.

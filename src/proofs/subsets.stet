@@ -12,7 +12,7 @@ proof fn fewer_need_less_space(fewer: [Variety], all: [Variety]) {
   }
 }
 
-proof fn fewer_suit_too(garden: Garden, fewer: [Variety], all: [Variety]) {
+pub proof fn fewer_suit_too(garden: Garden, fewer: [Variety], all: [Variety]) {
   require has_no_repeats(fewer), every each in fewer { all.has(each) }
   claim if garden.suits(all) { garden.suits(fewer) }
 
