@@ -14,8 +14,8 @@ import ./variety { Area, Variety }
 pub data App {
   catalog: Frozen<List<Variety>>,
   form: Form = Form {},
-  // The field that was wrong when the form was last submitted.
-  wrong_field: Field? = none,
+  // Why the form was refused, when it was last submitted.
+  form_problem: FormProblem? = none,
   // This is none until the garden has been described.
   browser: Browser? = none,
   // While the garden is being changed, the answers to go back to.
@@ -27,6 +27,17 @@ pub data App {
   pending_move: Move? = none,
   // What came of the last key, if that was for undoing.
   last_undo: Undo? = none,
+}
+
+// `needed` is what her growing plants take.
+pub type FormProblem = unreadable(Field) | too_small(needed: Area)
+
+// The answer that she has to change.
+pub fn FormProblem.field(self) -> Field {
+  match self {
+    :unreadable(field) => field
+    :too_small(_) => :space
+  }
 }
 
 pub data Newcomer {
@@ -62,7 +73,7 @@ spec fn App.keeps_years_of(self, earlier: App) -> Bool {
 }
 
 // The garden that's in the form, with all that's growing. Fails as `Form.garden` does.
-pub fn App.typed_garden(self, today: Day) -> Garden {
+fn App.typed_garden(self, today: Day) -> Garden {
   Garden { ..@form.garden(today), growing: @growing() }
 }
 
@@ -80,7 +91,7 @@ pub fn App.submit_form(edit self, today: Day) {
   }
 
   // The garden that she typed is either taken, or offered along with exactly what it would cost.
-  claim if @wrong_field is none {
+  claim if @form_problem is none {
     @browser is some(browser)
       and (@form.describes(browser.basket.garden, today)
         or (@pending_move is some(move)
@@ -97,19 +108,19 @@ pub fn App.submit_form(edit self, today: Day) {
     not move.dropped.is_empty() or not move.shifted.is_empty()
   }
 
-  claim (@wrong_field is none) == (@typed_garden(today) returns typed and typed.has_room_for([]))
+  claim (@form_problem is none) == (@typed_garden(today) returns typed and typed.has_room_for([]))
 
   garden = @typed_garden(today) catch field {
-    @wrong_field = field
+    @form_problem = :unreadable(field)
     return
   }
 
-  if garden.space_taken() > garden.space {
-    @wrong_field = :space
+  if garden.is_overfilled() {
+    @form_problem = :too_small(garden.space_taken())
     return
   }
 
-  @wrong_field = none
+  @form_problem = none
   browser = @browser else {
     @browser = Browser.new(@catalog, Basket.new(garden))
     return
@@ -135,7 +146,7 @@ pub fn App.cancel_change(edit self) {
   claim @chosen() == (old self).chosen() and @keeps_years_of(old self)
 
   if @earlier_form.take() is some(earlier) { @form = earlier }
-  @wrong_field = none
+  @form_problem = none
 }
 
 // Enters the plant that she's being asked about, unless it's refused or would cost her a choice.
@@ -171,7 +182,7 @@ pub fn App.submit_plant(edit self) {
   }
 
   garden = browser.basket.garden.with_plant(plant)
-  if garden.space_taken() > garden.space {
+  if garden.is_overfilled() {
     newcomer.objection = :too_large(garden.space_taken())
     return
   }

@@ -1,7 +1,7 @@
 // The screen that asks about the garden.
 import extra/term_ui as ui
 import extra/tui { Style }
-import ./app { App }
+import ./app { App, FormProblem }
 import ./calendar { Day, Span }
 import ./form { Field }
 import ./garden { Garden }
@@ -91,13 +91,13 @@ fn question(edit app: App, field: Field, today: Day) {
     }
   })
 
-  if ui.has_changed("typed {field.name}", app.form.answers[Int(field)]) { app.wrong_field = none }
+  if ui.has_changed("typed {field.name}", app.form.answers[Int(field)]) { app.form_problem = none }
 }
 
 fn go_on_from(edit app: App, field: Field, today: Day) {
   if Field.all.get(Int(field) + 1) is some(next) { return ui.focus(next.name) }
   app.submit_form(today)
-  if app.wrong_field is some(wrong) { ui.focus(wrong.name) }
+  if app.form_problem is some(problem) { ui.focus(problem.field().name) }
 }
 
 fn move_focus(step: Int) {
@@ -106,8 +106,8 @@ fn move_focus(step: Int) {
 }
 
 fn feedback(app: App, today: Day) {
-  if app.wrong_field is some(wrong) {
-    return ui.text(advice(app, wrong, today), style: Style { color: :red })
+  if app.form_problem is some(problem) {
+    return ui.text(advice(problem), style: Style { color: :red })
   }
 
   // An answer that's still being typed isn't a mistake yet.
@@ -115,10 +115,12 @@ fn feedback(app: App, today: Day) {
   preview(app, garden)
 }
 
-// If every answer can be read, it's the space that's too small.
-fn advice(app: App, wrong: Field, today: Day) -> Text {
-  garden = app.typed_garden(today) catch _ { return wrong.advice }
-  "Your growing plants need {square_feet(garden.space_taken())}, so give at least that much."
+fn advice(problem: FormProblem) -> Text {
+  match problem {
+    :unreadable(field) => field.advice
+    :too_small(needed) =>
+      "Your growing plants need {square_feet(needed)}, so give at least that much."
+  }
 }
 
 // Shows the season as it was understood, so that she'll notice if her dates are the wrong way

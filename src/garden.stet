@@ -25,6 +25,13 @@ pub fn Garden.space_taken(self) -> Area {
   @growing.sum(plant => plant.area())
 }
 
+// Whether her own growing plants need more than the bed has, even with nothing chosen.
+pub fn Garden.is_overfilled(self) -> Bool {
+  claim result == not @has_room_for([])
+
+  @space_taken() > @space
+}
+
 // Returns the growing plants that this season would move to another year.
 pub fn Garden.shifted_by(self, season: Season) -> List<Plant> {
   @growing.filter(plant => plant.changes_year(@season, season))

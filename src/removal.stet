@@ -76,7 +76,7 @@ pub fn Removal.undone_in(self, basket: Basket) -> Basket {
 
       var garden = copy basket.garden
       garden.growing.insert(@place, plant)
-      if garden.space_taken() > garden.space { fail Hindrance.too_large(garden.space_taken()) }
+      if garden.is_overfilled() { fail Hindrance.too_large(garden.space_taken()) }
       move = Move.new(basket, garden)
       if not move.dropped.is_empty() { fail Hindrance.would_cost(move.dropped) }
       move.basket
