@@ -64,6 +64,16 @@ test "a garden that moves a plant and costs a choice waits until she has agreed 
   expect visitor.chosen() == ["Golden Bantam"] and visitor.plan().contains("Sown     Jul 1, 2028")
 }
 
+test "agreeing to the first question leaves the move as it was" {
+  var visitor = with_turnip()
+  visitor.choose("Corn", "Golden Bantam")
+  visitor.change_garden(space: "20", start: "Oct 16")
+  first = visitor.app.proposal else panic("she's asked")
+  visitor.press("x")
+  expect first.question is :shifted_plants and visitor.app.proposal?.question == :dropped_choices
+  expect visitor.app.proposal?.move == first.move
+}
+
 test "a new first frost can move a neighbor's plant back a year, and a new last frost can't" {
   var visitor = Visitor.in_long_season()
   visitor.enter("Corn", "Golden Bantam", next_door, "Oct 14")
@@ -115,7 +125,7 @@ test "in any garden, the plants that move are exactly those that she agreed to" 
       start: start,
     )
     shown = if visitor.sees(question) { visitor.frame().text() } else { Text() }
-    while visitor.app.pending_move is not none and rng.below(4) > 0 {
+    while visitor.app.proposal is not none and rng.below(4) > 0 {
       expect visitor.plan() == plan
       visitor.press("x")
     }

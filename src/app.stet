@@ -22,9 +22,8 @@ pub data App {
   earlier_form: Form? = none,
   // The growing plant that she's being asked about.
   newcomer: Newcomer? = none,
-  // A new garden or plant that waits for her to agree. She's asked about any plants that it shifts
-  // to another year, and then about any choices that it drops.
-  pending_move: Move? = none,
+  // A new garden or plant that waits for her to agree.
+  proposal: Proposal? = none,
   // What came of the last key, if that was for undoing.
   last_undo: Undo? = none,
 }
@@ -49,6 +48,21 @@ pub data Newcomer {
 }
 
 pub type Objection = unreadable(Mistake) | too_large(needed: Area)
+
+// A move, and the question about it that she has yet to answer.
+pub data Proposal { move: Move, question: Question }
+
+// She's asked about any plants that a move shifts to another year, and then about any choices that
+// it drops.
+pub type Question = shifted_plants | dropped_choices
+
+// Returns the question that comes after this one, or the first if none has been answered. Returns
+// none when there's nothing left to ask.
+fn next_question(move: Move, answered: Question?) -> Question? {
+  if answered is none and not move.shifted.is_empty() { return :shifted_plants }
+  if answered != :dropped_choices and not move.dropped.is_empty() { return :dropped_choices }
+  none
+}
 
 pub fn App.new(take catalog: List<Variety>) -> App { App { catalog: Frozen.of(catalog) } }
 
@@ -86,7 +100,7 @@ pub fn App.submit_form(edit self, today: Day) {
 
   // Growing plants all stay, whether or not she does.
   claim @growing() == (old self).growing()
-  claim if old @pending_move is none and @pending_move is some(move) {
+  claim if old @proposal is none and @proposal?.move is some(move) {
     move.basket.garden.growing == @growing()
   }
 
@@ -94,7 +108,8 @@ pub fn App.submit_form(edit self, today: Day) {
   claim if @form_problem is none {
     @browser is some(browser)
       and (@form.describes(browser.basket.garden, today)
-        or (@pending_move is some(move)
+        or (@proposal is some(Proposal { move, question })
+          and (question is :dropped_choices) == move.shifted.is_empty()
           and @form.describes(move.basket.garden, today)
           and move.basket.chosen() == move.basket.garden.kept_from(browser.basket.chosen())
           and move.is_made_from(browser.basket)
@@ -103,9 +118,10 @@ pub fn App.submit_form(edit self, today: Day) {
           )))
   }
 
-  // She isn't asked if it would cost no choice and move no plant.
-  claim if old @pending_move is none and @pending_move is some(move) {
-    not move.dropped.is_empty() or not move.shifted.is_empty()
+  // She isn't asked if it would cost no choice and move no plant. Any plants are asked about first.
+  claim if old @proposal is none and @proposal is some(Proposal { move, question }) {
+    (not move.dropped.is_empty() or not move.shifted.is_empty())
+      and (question is :dropped_choices) == move.shifted.is_empty()
   }
 
   claim (@form_problem is none) == (@typed_garden(today) returns typed and typed.has_room_for([]))
@@ -126,12 +142,7 @@ pub fn App.submit_form(edit self, today: Day) {
     return
   }
 
-  move = Move.new(browser.basket, garden)
-  if move.dropped.is_empty() and move.shifted.is_empty() {
-    @settle_in(move.basket)
-  } else {
-    @pending_move = move
-  }
+  @ask_or_settle(Move.new(browser.basket, garden))
 }
 
 pub fn App.change_garden(edit self) {
@@ -165,7 +176,7 @@ pub fn App.submit_plant(edit self) {
       @browser is some(browser) and browser.basket.garden == garden
     } else {
       @browser == old @browser
-        and @pending_move is some(move)
+        and @proposal is some(Proposal { move, question: :dropped_choices })
         and move.basket.garden == garden
         and move.basket.chosen() == garden.kept_from(before.basket.chosen())
         and move.is_made_from(before.basket)
@@ -188,31 +199,39 @@ pub fn App.submit_plant(edit self) {
   }
 
   @newcomer = none
-  move = Move.new(browser.basket, garden)
-  if move.dropped.is_empty() { @settle_in(move.basket) } else { @pending_move = move }
+  @ask_or_settle(Move.new(browser.basket, garden))
 }
 
 // Agrees to the question that she's being asked. Nothing changes while another is still to come.
-pub fn App.confirm_move(edit self) {
-  claim if old @pending_move is some(move) and old @browser is not none {
-    if move.shifted.is_empty() or move.dropped.is_empty() {
-      @browser is some(browser) and browser.basket == move.basket and @pending_move is none
+pub fn App.agree(edit self) {
+  claim if old @proposal is some(Proposal { move, question }) and old @browser is not none {
+    if question is :dropped_choices or move.dropped.is_empty() {
+      @browser is some(browser) and browser.basket == move.basket and @proposal is none
     } else {
-      @browser == old @browser and @pending_move == Move { ..move, shifted: [] }
+      @browser == old @browser and @proposal == Proposal { move, question: :dropped_choices }
     }
   } else {
     @browser == old @browser
   }
 
-  move = @pending_move.take() else return
-  if move.shifted.is_empty() or move.dropped.is_empty() {
-    @settle_in(move.basket)
-  } else {
-    @pending_move = Move { ..move, shifted: [] }
-  }
+  Proposal { move, question } = @proposal.take() else return
+  @ask_or_settle(move, answered: question)
 }
 
-fn App.settle_in(edit self, take basket: Basket) {
-  if edit @browser is some(browser) { browser.replace_basket(basket) }
+// Drops the move, and with it whatever she had agreed to.
+pub fn App.decline(edit self) {
+  claim @browser == old @browser and @proposal is none
+
+  @proposal = none
+}
+
+// Asks her the next question about this move, or makes it if there's none.
+fn App.ask_or_settle(edit self, take move: Move, answered: Question? = none) {
+  if next_question(move, answered) is some(question) {
+    @proposal = Proposal { move, question }
+    return
+  }
+
+  if edit @browser is some(browser) { browser.replace_basket(take move.basket) }
   @earlier_form = none
 }

@@ -5,7 +5,6 @@ import ./app { App, FormProblem }
 import ./calendar { Day, Span }
 import ./form { Field }
 import ./garden { Garden }
-import ./move { Move }
 import ./variety { square_feet }
 
 pub fn show(edit app: App, today: Day) {
@@ -25,53 +24,6 @@ pub fn show(edit app: App, today: Day) {
   if ui.is_pressed(:escape) {
     if app.is_changing_garden() { app.cancel_change() } else { ui.quit() }
   }
-
-  confirm_move(edit app)
-}
-
-pub fn confirm_move(edit app: App) {
-  move = app.pending_move else return
-  if move.shifted.is_empty() {
-    confirm_losses(edit app, move)
-  } else {
-    confirm_years(edit app, move)
-  }
-}
-
-fn confirm_years(edit app: App, move: Move) {
-  from = app.browser?.basket.garden.season else panic("plants are entered in a garden")
-  to = move.basket.garden.season
-  ui.dialog("years", "Move these to another year?", width: :fixed(64), () => {
-    answer_keys(edit app, "move them", "go back")
-    ui.text(
-      "A biennial from the season before should be entered as wintered. So after the move, remove it and enter it again."
-    )
-    ui.text(
-      "{move.shifted.size.with_noun("growing plant", "growing plants")} would move to another year:"
-    )
-    for plant in move.shifted {
-      ui.label("  {plant.title()}")
-      ui.label("    from {plant.sowing_text(from)} to {plant.sowing_text(to)}")
-    }
-  })
-}
-
-fn confirm_losses(edit app: App, move: Move) {
-  titles = move.dropped.map(variety => variety.title())
-  ui.dialog("losses", "Take these out of your basket?", () => {
-    answer_keys(edit app, "take them out", "keep them")
-    if not app.is_changing_garden() { ui.text("If you keep them, the plant isn't entered.") }
-    ui.text("{titles.size} of your choices would no longer ripen, stay true or fit:")
-    for title in titles { ui.label("  {title}") }
-  })
-}
-
-// A long list runs off the screen, so a question has its keys and its count before that.
-fn answer_keys(edit app: App, agree: Str, decline: Str) {
-  // This is the basket's key for removing. A y could come from someone who's still typing "May".
-  if ui.is_pressed(:char('x'), help: agree) { app.confirm_move() }
-  if ui.is_pressed(:escape, help: decline) { app.pending_move = none }
-  ui.key_help()
 }
 
 fn question(edit app: App, field: Field, today: Day) {

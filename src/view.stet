@@ -9,14 +9,24 @@ import ./calendar { Day, Span }
 import ./details_view
 import ./form_view
 import ./newcomer_view
+import ./proposal_view
 import ./shelf_view
 import ./undo_view
 import ./variety { Variety, square_feet }
 
 // This runs again after every key, so it changes the state only inside a handler.
 pub fn show(edit app: App, today: Day) {
-  if app.is_changing_garden() { return form_view.show(edit app, today) }
-  edit browser = app.browser else return form_view.show(edit app, today)
+  if app.browser is none or app.is_changing_garden() {
+    form_view.show(edit app, today)
+  } else {
+    browse(edit app)
+  }
+
+  proposal_view.show(edit app)
+}
+
+fn browse(edit app: App) {
+  edit browser = app.browser else panic("the garden has been described")
   header(browser.basket)
   shelf_view.show(edit browser)
   details(browser)
@@ -24,7 +34,7 @@ pub fn show(edit app: App, today: Day) {
   undo_view.show(browser, edit app.last_undo)
   key_help()
 
-  if app.newcomer is none and app.pending_move is none { switch_on_tab() }
+  if app.newcomer is none and app.proposal is none { switch_on_tab() }
   if ui.is_pressed(:char('f')) { browser.next_filter() }
   if ui.is_pressed(:char('s')) { browser.regroup() }
   if ui.is_pressed(:char('u')) { app.last_undo = browser.undo() }
@@ -36,7 +46,6 @@ pub fn show(edit app: App, today: Day) {
   if ui.is_pressed(:char('q')) { ui.quit() }
 
   newcomer_view.show(edit app)
-  form_view.confirm_move(edit app)
 }
 
 fn header(basket: Basket) {

@@ -41,7 +41,7 @@ const gardens: List<Text> = [
 fn press_checked(edit visitor: Visitor, key: Str) {
   before = visitor.chosen()
   was_on_form = visitor.app.is_changing_garden()
-  question = visitor.app.pending_move.map(move => move.dropped.map(variety => variety.name))
+  question = visitor.app.proposal.map(asked => asked.move.dropped.map(variety => variety.name))
   plants = visitor.growing()
   is_browsing = not was_on_form and question is none and visitor.app.newcomer is none
   visitor.press(key)
@@ -68,7 +68,7 @@ fn press_checked(edit visitor: Visitor, key: Str) {
 fn type_garden(edit visitor: Visitor, garden: Str) {
   before = visitor.chosen()
   is_asking = visitor.app.is_changing_garden() or visitor.app.newcomer is not none
-  may_overrun = is_asking and visitor.app.pending_move is none
+  may_overrun = is_asking and visitor.app.proposal is none
   for char in garden.chars { press_checked(edit visitor, "{char}") }
   if not may_overrun { expect visitor.chosen() == before }
 }
