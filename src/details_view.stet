@@ -8,6 +8,7 @@ import ./growing { too_early_text }
 import ./planting { Planting, workable_days }
 import ./shelf_view
 import ./variety { Variety, square_feet }
+import ./wording { Titles }
 
 // A long list of rivals takes more rows, but leaves the catalog some on a screen of 24.
 const min_rows = 4
@@ -68,37 +69,17 @@ fn time_needed(variety: Variety) -> Text {
   }
 }
 
-// A long list runs out of rows, so a verdict counts the plants, and their names come last. This
-// returns those two parts, for a list that begins with this many choices.
-pub fn counted(titles: [Text], choice_count: Size) -> (Text, Text) {
-  if titles is [only] { return (only, Text()) }
-
-  plant_count = titles.size - choice_count
-  var counts = List<Text>()
-  if choice_count > 0 { counts.push("{choice_count} of your choices") }
-  if plant_count > 0 {
-    counts.push(plant_count.with_noun("growing plant", "growing plants"))
-  }
-
-  (counts.join(" and "), " They are {titles.join(", ")}.")
-}
-
-// Returns the two parts for a variety's rivals. The first is empty if it has none.
-pub fn counted_rivals(variety: Variety, basket: Basket) -> (Text, Text) {
-  choices = basket.rivals(variety).map(rival => rival.title())
-  counted(choices + basket.growing_rivals(variety).map(rival => rival.title()), choices.size)
-}
-
 fn verdict(variety: Variety, refusal: Refusal?, basket: Basket) -> Text {
-  (rivals, names) = counted_rivals(variety, basket)
+  rivals = Titles.of_rivals(variety, basket)
   match refusal {
-    none if rivals.is_empty() => "You can add this. Nothing in your basket would cross with it."
-    none => "You can add this. It will be timed to flower apart from {rivals}.{names}"
-    some(:already_chosen) if rivals.is_empty() => "In your basket."
-    some(:already_chosen) => "In your basket, and timed to flower apart from {rivals}.{names}"
-    some(:clash) => "Would cross with {rivals}, also {variety.species.name}. No sowing dates keep their flowers apart.{names}"
-    some(:no_room) => "It needs {square_feet(variety.area())}, and you have {square_feet(basket.space_left())} left."
-    some(:too_slow) => "Its seed can't ripen before your first frost."
+    none if rivals.count() == 0 => "You can add this. Nothing in your basket would cross with it."
+    none => "You can add this. It will be timed to flower apart from {rivals.summary()}.{rivals.listing()}"
+    some(:already_chosen) if rivals.count() == 0 => "In your basket."
+    some(:already_chosen) =>
+      "In your basket, and timed to flower apart from {rivals.summary()}.{rivals.listing()}"
+    some(:clash) => "Would cross with {rivals.summary()}, also {variety.species.name}. No sowing dates keep their flowers apart.{rivals.listing()}"
+    some(:no_room) => wording.no_room(variety, basket)
+    some(:too_slow) => wording.too_slow
   }
 }
 
@@ -110,6 +91,6 @@ fn plant_verdict(garden: Garden, index: Size) -> Text {
   titles = growing.crossing(garden.growing, index, garden.season).map(other => other.title())
   if titles.is_empty() { return seed }
 
-  (others, names) = counted(titles, 0)
-  "{seed} Don't bring back its seed: it will cross with {others}.{names}"
+  others = Titles { plants: titles }
+  "{seed} Don't bring back its seed: it will cross with {others.summary()}.{others.listing()}"
 }

@@ -3,7 +3,8 @@ import extra/term_ui as ui
 import extra/tui { Style }
 import ./app { App, Newcomer, Objection }
 import ./growing { Owner }
-import ./variety { Variety, square_feet }
+import ./variety { Variety }
+import ./wording
 
 pub fn show(edit app: App) {
   edit newcomer = app.newcomer else return
@@ -66,7 +67,6 @@ fn hint(variety: Variety, owner: Owner) -> Str {
 fn reason(objection: Objection) -> Text {
   match objection {
     :unreadable(mistake) => mistake.advice
-    :too_large(needed) =>
-      "Your growing plants would need {square_feet(needed)}, which is more than your bed has."
+    :too_large(needed) => wording.overfilled(needed)
   }
 }

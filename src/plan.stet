@@ -5,6 +5,7 @@ import ./garden { Garden }
 import ./growing { too_early_text }
 import ./planting { Planting }
 import ./variety { square_feet }
+import ./wording { Titles }
 
 // Lists the basket in the order that it's sown, and then what's already growing.
 pub fn text(basket: Basket) -> Text {
@@ -50,9 +51,7 @@ fn entry(planting: Planting, basket: Basket) -> Text {
   lines.push("  Flowers  {planting.flowering(season).dates()}")
   lines.push("  Seed     ripe by {full_date(planting.ripe_by(season))}")
 
-  rivals = basket.rivals(variety).map(rival => rival.title())
-    + basket.growing_rivals(variety).map(rival => rival.title())
-  for title in rivals {
+  for title in Titles.of_rivals(variety, basket).all() {
     lines.push("  Careful  keep to these dates, or it may cross with {title}")
   }
 

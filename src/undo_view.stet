@@ -3,9 +3,8 @@ import extra/term_ui as ui
 import extra/tui { Style }
 import ./basket { Basket }
 import ./browser { Browser, Undo }
-import ./details_view
 import ./removal { Hindrance, Item }
-import ./variety { square_feet }
+import ./wording { Titles }
 
 // A long list of names ends a reason, and is cut short here.
 const max_rows = 3
@@ -53,17 +52,16 @@ fn report(undo: Undo, basket: Basket) -> Text {
 fn reason(hindrance: Hindrance, basket: Basket) -> Text {
   match hindrance {
     :refused(_, :already_chosen) | :entered_again => "It's already in your basket."
-    :refused(_, :too_slow) => "Its seed can't ripen before your first frost."
-    :refused(variety, :no_room) => "It needs {square_feet(variety.area())}, and you have {square_feet(basket.space_left())} left."
+    :refused(_, :too_slow) => wording.too_slow
+    :refused(variety, :no_room) => wording.no_room(variety, basket)
     :refused(variety, :clash) => {
-      (rivals, names) = details_view.counted_rivals(variety, basket)
-      "It would cross with {rivals}.{names}"
+      rivals = Titles.of_rivals(variety, basket)
+      "It would cross with {rivals.summary()}.{rivals.listing()}"
     }
-    :too_large(needed) =>
-      "Your growing plants would need {square_feet(needed)}, which is more than your bed has."
-    :would_cost(lost) => {
-      (choices, names) = details_view.counted(lost.map(variety => variety.title()), lost.size)
-      "With it, {choices} would no longer stay true or fit.{names}"
+    :too_large(needed) => wording.overfilled(needed)
+    :would_cost(dropped) => {
+      choices = Titles { choices: dropped.map(variety => variety.title()) }
+      "With it, {choices.summary()} would no longer stay true or fit.{choices.listing()}"
     }
   }
 }
