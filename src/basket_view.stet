@@ -7,6 +7,7 @@ import ./browser { Browser }
 import ./chart { Chart, next_year_mark, this_year_mark }
 import ./garden { Garden }
 import ./growing { too_early_text }
+import ./planting { Planting }
 
 pub const list_name = "basket"
 
@@ -30,7 +31,7 @@ pub fn show(edit browser: Browser) {
     title(browser.basket),
     height: :percent(36),
     padding: (1, 0),
-    () => ui.with_size((columns, _) => plantings(edit browser, columns)),
+    () => ui.with_size((columns, _) => rows(edit browser, columns)),
   )
 }
 
@@ -51,19 +52,15 @@ fn title(basket: Basket) -> Text {
   "Basket of {count} + {garden.growing.size} growing{warning}: {this_year_mark} flowers this season, {next_year_mark} the next"
 }
 
-fn plantings(edit browser: Browser, columns: Size) {
+fn rows(edit browser: Browser, columns: Size) {
   basket = browser.basket
   widths = widths_for(basket, columns)
   chart = Chart.new(basket.plantings, basket.garden.season, widths.shared, basket.garden.growing)
   ui.row(gap: 1, style: Style { dim: true }, () => cells("Variety", "Sow", chart.months(), widths))
 
-  row = ui.list(list_name, browser.row_count(), browser.basket_row, i => {
-    planting = basket.plantings.get(i)
-      else return growing_row(basket.garden, i - basket.plantings.size, chart, widths)
-    ui.row(
-      gap: 1,
-      () => cells(planting.variety.title(), planting.sowing.dates(), chart.bar(planting), widths),
-    )
+  row = ui.list(list_name, browser.row_count(), browser.basket_row, i => match browser.row_at(i) {
+    :choice(index) => choice_row(basket.plantings[index], chart, widths)
+    :plant(index) => growing_row(basket.garden, index, chart, widths)
   })
 
   browser.move_in_basket(row)
@@ -71,6 +68,13 @@ fn plantings(edit browser: Browser, columns: Size) {
   if ui.is_pressed(:char('x')) or ui.is_pressed(:delete) or ui.is_pressed(:backspace) {
     browser.remove_basket_row()
   }
+}
+
+fn choice_row(planting: Planting, chart: Chart, widths: Widths) {
+  ui.row(
+    gap: 1,
+    () => cells(planting.variety.title(), planting.sowing.dates(), chart.bar(planting), widths),
+  )
 }
 
 // One of hers has a second line, for its verdicts. So does any that's sown too early.

@@ -5,7 +5,7 @@ import ./shelf { Entry, Filter, Grouping, Shelf }
 import ./variety { Variety }
 
 // The shelf is made again after each change to the basket, the filter or the grouping. `cursor` is
-// a position on it, unless it's empty. The basket's rows are the choices, then the growing plants.
+// a position on it, unless it's empty.
 pub type Browser {
   catalog: Frozen<List<Variety>>,
   pub readonly basket: Basket,
@@ -16,6 +16,9 @@ pub type Browser {
   // The last one, until it's been undone.
   pub readonly removal: Removal? = none,
 }
+
+// What's on a row of the basket, by its index among the choices or among the growing plants.
+pub type BasketRow = choice(Size) | plant(Size)
 
 pub type Undo = nothing_removed | brought_back(Item) | hindered(Item, Hindrance)
 
@@ -70,9 +73,21 @@ pub fn Browser.toggle_selected(edit self) {
 
 pub fn Browser.row_count(self) -> Int { @basket.plantings.size + @basket.garden.growing.size }
 
-// Returns the index of the growing plant on the basket's selected row, if there's one there.
-pub fn Browser.selected_plant(self) -> Size? {
-  if @basket_row < @row_count() { Size.of(@basket_row - @basket.plantings.size) } else { none }
+// The basket's rows are the choices, and then the growing plants.
+pub fn Browser.row_at(self, row: Size) -> BasketRow {
+  require row < @row_count()
+  claim match result {
+    :choice(index) => index == row and index < @basket.plantings.size
+    :plant(index) => @basket.plantings.size + index == row
+  }
+
+  choice_count = @basket.plantings.size
+  if row < choice_count { :choice(row) } else { :plant(row - choice_count) }
+}
+
+// Returns none if the basket is empty.
+pub fn Browser.selected_row(self) -> BasketRow? {
+  if @basket_row < @row_count() { @row_at(@basket_row) } else { none }
 }
 
 pub fn Browser.move_in_basket(edit self, row: Size) {
@@ -83,7 +98,7 @@ pub fn Browser.move_in_basket(edit self, row: Size) {
 
 pub fn Browser.remove_basket_row(edit self) {
   require @basket_row < @row_count()
-  claim if (old self).selected_plant() is some(index) {
+  claim if (old self).selected_row() is some(:plant(index)) {
     @basket.garden.growing == (old @basket).garden.growing.without(index)
       and @basket.chosen() == (old @basket).chosen()
   } else {
@@ -98,7 +113,10 @@ pub fn Browser.remove_basket_row(edit self) {
     removal.twins + 1 == (old @basket).garden.growing.count(other => other == plant)
   }
 
-  if @selected_plant() is some(index) { @remove_plant(index) } else { @remove_choice(@basket_row) }
+  match @row_at(@basket_row) {
+    :choice(index) => @remove_choice(index)
+    :plant(index) => @remove_plant(index)
+  }
 }
 
 fn Browser.remove_choice(edit self, index: Size) {

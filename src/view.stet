@@ -2,7 +2,7 @@
 import extra/term_ui as ui
 import extra/tui { Style }
 import ./app { App, Newcomer }
-import ./basket { Basket }
+import ./basket { Basket, Refusal }
 import ./basket_view
 import ./browser { Browser }
 import ./calendar { Day, Span }
@@ -38,7 +38,7 @@ fn browse(edit app: App) {
   if ui.is_pressed(:char('f')) { browser.next_filter() }
   if ui.is_pressed(:char('s')) { browser.regroup() }
   if ui.is_pressed(:char('u')) { app.last_undo = browser.undo() }
-  if ui.is_pressed(:char('a')) and described(browser) is some(variety) {
+  if ui.is_pressed(:char('a')) and described_variety(browser) is some(variety) {
     app.newcomer = Newcomer { variety }
   }
 
@@ -57,27 +57,35 @@ fn header(basket: Basket) {
   })
 }
 
-// Describes the selection of whichever list has the focus.
+// What's described below the catalog. A growing plant is given by its index.
+type Subject = variety(Variety, Refusal?) | plant(Size)
+
+// Returns the selection of whichever list has the focus.
+fn subject(browser: Browser) -> Subject? {
+  if ui.has_focus(basket_view.list_name) and browser.selected_row() is some(row) {
+    return match row {
+      :choice(index) => :variety(browser.basket.plantings[index].variety, :already_chosen)
+      :plant(index) => :plant(index)
+    }
+  }
+
+  entry = try browser.selected()
+  :variety(entry.variety, entry.refusal)
+}
+
 fn details(browser: Browser) {
-  basket = browser.basket
-  if ui.has_focus(basket_view.list_name)
-      and basket.plantings.get(browser.basket_row) is some(planting) {
-    details_view.show(planting.variety, :already_chosen, basket)
-  } else if ui.has_focus(basket_view.list_name) and browser.selected_plant() is some(index) {
-    details_view.show_plant(basket.garden, index)
-  } else if browser.selected() is some(entry) {
-    details_view.show(entry.variety, entry.refusal, basket)
+  match subject(browser) {
+    none => {}
+    some(:variety(variety, refusal)) => details_view.show(variety, refusal, browser.basket)
+    some(:plant(index)) => details_view.show_plant(browser.basket.garden, index)
   }
 }
 
-fn described(browser: Browser) -> Variety? {
-  basket = browser.basket
-  if ui.has_focus(basket_view.list_name) {
-    if basket.plantings.get(browser.basket_row) is some(planting) { return planting.variety }
-    if browser.selected_plant() is some(index) { return basket.garden.growing[index].variety }
+fn described_variety(browser: Browser) -> Variety? {
+  match try subject(browser) {
+    :variety(variety, _) => variety
+    :plant(index) => browser.basket.garden.growing[index].variety
   }
-
-  browser.selected()?.variety
 }
 
 fn key_help() {
