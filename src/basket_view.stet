@@ -6,7 +6,8 @@ import ./basket { Basket }
 import ./browser { Browser }
 import ./chart { Chart, next_year_mark, this_year_mark }
 import ./garden { Garden }
-import ./growing { too_early_text }
+import ./growing
+import ./plant_text
 import ./planting { Planting }
 
 pub const list_name = "basket"
@@ -86,18 +87,18 @@ fn growing_row(garden: Garden, index: Size, chart: Chart, widths: Widths) {
       gap: 1,
       () => cells(
         plant.variety.title(),
-        plant.whose_and_when(season),
+        plant_text.whose_and_when(plant, season),
         chart.growing_bar(plant),
         widths,
       ),
     )
     is_too_early = plant.is_too_early_to_date(season)
     if plant.owner is not :mine {
-      if is_too_early { ui.label("  {too_early_text}") }
+      if is_too_early { ui.label("  {plant_text.too_early}") }
       return
     }
 
-    verdict = if is_too_early { Text(too_early_text) } else { plant.seed_text(season) }
+    verdict = if is_too_early { Text(plant_text.too_early) } else { plant_text.seed(plant, season) }
     crossing = growing.crossing(garden.growing, index, season)
     warning = match crossing {
       [] => Text()
@@ -117,7 +118,7 @@ fn widths_for(basket: Basket, columns: Size) -> Widths {
   var sowing = min_sowing_columns
   for planting in basket.plantings { sowing = max(sowing, planting.sowing.dates().size) }
   for plant in basket.garden.growing {
-    sowing = max(sowing, plant.whose_and_when(basket.garden.season).size)
+    sowing = max(sowing, plant_text.whose_and_when(plant, basket.garden.season).size)
   }
 
   // The gaps and a scrollbar take three columns.

@@ -4,7 +4,8 @@ import extra/term_ui as ui
 import extra/tui { Style }
 import ./basket { Basket, Refusal }
 import ./garden { Garden }
-import ./growing { too_early_text }
+import ./growing
+import ./plant_text
 import ./planting { Planting, workable_days }
 import ./shelf_view
 import ./variety { Variety, square_feet }
@@ -22,10 +23,15 @@ pub fn show(variety: Variety, refusal: Refusal?, basket: Basket) {
 pub fn show_plant(garden: Garden, index: Size) {
   plant = garden.growing[index]
   season = garden.season
-  caution = if plant.is_too_early_to_date(season) { "It's {too_early_text}. " } else { Text() }
+  caution = if plant.is_too_early_to_date(season) {
+    "It's {plant_text.too_early}. "
+  } else {
+    Text()
+  }
+
   layout(
     facts(plant.variety),
-    "{plant.whose_and_when(season)}. Flowers {plant.flowering_text(season)}.",
+    "{plant_text.whose_and_when(plant, season)}. Flowers {plant_text.flowering(plant, season)}.",
     caution + plant_verdict(garden, index),
     if garden.loses_seed_of(index) { Style { color: :red } } else { Style {} },
   )
@@ -87,8 +93,9 @@ fn plant_verdict(garden: Garden, index: Size) -> Text {
   plant = garden.growing[index]
   if plant.owner is not :mine { return "It takes none of your space." }
 
-  seed = "Seed {plant.seed_text(garden.season)}."
-  titles = growing.crossing(garden.growing, index, garden.season).map(other => other.title())
+  seed = "Seed {plant_text.seed(plant, garden.season)}."
+  titles =
+    growing.crossing(garden.growing, index, garden.season).map(other => plant_text.title(other))
   if titles.is_empty() { return seed }
 
   others = Titles { plants: titles }

@@ -1,13 +1,10 @@
 // A plant that's already growing, in her garden or next door. It keeps her answers and not its
 // dates, so that they're read again for whatever season she gives.
-import ./calendar { Day, MonthDay, Season, Span, date_of, full_date }
+import ./calendar { Day, MonthDay, Season, Span, date_of }
 import ./planting { Planting, clear_days, is_in_flower, is_ripe }
 import ./variety { Area, Variety, can_cross }
 
-pub table Owner | title: Str  | place: Str {
-  mine          | "Mine"      | "in your bed"
-  next_door     | "Next door" | "next door"
-}
+pub type Owner = mine | next_door
 
 pub type Sown = on(MonthDay) | wintered | unknown
 
@@ -18,12 +15,7 @@ pub data Plant { variety: Variety, owner: Owner, sown: Sown }
     :unknown => variety.life is :annual and owner is :next_door
   }
 
-pub table Mistake | advice: Str {
-  not_a_date      | "Give a month and day that comes every year, such as May 10."
-  annual_wintered | "This is an annual, and only a biennial can be wintered."
-  blank_of_mine   | "A plant of yours needs an answer. Only an annual next door can be left blank."
-  blank_biennial  | "A biennial needs a date, or wintered. Only an annual can be left blank."
-}
+pub type Mistake = not_a_date | annual_wintered | blank_of_mine | blank_biennial
 
 // Reads her answer to when it's sown, or fails with a Mistake.
 pub fn Plant.read(variety: Variety, owner: Owner, answer: Str) -> Plant {
@@ -50,9 +42,6 @@ pub fn Plant.read(variety: Variety, owner: Owner, answer: Str) -> Plant {
   date = MonthDay.parse(typed) else fail Mistake.not_a_date
   Plant { variety, owner, sown: :on(date) }
 }
-
-// As in "Bloody Butcher (Corn) growing next door", which tells it from a choice of the same name.
-pub fn Plant.title(self) -> Text { "{@variety.title()} growing {@owner.place}" }
 
 // What it takes of her bed.
 pub fn Plant.area(self) -> Area {
@@ -243,33 +232,4 @@ pub fn is_crossed(plants: [Plant], index: Size, season: Season) -> Bool {
   }
 
   false
-}
-
-pub fn Plant.sowing_text(self, season: Season) -> Text {
-  match @sown {
-    :on(date) => full_date(sowing_day(date, season))
-    :wintered => "wintered"
-    :unknown => "date unknown"
-  }
-}
-
-// As in "Next door, May 15, 2027".
-pub fn Plant.whose_and_when(self, season: Season) -> Text {
-  "{@owner.title}, {@sowing_text(season)}"
-}
-
-pub fn Plant.flowering_text(self, season: Season) -> Text {
-  if @flowering(season) is some(days) { days.dates() } else { "not before frost" }
-}
-
-pub const too_early_text = "sown too early to date"
-
-pub fn Plant.seed_text(self, season: Season) -> Text {
-  if @ripe_by(season) is some(day) {
-    "ripe by {full_date(day)}"
-  } else if @is_too_early_to_date(season) {
-    "at risk"
-  } else {
-    "won't ripen before frost"
-  }
 }

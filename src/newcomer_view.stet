@@ -2,7 +2,8 @@
 import extra/term_ui as ui
 import extra/tui { Style }
 import ./app { App, Newcomer, Objection }
-import ./growing { Owner }
+import ./growing { Mistake, Owner }
+import ./plant_text
 import ./variety { Variety }
 import ./wording
 
@@ -33,7 +34,7 @@ fn ask_whose(edit newcomer: Newcomer) {
 
 // Returns true when she submits her answer.
 fn ask_when(edit newcomer: Newcomer, owner: Owner) -> Bool {
-  ui.text("{owner.title}. When is it sown? {hint(newcomer.variety, owner)}")
+  ui.text("{plant_text.whose(owner)}. When is it sown? {hint(newcomer.variety, owner)}")
   var is_submitted = false
   ui.row(gap: 1, () => {
     ui.label("›")
@@ -66,7 +67,14 @@ fn hint(variety: Variety, owner: Owner) -> Str {
 
 fn reason(objection: Objection) -> Text {
   match objection {
-    :unreadable(mistake) => mistake.advice
+    :unreadable(mistake) => advice(mistake)
     :too_large(needed) => wording.overfilled(needed)
   }
+}
+
+table advice(mistake: Mistake) -> Str {
+  :not_a_date      => "Give a month and day that comes every year, such as May 10."
+  :annual_wintered => "This is an annual, and only a biennial can be wintered."
+  :blank_of_mine   => "A plant of yours needs an answer. Only an annual next door can be left blank."
+  :blank_biennial  => "A biennial needs a date, or wintered. Only an annual can be left blank."
 }

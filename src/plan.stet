@@ -2,7 +2,8 @@
 import ./basket { Basket }
 import ./calendar { full_date, short_date }
 import ./garden { Garden }
-import ./growing { too_early_text }
+import ./growing
+import ./plant_text
 import ./planting { Planting }
 import ./variety { square_feet }
 import ./wording { Titles }
@@ -63,19 +64,21 @@ fn growing_entry(garden: Garden, index: Size) -> Text {
   season = garden.season
   var lines: List<Text> = [
     "{plant.variety.title()}, {plant.variety.species.name}",
-    "  Whose    {plant.owner.title.lower_ascii()}",
-    "  Sown     {plant.sowing_text(season)}",
-    "  Flowers  {plant.flowering_text(season)}",
+    "  Whose    {plant_text.whose(plant.owner).lower_ascii()}",
+    "  Sown     {plant_text.sowing(plant, season)}",
+    "  Flowers  {plant_text.flowering(plant, season)}",
   ]
 
   if plant.is_too_early_to_date(season) {
-    lines.push("  Note     {too_early_text}, so it may flower on any of those days")
+    lines.push("  Note     {plant_text.too_early}, so it may flower on any of those days")
   }
 
   if plant.owner is :mine {
-    lines.push("  Seed     {plant.seed_text(season)}")
+    lines.push("  Seed     {plant_text.seed(plant, season)}")
     for other in growing.crossing(garden.growing, index, season) {
-      lines.push("  Warning  don't bring back its seed: it will cross with {other.title()}")
+      lines.push(
+        "  Warning  don't bring back its seed: it will cross with {plant_text.title(other)}"
+      )
     }
   }
 

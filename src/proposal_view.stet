@@ -2,6 +2,7 @@
 import extra/term_ui as ui
 import ./app { App }
 import ./move { Move }
+import ./plant_text
 
 pub fn show(edit app: App) {
   proposal = app.proposal else return
@@ -23,8 +24,8 @@ fn ask_about_plants(edit app: App, move: Move) {
       "{move.shifted.size.with_noun("growing plant", "growing plants")} would move to another year:"
     )
     for plant in move.shifted {
-      ui.label("  {plant.title()}")
-      ui.label("    from {plant.sowing_text(from)} to {plant.sowing_text(to)}")
+      ui.label("  {plant_text.title(plant)}")
+      ui.label("    from {plant_text.sowing(plant, from)} to {plant_text.sowing(plant, to)}")
     }
   })
 }

@@ -6,13 +6,6 @@ import ./variety { Area, Variety }
 
 pub type Item = choice(Variety) | plant(Plant)
 
-pub fn Item.title(self) -> Text {
-  match self {
-    :choice(variety) => variety.title()
-    :plant(plant) => plant.title()
-  }
-}
-
 // `place` is how many choices are ahead of a choice, or how many growing plants ahead of a plant.
 // `twins` is how many plants just like a plant were left, since she may have entered it twice.
 pub data Removal { item: Item, place: Size, twins: Size = 0 }

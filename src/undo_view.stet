@@ -3,6 +3,7 @@ import extra/term_ui as ui
 import extra/tui { Style }
 import ./basket { Basket }
 import ./browser { Browser, Undo }
+import ./plant_text
 import ./removal { Hindrance, Item }
 import ./wording { Titles }
 
@@ -30,7 +31,7 @@ pub fn show(browser: Browser, edit last_undo: Undo?) {
 
       ui.text(report(undo, browser.basket), style: color, width: :fill)
     } else if offer is some(item) {
-      ui.label("You removed {item.title()}.", width: :fill)
+      ui.label("You removed {title(item)}.", width: :fill)
     }
   })
 }
@@ -41,11 +42,18 @@ fn offered(browser: Browser) -> Item? {
   if removal.is_back_in(browser.basket) { none } else { removal.item }
 }
 
+fn title(item: Item) -> Text {
+  match item {
+    :choice(variety) => variety.title()
+    :plant(plant) => plant_text.title(plant)
+  }
+}
+
 fn report(undo: Undo, basket: Basket) -> Text {
   match undo {
     :nothing_removed => "There's nothing to undo."
-    :brought_back(item) => "{item.title()} is back."
-    :hindered(item, hindrance) => "{item.title()} can't come back. {reason(hindrance, basket)}"
+    :brought_back(item) => "{title(item)} is back."
+    :hindered(item, hindrance) => "{title(item)} can't come back. {reason(hindrance, basket)}"
   }
 }
 

@@ -1,5 +1,6 @@
 // What's said in more than one place on the screen or in the plan.
 import ./basket { Basket }
+import ./plant_text
 import ./variety { Area, Variety, square_feet }
 
 pub const too_slow = "Its seed can't ripen before your first frost."
@@ -20,7 +21,7 @@ pub data Titles { choices: List<Text> = [], plants: List<Text> = [] }
 pub fn Titles.of_rivals(variety: Variety, basket: Basket) -> Titles {
   Titles {
     choices: basket.rivals(variety).map(rival => rival.title()),
-    plants: basket.growing_rivals(variety).map(rival => rival.title()),
+    plants: basket.growing_rivals(variety).map(plant => plant_text.title(plant)),
   }
 }
 
