@@ -6,7 +6,6 @@ import ./basket { Basket }
 import ./browser { Browser }
 import ./chart { Chart, next_year_mark, this_year_mark }
 import ./garden { Garden }
-import ./growing
 import ./plant_text
 import ./planting { Planting }
 
@@ -36,7 +35,7 @@ pub fn show(edit browser: Browser) {
   )
 }
 
-// It counts her plants whose seed is lost, since their rows may be scrolled out of sight.
+// It counts her plants whose seed is at risk, since their rows may be scrolled out of sight.
 fn title(basket: Basket) -> Text {
   count = basket.plantings.size
   garden = basket.garden
@@ -44,12 +43,8 @@ fn title(basket: Basket) -> Text {
     return "Basket of {count}: {this_year_mark} flowers this season, {next_year_mark} flowers the next"
   }
 
-  var lost = 0
-  for index in 0..garden.growing.size {
-    if garden.loses_seed_of(index) { lost += 1 }
-  }
-
-  warning = if lost > 0 { " ({lost} at risk)" } else { Text() }
+  at_risk = garden.at_risk_count()
+  warning = if at_risk > 0 { " ({at_risk} at risk)" } else { Text() }
   "Basket of {count} + {garden.growing.size} growing{warning}: {this_year_mark} flowers this season, {next_year_mark} the next"
 }
 
@@ -78,7 +73,7 @@ fn choice_row(planting: Planting, chart: Chart, widths: Widths) {
   )
 }
 
-// One of hers has a second line, for its verdicts. So does any that's sown too early.
+// One of hers has a second line, for its verdict. So does any that's sown too early.
 fn growing_row(garden: Garden, index: Size, chart: Chart, widths: Widths) {
   plant = garden.growing[index]
   season = garden.season
@@ -92,25 +87,13 @@ fn growing_row(garden: Garden, index: Size, chart: Chart, widths: Widths) {
         widths,
       ),
     )
-    is_too_early = plant.is_too_early_to_date(season)
-    if plant.owner is not :mine {
-      if is_too_early { ui.label("  {plant_text.too_early}") }
-      return
+    verdict = garden.verdict_on(index)
+    said = plant_text.verdict_in_brief(verdict) else return
+    if verdict.is_at_risk() {
+      ui.label("✗ {said}", style: Style { color: :red })
+    } else {
+      ui.label("  {said}")
     }
-
-    verdict = if is_too_early { Text(plant_text.too_early) } else { plant_text.seed(plant, season) }
-    crossing = growing.crossing(garden.growing, index, season)
-    warning = match crossing {
-      [] => Text()
-      [only] => "; will cross with {only.variety.title()}"
-      else => "; will cross with {crossing.size} growing plants"
-    }
-
-    is_lost = garden.loses_seed_of(index)
-    ui.label(
-      "{if is_lost { "✗" } else { " " }} {verdict}{warning}",
-      style: if is_lost { Style { color: :red } } else { Style {} },
-    )
   })
 }
 

@@ -65,7 +65,7 @@ test "x removes a growing plant, and her choices get its days and its space" {
   expect visitor.highlighted().starts_with("Sorrento (Rapini) Apr 10-23, 2027")
 }
 
-test "a plant of hers whose seed is lost is counted, even when it's out of sight" {
+test "a plant of hers whose seed is at risk is counted, even when it's out of sight" {
   var visitor = Visitor.in_long_season()
   visitor.enter("Corn", "Golden Bantam", mine, "May 8")
   for _ in 0..6 { visitor.enter("Dill", "Bouquet", next_door, "") }

@@ -4,7 +4,6 @@ import extra/term_ui as ui
 import extra/tui { Style }
 import ./basket { Basket, Refusal }
 import ./garden { Garden }
-import ./growing
 import ./plant_text
 import ./planting { Planting, workable_days }
 import ./shelf_view
@@ -23,17 +22,12 @@ pub fn show(variety: Variety, refusal: Refusal?, basket: Basket) {
 pub fn show_plant(garden: Garden, index: Size) {
   plant = garden.growing[index]
   season = garden.season
-  caution = if plant.is_too_early_to_date(season) {
-    "It's {plant_text.too_early}. "
-  } else {
-    Text()
-  }
-
+  outcome = garden.verdict_on(index)
   layout(
     facts(plant.variety),
     "{plant_text.whose_and_when(plant, season)}. Flowers {plant_text.flowering(plant, season)}.",
-    caution + plant_verdict(garden, index),
-    if garden.loses_seed_of(index) { Style { color: :red } } else { Style {} },
+    plant_text.verdict_in_full(outcome),
+    if outcome.is_at_risk() { Style { color: :red } } else { Style {} },
   )
 }
 
@@ -87,17 +81,4 @@ fn verdict(variety: Variety, refusal: Refusal?, basket: Basket) -> Text {
     some(:no_room) => wording.no_room(variety, basket)
     some(:too_slow) => wording.too_slow
   }
-}
-
-fn plant_verdict(garden: Garden, index: Size) -> Text {
-  plant = garden.growing[index]
-  if plant.owner is not :mine { return "It takes none of your space." }
-
-  seed = "Seed {plant_text.seed(plant, garden.season)}."
-  titles =
-    growing.crossing(garden.growing, index, garden.season).map(other => plant_text.title(other))
-  if titles.is_empty() { return seed }
-
-  others = Titles { plants: titles }
-  "{seed} Don't bring back its seed: it will cross with {others.summary()}.{others.listing()}"
 }

@@ -2,7 +2,7 @@
 part specs/garden
 
 import ./calendar { Season }
-import ./growing { Plant }
+import ./growing { Plant, Verdict }
 import ./planting { is_workable }
 import ./variety { Area, Variety }
 
@@ -37,11 +37,17 @@ pub fn Garden.shifted_by(self, season: Season) -> List<Plant> {
   @growing.filter(plant => plant.changes_year(@season, season))
 }
 
-// Whether this growing plant is hers, and will cross or can't be counted on to ripen.
-pub fn Garden.loses_seed_of(self, index: Size) -> Bool {
+pub fn Garden.verdict_on(self, index: Size) -> Verdict {
   require index < @growing.size
 
-  plant = @growing[index]
-  plant.owner is :mine
-    and (plant.ripe_by(@season) is none or growing.is_crossed(@growing, index, @season))
+  growing.verdict_on(@growing, index, @season)
+}
+
+pub fn Garden.at_risk_count(self) -> Int {
+  var count = 0
+  for index in 0..@growing.size {
+    if growing.is_at_risk(@growing, index, @season) { count += 1 }
+  }
+
+  count
 }

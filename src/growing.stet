@@ -78,12 +78,6 @@ pub spec fn Plant.is_sown_too_early(self, season: Season) -> Bool {
 }
 
 // Such a plant may stand still through the frosts, so its days can't be counted from its sowing.
-pub fn Plant.is_too_early_to_date(self, season: Season) -> Bool {
-  claim result == @is_sown_too_early(season)
-
-  @sown is :on(date) and is_too_early(@variety, sowing_day(date, season), season)
-}
-
 fn is_too_early(variety: Variety, sown: Day, season: Season) -> Bool {
   spring = season.this_year.last
   variety.life is :annual
@@ -140,19 +134,23 @@ pub spec fn Plant.can_be_harvested(self, season: Season, day: Int) -> Bool {
   }
 }
 
-// Returns the first day on which its seed is ripe, or none if it won't ripen before frost or is
-// sown too early to date.
-pub fn Plant.ripe_by(self, season: Season) -> Day? {
+// When a plant's seed is ripe. It's `too_late` if the frost would come first, and `too_early` if
+// the plant is sown too early to tell.
+pub type Harvest = ripe_by(Day) | too_late | too_early
+
+pub fn Plant.harvest(self, season: Season) -> Harvest {
   require @owner is :mine
-  claim if result is some(ripe) { @can_be_harvested(season, ripe) }
+  claim if result is :ripe_by(ripe) { @can_be_harvested(season, ripe) }
   claim every day: Int {
-    if @can_be_harvested(season, day) { result is some(ripe) and ripe <= day }
+    if @can_be_harvested(season, day) { result is :ripe_by(ripe) and ripe <= day }
   }
+
+  claim (result is :too_early) == @is_sown_too_early(season)
 
   match @sown {
     :on(date) => {
       day = sowing_day(date, season)
-      if is_too_early(@variety, day, season) { return none }
+      if is_too_early(@variety, day, season) { return :too_early }
 
       ripe = @as_choice(day).ripe_by(season)
       is_in_time = match @variety.life {
@@ -160,11 +158,11 @@ pub fn Plant.ripe_by(self, season: Season) -> Day? {
         :biennial(days) => day + days < season.this_year.first and ripe < season.next_year.first
       }
 
-      if is_in_time { ripe } else { none }
+      if is_in_time { :ripe_by(ripe) } else { :too_late }
     }
     :wintered => {
       ripe = season.this_year.last + @variety.days_to_seed
-      if ripe < season.this_year.first { ripe } else { none }
+      if ripe < season.this_year.first { :ripe_by(ripe) } else { :too_late }
     }
     :unknown => never
   }
@@ -181,7 +179,7 @@ pub proof fn no_annual_is_done_in_winter(plant: Plant, date: MonthDay, season: S
   require plant.sown == :on(date), sowing_day(date, season) < spring + variety.sow_from
 
   claim plant.flowering(season) is some(days) and days.last >= spring
-  claim if plant.owner is :mine and plant.ripe_by(season) is some(ripe) { ripe > spring }
+  claim if plant.owner is :mine and plant.harvest(season) is :ripe_by(ripe) { ripe > spring }
 }
 
 // Whether pollen can pass between the two, and they flower without a clear week between them.
@@ -221,7 +219,7 @@ pub fn crossing(plants: [Plant], index: Size, season: Season) -> List<Plant> {
 }
 
 // Whether any will. This stops at the first, since the screen asks it of every plant at each key.
-pub fn is_crossed(plants: [Plant], index: Size, season: Season) -> Bool {
+fn is_crossed(plants: [Plant], index: Size, season: Season) -> Bool {
   require index < plants.size
   claim result == any at in 0..plants.size {
     at != index and will_cross(plants[index], plants[at], season)
@@ -232,4 +230,43 @@ pub fn is_crossed(plants: [Plant], index: Size, season: Season) -> Bool {
   }
 
   false
+}
+
+// What she's told of a growing plant. Only one of hers has seed to bring back.
+pub type Verdict = mine(Harvest, crossing: List<Plant>) | next_door(is_too_early: Bool)
+
+pub fn Verdict.is_too_early(self) -> Bool { self is :mine(:too_early, _) | :next_door(true) }
+
+// Whether it's hers, and will cross or can't be counted on to ripen.
+pub fn Verdict.is_at_risk(self) -> Bool {
+  self is :mine(harvest, others) and (harvest is not :ripe_by(_) or not others.is_empty())
+}
+
+pub fn verdict_on(plants: [Plant], index: Size, season: Season) -> Verdict {
+  require index < plants.size
+  claim result
+    == if plants[index].owner is :mine {
+      Verdict.mine(plants[index].harvest(season), crossing(plants, index, season))
+    } else {
+      Verdict.next_door(plants[index].is_sown_too_early(season))
+    }
+
+  plant = plants[index]
+  if plant.owner is :mine {
+    return :mine(plant.harvest(season), crossing(plants, index, season))
+  }
+
+  :next_door(
+    plant.sown is :on(date) and is_too_early(plant.variety, sowing_day(date, season), season)
+  )
+}
+
+// Answers as the plant's verdict would, without listing all that cross with it.
+pub fn is_at_risk(plants: [Plant], index: Size, season: Season) -> Bool {
+  require index < plants.size
+  claim result == verdict_on(plants, index, season).is_at_risk()
+
+  plant = plants[index]
+  plant.owner is :mine
+    and (plant.harvest(season) is not :ripe_by(_) or is_crossed(plants, index, season))
 }

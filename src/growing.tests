@@ -6,7 +6,10 @@ const beet = biennial("Beet", "Chioggia")
 const season = may_to_october()
 
 fn flowers(growing: Plant) -> Text? { growing.flowering(season).map(days => days.dates()) }
-fn ripe(growing: Plant) -> Text? { growing.ripe_by(season).map(day => full_date(day)) }
+
+fn ripe(growing: Plant) -> Text? {
+  if growing.harvest(season) is :ripe_by(day) { full_date(day) } else { none }
+}
 
 test "a date is the last such day before the first frost" {
   (typed, meant) = each(
@@ -99,4 +102,21 @@ test "species and habit count as they do for choices" {
   selfer = plant(annual("Selfer", pollination: :selfing), "May 1")
   plants = [selfer, selfer, plant(corn, "May 1"), plant(beet, "wintered")]
   expect crossing(plants, 0, season) == [plants[2]] and crossing(plants, 3, season).is_empty()
+}
+
+test "a verdict says why a plant of hers is at risk, and a neighbor's never is" {
+  plants = [
+    plant(corn, "Jan 1"),
+    plant(corn, "Jan 1", :next_door),
+    plant(beet, "Aug 16"),
+    plant(beet, "wintered"),
+    plant(corn, "May 1"),
+    plant(corn, "May 1", :next_door),
+  ]
+
+  verdicts = List.filled_by(plants.size, index => verdict_on(plants, index, season))
+  expect verdicts[0] == :mine(:too_early, [plants[1], plants[4], plants[5]])
+  expect verdicts[1] == :next_door(true) and verdicts[5] == :next_door(false)
+  expect verdicts[2] == :mine(:too_late, [])
+  expect verdicts.map(verdict => verdict.is_at_risk()) == [true, false, true, false, true, false]
 }

@@ -2,7 +2,6 @@
 import ./basket { Basket }
 import ./calendar { full_date, short_date }
 import ./garden { Garden }
-import ./growing
 import ./plant_text
 import ./planting { Planting }
 import ./variety { square_feet }
@@ -69,17 +68,8 @@ fn growing_entry(garden: Garden, index: Size) -> Text {
     "  Flowers  {plant_text.flowering(plant, season)}",
   ]
 
-  if plant.is_too_early_to_date(season) {
-    lines.push("  Note     {plant_text.too_early}, so it may flower on any of those days")
-  }
-
-  if plant.owner is :mine {
-    lines.push("  Seed     {plant_text.seed(plant, season)}")
-    for other in growing.crossing(garden.growing, index, season) {
-      lines.push(
-        "  Warning  don't bring back its seed: it will cross with {plant_text.title(other)}"
-      )
-    }
+  for (label, said) in plant_text.verdict_in_lines(garden.verdict_on(index)) {
+    lines.push("  {label.pad_end(9)}{said}")
   }
 
   lines.join("\n") + "\n"
