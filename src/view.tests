@@ -179,3 +179,38 @@ test "a click selects a variety without choosing it, and doesn't answer a questi
   expect visitor.is_sown("Painted Mountain", "May 1-14, 2027") and visitor.sees("250 sq ft left")
   expect visitor.plan().contains("Bed space: 50 sq ft of 300 sq ft.")
 }
+
+test "the example in README.md prints the plan that's shown there" {
+  var visitor = Visitor.in_long_season()
+  visitor.press(down.repeat(3) + right + right + "\r")
+  expect visitor.sees("✗ Chard")
+  visitor.press(left + left + down.repeat(6) + right + right)
+  visitor.press(down + "\r" + down + "\r")
+  expect visitor.plan() == """
+    SEEDS THAT STAY TRUE: your sowing plan
+    Last frost May 1, 2027. First frost Oct 15, 2027.
+    Bed space: 130 sq ft of 300 sq ft.
+
+    Painted Mountain (Corn), Zea mays
+      Sow      May 1-14, 2027
+      Grow     at least 50 plants, in 50 sq ft
+      Flowers  Jun 15-Jul 9, 2027
+      Seed     ripe by Aug 17, 2027
+      Careful  keep to these dates, or it may cross with Golden Bantam (Corn)
+
+    Golden Bantam (Corn), Zea mays
+      Sow      May 23-Jun 5, 2027
+      Grow     at least 50 plants, in 50 sq ft
+      Flowers  Jul 17-Aug 10, 2027
+      Seed     ripe by Sep 23, 2027
+      Careful  keep to these dates, or it may cross with Painted Mountain (Corn)
+
+    Chioggia (Beet), Beta vulgaris
+      Sow      Jun 15-28, 2027
+      Grow     at least 20 plants, in 30 sq ft
+      Winter   keep the plants alive, to flower next year
+      Flowers  Jun 5-Jul 9, 2028
+      Seed     ripe by Aug 19, 2028
+
+    """
+}
