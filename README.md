@@ -65,7 +65,10 @@ To save the plan in a file, run `tmp/main catalog.csv > plan.txt`.
 | g | Changes the frost dates, the space or the start. |
 | q | Prints the plan and quits. Ctrl-C quits without it. |
 
-The mouse works too. A click or the wheel selects a row, and Enter then chooses it.
+The mouse works too. A click or the wheel selects a row, but it takes Enter to choose a variety.
+
+A variety that you can't add is marked "chosen", "clashes", "no room" or "can't ripen", and the lines
+below the catalog say why.
 
 ## What's already growing
 Press `a` on any variety, then `m` if it's yours or `n` if it's next door, and say when it's sown:
@@ -94,8 +97,8 @@ out from the figures and species that it has read, and they trust Stet's own lib
 - **They fit.** Their minimum plant counts fit the bed, along with those of your growing plants. The
   garden has the space, the frost dates and the start that you typed.
 - **You aren't refused what you could save.** A variety is refused only if it's already chosen, or if
-  you have no room or no sowing days to save it with the rest. So the order that you choose in doesn't
-  matter. The catalog never leaves out a variety that you can add.
+  you have no room or no sowing days to save it with the rest. So if you could save a whole list, you
+  can choose it in any order. The catalog never leaves out a variety that you can add.
 - **A new garden or plant waits for you.** It takes no choice from your basket, and moves no growing
   plant to another year, until you agree. It lists exactly the ones that it would take or move.
 - **The warnings are exact.** A variety's warnings name just the choices and growing plants that it

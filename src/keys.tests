@@ -21,6 +21,8 @@ pub fn click(column: Size, row: Size) -> Text {
   "\x1b[<0;{place}M\x1b[<0;{place}m"
 }
 
+pub fn wheel_down(column: Size, row: Size) -> Text { "\x1b[<65;{column + 1};{row + 1}M" }
+
 // The answers to whose a growing plant is.
 pub const mine = "m"
 pub const next_door = "n"

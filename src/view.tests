@@ -1,6 +1,8 @@
 import random
 import ./calendar { short_date }
-import ./keys { choose_first, click, down, end, escape, garden_change, left, page_down, right, up }
+import ./keys {
+  choose_first, click, down, end, escape, garden_change, left, page_down, right, up, wheel_down,
+}
 import ./plan
 import ./planting { Planting, workable_days }
 import ./samples { annual, january_7_2027, varieties_in }
@@ -213,4 +215,11 @@ test "the example in README.md prints the plan that's shown there" {
       Seed     ripe by Aug 19, 2028
 
     """
+}
+
+test "the wheel moves the selection" {
+  var visitor = Visitor.in_long_season()
+  expect visitor.highlighted() == "Arugula 1"
+  visitor.press(wheel_down(5, 3))
+  expect visitor.highlighted() == "Basil 2"
 }
