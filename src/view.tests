@@ -1,4 +1,5 @@
 import random
+import ./app { Proposal }
 import ./calendar { short_date }
 import ./keys {
   choose_first, click, down, end, escape, garden_change, left, page_down, right, up, wheel_down,
@@ -39,11 +40,19 @@ const gardens: List<Text> = [
   garden_change("Jul 1", "Jul 2", "1"),
 ]
 
+// The question about growing plants names none, so agreeing to it takes none.
+fn choices_named_by(proposal: Proposal) -> List<Text> {
+  match proposal.question {
+    :shifted_plants => []
+    :dropped_choices => proposal.move.dropped.map(variety => variety.name)
+  }
+}
+
 // Presses one key, and checks what it did to the basket.
 fn press_checked(edit visitor: Visitor, key: Str) {
   before = visitor.chosen()
   was_on_form = visitor.app.is_changing_garden()
-  question = visitor.app.proposal.map(asked => asked.move.dropped.map(variety => variety.name))
+  question = visitor.app.proposal.map(proposal => choices_named_by(proposal))
   plants = visitor.growing()
   is_browsing = not was_on_form and question is none and visitor.app.newcomer is none
   visitor.press(key)
@@ -90,6 +99,15 @@ test "keys that are typed past the end of the form act on the catalog" {
 
 test "whatever is pressed, the catalog and the plan agree with the basket" (seed: u64) {
   set_time_limit(120s)
+  check_random_keys(seed)
+}
+
+// These keys enter a plant, and then give a garden that moves it a year and costs her a choice.
+test "a random visit keeps her choices when she agrees only to another year" {
+  check_random_keys(22784)
+}
+
+fn check_random_keys(seed: u64) {
   var rng = random.new(seed), visitor = Visitor.browsing(space: "500")
   for _ in 0..40 {
     if rng.below(25) == 0 {
